@@ -1,0 +1,3 @@
+# boost
+
+Boosted regression trees, as a Stet package. SPEC.md says what it's for.
