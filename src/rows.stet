@@ -1,0 +1,41 @@
+// The table that a caller gives: its columns, its cells, and the check that a row fits them.
+
+pub type Kind = numbers | categories
+
+pub data Column { name: Text, kind: Kind = :numbers }
+
+pub type Cell = number(F64) | category(Text) | missing
+
+// A row, and the value that should be predicted for it.
+pub data Example { cells: List<Cell>, target: F64 }
+
+pub type RowError =
+  | wrong_size(expected: Size, found: Size)
+  | wrong_kind(column: Text)
+  | not_finite(column: Text)
+
+RowError is Shown {
+  fn text(self) -> Text {
+    match self {
+      :wrong_size(expected, found) => "expected {expected.with_noun("cell", "cells")}, not {found}"
+      :wrong_kind(column) => "the column \"{column}\" has the wrong kind of value"
+      :not_finite(column) => "the column \"{column}\" has a NaN or an infinity"
+    }
+  }
+}
+
+pub fn check_row(columns: [Column], cells: [Cell]) fails RowError {
+  if cells.size != columns.size { fail :wrong_size(columns.size, cells.size) }
+  for at, column in columns {
+    match cells[at] {
+      :number(number) => {
+        if column.kind is :categories { fail :wrong_kind(column.name) }
+
+        // A NaN isn't read as missing, since that would hide the slip that made it.
+        if not number.is_finite() { fail :not_finite(column.name) }
+      }
+      :category(_) => if column.kind is not :categories { fail :wrong_kind(column.name) }
+      :missing => {}
+    }
+  }
+}
