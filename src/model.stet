@@ -1,0 +1,61 @@
+// A fitted model, which predicts a starting value plus one leaf of each tree.
+
+import json { Json }
+import ./rows { Cell, Column, RowError, check_row }
+import ./tree { Tree }
+
+// `shares` has each column's part of the trees' total gain. They add up to 1, or are all 0 if no
+// tree has a split.
+pub type Model {
+  pub readonly columns: List<Column>,
+  pub readonly start: F64,
+  pub readonly trees: List<Tree>,
+  pub readonly shares: List<F64>,
+}
+  claim @start.is_finite() and @shares.size == @columns.size
+  claim every tree in @trees { tree.suits(@columns) }
+
+// A model as it's written in JSON or any other format, before it has been checked.
+pub data Saved { columns: List<Column>, start: F64, trees: List<Tree>, shares: List<F64> }
+
+pub Model is Json
+
+pub Model is StandIn {
+  fn stand_in(self) -> Saved {
+    Saved { columns: @columns, start: @start, trees: @trees, shares: @shares }
+  }
+
+  rejection = "must have trees and shares that suit its columns"
+
+  fn from_stand_in(take saved: Saved) -> Model? {
+    Saved { columns, start, trees, shares } = take saved
+    if not start.is_finite() or shares.size != columns.size { return none }
+    if not trees.all(tree => tree.passes_check(columns)) { return none }
+    Model { columns, start, trees, shares }
+  }
+}
+
+pub fn assemble(take columns: List<Column>, start: F64, take trees: List<Tree>) -> Model {
+  proved require start.is_finite()
+  proved require every tree in trees { tree.suits(columns) }
+
+  shares = shares_of_gain(trees, columns.size)
+  Model { columns, start, trees, shares }
+}
+
+fn shares_of_gain(trees: [Tree], column_count: Size) -> List<F64> {
+  claim result.size == column_count
+
+  var gains = List.filled(column_count, 0.0), total = 0.0
+  for tree in trees { tree.add_gains(edit gains) }
+  for gain in gains { total += gain }
+  if total > 0.0 { gains.map(gain => gain / total) } else { gains }
+}
+
+// Takes a cell for each of the model's columns, in their order.
+pub fn Model.predict(self, cells: [Cell]) -> F64 fails RowError {
+  check_row(@columns, cells)
+  var prediction = @start
+  for tree in @trees { prediction += tree.value_for(cells) }
+  prediction
+}

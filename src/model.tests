@@ -1,0 +1,42 @@
+import ./tree { Leaf, Split, Test }
+
+fn leaf(value: F64) -> Tree { :leaf(Leaf { value, row_count: 1 }) }
+
+fn stump(column: Size, take test: Test, missing_goes_left: Bool, gain: F64, step: F64) -> Tree {
+  :split(Split { column, test, missing_goes_left, gain, left: leaf(-step), right: leaf(step) })
+}
+
+fn sample() -> Model {
+  assemble([Column { name: "area" }, Column { name: "town", kind: :categories }], 1000.0, [
+    stump(0, :at_most(50.0), true, 4.0, 100.0),
+    stump(1, :one_of(Set.of(["Ely", "Rye"].map(name => Text(name)))), false, 2.0, 10.0),
+    stump(0, :present, false, 2.0, 1.0),
+  ])
+}
+
+test "a prediction is the start plus a leaf of each tree" {
+  expect sample().predict([:number(50.0), :category("Rye")]) == 889.0
+  expect sample().predict([:number(50.5), :category("Hove")]) == 1109.0
+}
+
+test "a missing value goes the way that each split says" {
+  expect sample().predict([:missing, :missing]) == 911.0
+}
+
+test "a row that doesn't fit the columns is refused" {
+  expect sample().predict([:missing]) fails :wrong_size(2, 1)
+}
+
+test "shares are in proportion to the gains" {
+  expect sample().shares == [0.75, 0.25]
+  expect assemble([Column { name: "area" }], 0.0, [leaf(1.0)]).shares == [0.0]
+}
+
+test "a model reads back from JSON as it was" {
+  expect json.decode<Model>(json.encode_deep(sample())) == sample()
+}
+
+test "a saved model that splits on a column that it doesn't have is refused" {
+  damaged = json.encode_deep(sample()).replace(`"column":1`, `"column":2`)
+  expect json.decode<Model>(damaged) fails json.Error { .. }
+}

@@ -1,0 +1,71 @@
+// One decision tree, and the way that a row goes through it.
+
+import ./rows { Cell, Column }
+
+pub type Tree = leaf(Leaf) | split(Split)
+
+// `value` is added to the prediction of a row that ends here, as `row_count` training rows did.
+pub data Leaf { value: F64, row_count: Size }
+
+// A row goes left if its cell in `column` passes the test. `gain` is how much the split was
+// estimated to lower the training loss.
+pub data Split {
+  column: Size,
+  test: Test,
+  missing_goes_left: Bool,
+  gain: F64,
+  left: Tree,
+  right: Tree,
+}
+
+// Every value passes `:present`, so such a split only asks whether the cell is missing.
+pub type Test = at_most(F64) | one_of(Set<Text>) | present
+
+pub fn Split.sends_left(self, cell: Cell) -> Bool {
+  if cell is :missing { return @missing_goes_left }
+  match @test {
+    :at_most(limit) => cell is :number(number) and number <= limit
+    :one_of(names) => cell is :category(name) and names.has(name)
+    :present => true
+  }
+}
+
+pub fn Tree.value_for(self, cells: [Cell]) -> F64 {
+  match self {
+    :leaf(leaf) => leaf.value
+    :split(split) => if split.sends_left(cells[split.column]) {
+      split.left.value_for(cells)
+    } else {
+      split.right.value_for(cells)
+    }
+  }
+}
+
+// Adds the gain of each split to its column's total.
+pub fn Tree.add_gains(self, edit totals: [F64]) {
+  :split(split) = self else return
+  totals[split.column] += split.gain
+  split.left.add_gains(edit totals)
+  split.right.add_gains(edit totals)
+}
+
+// Whether each leaf is finite, and each split is on one of the columns.
+pub spec fn Tree.suits(self, columns: [Column]) -> Bool {
+  match self {
+    :leaf(leaf) => leaf.value.is_finite()
+    :split(split) =>
+      split.column < columns.size and split.left.suits(columns) and split.right.suits(columns)
+  }
+}
+
+// Tests `suits` at run time, for a tree that comes from outside.
+pub fn Tree.passes_check(self, columns: [Column]) -> Bool {
+  claim result == @suits(columns)
+
+  match self {
+    :leaf(leaf) => leaf.value.is_finite()
+    :split(split) => split.column < columns.size
+      and split.left.passes_check(columns)
+      and split.right.passes_check(columns)
+  }
+}
