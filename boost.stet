@@ -2,6 +2,7 @@
 
 pub module
 
+import ./src/loss as losses
 import ./src/model
 import ./src/rows
 import ./src/tree
@@ -17,3 +18,13 @@ pub type Tree = tree.Tree
 pub type Leaf = tree.Leaf
 pub type Split = tree.Split
 pub type Test = tree.Test
+
+pub trait Loss = losses.Loss
+pub type Slopes = losses.Slopes
+pub type Squared = losses.Squared
+pub type Huber = losses.Huber
+pub type Logistic = losses.Logistic
+pub type Poisson = losses.Poisson
+
+// Turns a prediction of a model that was fitted under Logistic into a probability.
+pub fn probability(log_odds: F64) -> F64 { losses.probability(log_odds) }
