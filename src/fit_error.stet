@@ -1,0 +1,37 @@
+// The reasons that a model can't be fitted.
+
+import ./rows { RowError }
+
+pub type Source = training | held_out
+
+// Rows are numbered from 0, like the lists that they're in.
+pub type FitError =
+  | bad_row(source: Source, row: Size, reason: RowError)
+  | bad_target(source: Source, row: Size)
+  | too_few_rows(needed: Size, found: Size)
+  | bad_slopes(row: Size, prediction: F64)
+  | no_minimum
+  | overflow
+
+Source is Shown {
+  fn text(self) -> Text {
+    match self {
+      :training => "training"
+      :held_out => "held-out"
+    }
+  }
+}
+
+FitError is Shown {
+  fn text(self) -> Text {
+    match self {
+      :bad_row(source, row, reason) => "{source} row {row}: {reason}"
+      :bad_target(source, row) => "{source} row {row}: the loss can't take its target"
+      :too_few_rows(needed, found) => "min_leaf_rows is {needed}, but training has only {found}"
+      :bad_slopes(row, prediction) => "training row {row}: the loss's slopes at {prediction} "
+        + "aren't finite, or its curvature is negative"
+      :no_minimum => "the loss keeps falling however far the prediction moves"
+      :overflow => "a sum or a step is too large for a float, so scale the targets or raise l2"
+    }
+  }
+}

@@ -1,0 +1,57 @@
+// Finds the best prediction that ignores the columns, which is where boosting starts.
+
+import parallel
+import ./fit_error { FitError }
+import ./loss { Loss, Slopes }
+
+// A sum of floats depends on how it's divided, so this doesn't follow the number of cores.
+pub const parts_in_a_sum = 16
+
+// Returns the prediction at which the rows' slopes cancel out. It bisects, since Newton's method
+// can run away on a loss whose curvature fades.
+pub fn best_constant(loss: any Loss, targets: [F64]) -> F64 fails FitError {
+  slope_at_zero = total_slope(loss, targets, 0.0)
+  if slope_at_zero == 0.0 { return 0.0 }
+
+  // The minimum is in this direction from 0, at a distance of over `near` and at most `far`.
+  downhill = if slope_at_zero < 0.0 { 1.0 } else { -1.0 }
+  var near = 0.0, far = 1.0
+  while downhill * total_slope(loss, targets, downhill * far) < 0.0 {
+    (near, far) = (far, 2.0 * far)
+    if not far.is_finite() { fail :no_minimum }
+  }
+
+  // Positive floats are in the order of their bits, so this takes under 64 steps at any scale.
+  while far.bits() - near.bits() > 1 {
+    middle = F64.from_bits(near.bits() + (far.bits() - near.bits()) / 2)
+    is_short = downhill * total_slope(loss, targets, downhill * middle) < 0.0
+    if is_short { near = middle } else { far = middle }
+  }
+
+  downhill * far
+}
+
+fn total_slope(loss: any Loss, targets: [F64], prediction: F64) -> F64 fails FitError {
+  total = parallel.fold(
+    targets.size,
+    parts_in_a_sum,
+    0.0,
+    (edit sum, row) => {
+      sum += checked_slopes(loss, row, targets[row], prediction).slope
+    },
+    (edit sum, take later) => { sum += later },
+  )
+
+  if not total.is_finite() { fail :overflow }
+  total
+}
+
+pub fn checked_slopes(loss: any Loss, row: Size, target: F64, prediction: F64) -> Slopes
+    fails FitError {
+  slopes = loss.slopes(target, prediction)
+  if not (slopes.slope.is_finite() and slopes.curvature.is_finite() and slopes.curvature >= 0.0) {
+    fail :bad_slopes(row, prediction)
+  }
+
+  slopes
+}
