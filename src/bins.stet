@@ -1,0 +1,108 @@
+// Reduces each training cell to one byte, its bin. Splits fall only between bins.
+
+import sorted/numbers { sort_floats }
+import ./rows { Cell, Example, Kind }
+
+// A bin's number is a byte, and the last one is kept for missing values.
+pub const missing_bin = 255
+
+pub type BinCount = Int where 2 <= it <= missing_bin
+
+// A number is in the bin of the first limit that it doesn't exceed, and a category is in the bin of
+// its name. In both cases, one more bin has the values that are left.
+pub type Scale = limits(List<F64>) | names(List<Text>)
+
+// `bins` has an item for each training row.
+pub data BinnedColumn { scale: Scale, bins: List<u8> }
+
+// The examples have to have passed `check_row`.
+pub fn bin_column(
+  examples: [Example],
+  column: Size,
+  kind: Kind,
+  max_bins: BinCount,
+) -> BinnedColumn {
+  match kind {
+    :numbers => bin_numbers(examples.map(example => number_in(example.cells[column])), max_bins)
+    :categories => bin_names(examples.map(example => name_in(example.cells[column])), max_bins)
+  }
+}
+
+fn number_in(cell: Cell) -> F64? {
+  if cell is :number(number) { number } else { none }
+}
+
+fn name_in(cell: Cell) -> Str? {
+  if cell is :category(name) { name } else { none }
+}
+
+fn bin_numbers(numbers: [F64?], max_bins: BinCount) -> BinnedColumn {
+  var sorted = numbers.filter_map(number => number)
+  sort_floats(edit sorted)
+  limits = even_cuts(sorted, max_bins).map(cut => limit_between(sorted[cut - 1], sorted[cut]))
+  bins = numbers.map(cell => {
+    number = cell else return u8(missing_bin)
+    u8(limits.partition_point(limit => limit < number))
+  })
+
+  BinnedColumn { scale: :limits(limits), bins }
+}
+
+// Returns where each bin but the first begins. Bins are as small as `max_bins` allows, so few
+// distinct values get a bin each, and one common value doesn't coarsen the bins of the others.
+fn even_cuts(sorted: [F64], max_bins: BinCount) -> List<Int> {
+  var too_small = 0, enough = max(sorted.size, 1)
+  while enough - too_small > 1 {
+    size = (too_small + enough) / 2
+    if cuts_every(sorted, size).size < max_bins { enough = size } else { too_small = size }
+  }
+
+  cuts_every(sorted, enough)
+}
+
+// Cuts bins of at most `size` values, except that equal values always stay together.
+fn cuts_every(sorted: [F64], size: Size) -> List<Int> {
+  var cuts = List<Int>(), start = 0
+  while start + size < sorted.size {
+    first_left_out = sorted[start + size]
+    start = if first_left_out > sorted[start] {
+      sorted.partition_point(number => number < first_left_out)
+    } else {
+      sorted.partition_point(number => number <= first_left_out)
+    }
+
+    if start < sorted.size { cuts.push(start) }
+  }
+
+  cuts
+}
+
+// Returns the midpoint, unless the two are so close that it rounds to one on the wrong side.
+fn limit_between(below: F64, above: F64) -> F64 {
+  require below < above
+
+  claim below <= result < above
+
+  middle = below / 2.0 + above / 2.0
+  if below <= middle < above { middle } else { below }
+}
+
+// The commonest categories get a bin each, and any others share the last.
+fn bin_names(cells: [Str?], max_bins: BinCount) -> BinnedColumn {
+  var counts = Map<Text, Int>()
+  for cell in cells {
+    if cell is some(name) { counts.increment(name) }
+  }
+
+  ranked = counts.entry_list().sorted_by(entry => (-entry.value, entry.key[..]))
+  names = ranked.first_items(max_bins - 1).map(entry => entry.key)
+  var bin_of = Map<Text, u8>()
+  for bin, name in names { bin_of[name] = u8(bin) }
+
+  bins = cells.map(cell => {
+    name = cell else return u8(missing_bin)
+    bin_of.get(name) else u8(names.size)
+  })
+
+  BinnedColumn { scale: :names(names), bins }
+}
