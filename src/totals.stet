@@ -1,0 +1,52 @@
+// The summed slopes of a group of rows, and the leaf value that they call for.
+
+import ./fit_error { FitError }
+import ./loss { Slopes }
+import ./options { Options }
+
+pub data Totals { slope: F64 = 0.0, curvature: F64 = 0.0, row_count: Int = 0 }
+
+// The values that a leaf may take. Either end may be infinite.
+pub data Bounds { low: F64, high: F64 } where low <= high
+
+pub fn Totals.add_row(edit self, slopes: Slopes) {
+  @slope += slopes.slope
+  @curvature += slopes.curvature
+  @row_count += 1
+}
+
+pub fn Totals.plus(self, other: Totals) -> Totals {
+  Totals {
+    slope: @slope + other.slope,
+    curvature: @curvature + other.curvature,
+    row_count: @row_count + other.row_count,
+  }
+}
+
+pub fn Totals.minus(self, part: Totals) -> Totals {
+  Totals {
+    slope: @slope - part.slope,
+    curvature: max(@curvature - part.curvature, 0.0),  // Rounding could take it below 0.
+    row_count: @row_count - part.row_count,
+  }
+}
+
+// Moving these rows by `step` is taken to change the loss by slope * step + stiffness * step^2 / 2.
+// Dividing by the learning rate is what shortens the best step.
+fn Totals.stiffness(self, options: Options) -> F64 {
+  (@curvature + options.l2) / options.learning_rate
+}
+
+pub fn Totals.best_step(self, bounds: Bounds, options: Options) -> F64 fails FitError {
+  claim if succeeds { result.is_finite() and bounds.low <= result <= bounds.high }
+
+  unbounded = if @slope == 0.0 { 0.0 } else { -@slope / @stiffness(options) }
+  step = unbounded.clamp(bounds.low, bounds.high)
+  if not step.is_finite() { fail :overflow }
+  step
+}
+
+// How much a step is estimated to lower these rows' loss.
+pub fn Totals.saving(self, step: F64, options: Options) -> F64 {
+  -step * (@slope + 0.5 * @stiffness(options) * step)
+}
