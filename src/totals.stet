@@ -37,11 +37,14 @@ fn Totals.stiffness(self, options: Options) -> F64 {
   (@curvature + options.l2) / options.learning_rate
 }
 
+pub fn Totals.unbounded_step(self, options: Options) -> F64 {
+  if @slope == 0.0 { 0.0 } else { -@slope / @stiffness(options) }
+}
+
 pub fn Totals.best_step(self, bounds: Bounds, options: Options) -> F64 fails FitError {
   claim if succeeds { result.is_finite() and bounds.low <= result <= bounds.high }
 
-  unbounded = if @slope == 0.0 { 0.0 } else { -@slope / @stiffness(options) }
-  step = unbounded.clamp(bounds.low, bounds.high)
+  step = @unbounded_step(options).clamp(bounds.low, bounds.high)
   if not step.is_finite() { fail :overflow }
   step
 }

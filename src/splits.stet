@@ -1,0 +1,111 @@
+// Finds the best way to divide a node's rows by one column, from the totals of that column's bins.
+
+import ./bins { Scale, missing_bin }
+import ./fit_error { FitError }
+import ./options { Options }
+import ./totals { Bounds, Totals }
+import ./tree { Test }
+
+// The totals of a node's rows in each bin of one column.
+pub type Histogram = [Totals; 256]
+
+// `goes_left` says of each bin what `test` says of the values in it.
+pub data Choice { gain: F64, test: Test, goes_left: [Bool; 256] }
+
+// A way to divide a list of bins: the first `bin_count` go left.
+data Cut { gain: F64, bin_count: Size, missing_goes_left: Bool, left: Totals, right: Totals }
+
+// A gain is the difference of two savings, so one that's this small a part of them is rounding.
+const rounding_noise = 1e-12
+
+// Returns none if no split gains anything and leaves enough rows on both sides.
+pub fn best_choice(histogram: Histogram, scale: Scale, bounds: Bounds, options: Options) -> Choice?
+    fails FitError {
+  var order = List<Int>()
+  for bin in 0..missing_bin {
+    if histogram[bin].row_count > 0 { order.push(bin) }
+  }
+
+  // Categories have no order of their own, so those that need like corrections are put together.
+  if scale is :names(_) {
+    order.sort_by(bin => -histogram[bin].unbounded_step(options))
+  }
+
+  cut = try best_cut(histogram, order, bounds, options)
+  if cut.bin_count == order.size { return by_presence(cut) }
+  match scale {
+    :limits(limits) => by_limit(cut, order, limits)
+    :names(names) => by_names(cut, order, names)
+  }
+}
+
+// Tries each place in `order`, with the missing values on each side. The first wins a tie.
+fn best_cut(histogram: Histogram, order: [Int], bounds: Bounds, options: Options) -> Cut?
+    fails FitError {
+  missing = histogram[missing_bin]
+  var all = missing
+  for bin in order { all = all.plus(histogram[bin]) }
+  unsplit_saving = all.saving(all.best_step(bounds, options), options)
+
+  var best: Cut? = none, passed = Totals {}
+  for at, bin in order {
+    passed = passed.plus(histogram[bin])
+    for missing_goes_left in [false, true] {
+      if missing_goes_left and missing.row_count == 0 { continue }
+      left = if missing_goes_left { passed.plus(missing) } else { passed }
+      right = all.minus(left)
+      if min(left.row_count, right.row_count) < options.min_leaf_rows { continue }
+
+      left_step = left.best_step(bounds, options)
+      right_step = right.best_step(bounds, options)
+      saving = left.saving(left_step, options) + right.saving(right_step, options)
+      gain = saving - unsplit_saving
+      if not gain.is_finite() { fail :overflow }
+      if gain > rounding_noise * saving.abs() and gain > (best?.gain else 0.0) {
+        best = Cut { gain, bin_count: at + 1, missing_goes_left, left, right }
+      }
+    }
+  }
+
+  // If no row here has a missing value, a later one does best to follow the majority.
+  if missing.row_count == 0 and edit best is some(cut) {
+    cut.missing_goes_left = cut.is_left_larger()
+  }
+
+  best
+}
+
+fn Cut.is_left_larger(self) -> Bool { @left.row_count > @right.row_count }
+
+fn by_presence(cut: Cut) -> Choice {
+  var goes_left = [true; 256]
+  goes_left[missing_bin] = false
+  Choice { gain: cut.gain, test: :present, goes_left }
+}
+
+fn by_limit(cut: Cut, order: [Int], limits: [F64]) -> Choice {
+  // Any bins between the two sides are empty in this node, so each side gets half of them.
+  last_left = (order[cut.bin_count - 1] + order[cut.bin_count] - 1) / 2
+  var goes_left = [false; 256]
+  goes_left[..last_left + 1].fill(true)
+  goes_left[missing_bin] = cut.missing_goes_left
+  Choice { gain: cut.gain, test: :at_most(limits[last_left]), goes_left }
+}
+
+// A category that the test doesn't name goes right. So the sides are swapped if need be, to have
+// such a category join the rare ones, or the majority if this node has no rare ones.
+fn by_names(cut: Cut, order: [Int], names: [Text]) -> Choice {
+  rare_bin = names.size
+  is_swapped = if order.find(rare_bin) is some(at) {
+    at < cut.bin_count
+  } else {
+    cut.is_left_larger()
+  }
+
+  named = if is_swapped { order[cut.bin_count..] } else { order[..cut.bin_count] }
+
+  var goes_left = [false; 256]
+  for bin in named { goes_left[bin] = true }
+  goes_left[missing_bin] = cut.missing_goes_left != is_swapped
+  Choice { gain: cut.gain, test: :one_of(Set.of(named.map(bin => names[bin]))), goes_left }
+}
