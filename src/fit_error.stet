@@ -10,6 +10,7 @@ pub type FitError =
   | bad_target(source: Source, row: Size)
   | too_few_rows(needed: Size, found: Size)
   | bad_slopes(row: Size, prediction: F64)
+  | no_curvature
   | no_minimum
   | overflow
 
@@ -30,6 +31,7 @@ FitError is Shown {
       :too_few_rows(needed, found) => "min_leaf_rows is {needed}, but training has only {found}"
       :bad_slopes(row, prediction) => "training row {row}: the loss's slopes at {prediction} "
         + "aren't finite, or its curvature is negative"
+      :no_curvature => "the loss has no curvature at any row, so nothing says how far to step"
       :no_minimum => "the loss keeps falling however far the prediction moves"
       :overflow => "a sum or a step is too large for a float, so scale the targets or raise l2"
     }

@@ -3,6 +3,8 @@
 // The first and second derivatives of a loss, with respect to the prediction.
 pub data Slopes { slope: F64, curvature: F64 }
 
+pub type Positive = F64 where it > 0.0
+
 pub trait Loss {
   // What a prediction costs. The held-out rows' mean of this picks the best round.
   pure value(self, target: F64, prediction: F64) -> F64
@@ -16,7 +18,7 @@ pub trait Loss {
 
   // The furthest that one tree may move a prediction, before the learning rate is applied. A loss
   // whose curvature fades away needs one, since a step is the slope divided by the curvature.
-  max_step(self) -> F64 { F64.infinity() }
+  max_step(self) -> Positive { F64.infinity() }
 }
 
 // Half the squared error. The model predicts the mean.
@@ -34,7 +36,7 @@ pub Squared is Loss {
 }
 
 // Like Squared for errors up to `width`, and a straight line beyond that, so outliers pull less.
-pub data Huber { width: F64 where it > 0.0 }
+pub data Huber { width: Positive }
 
 pub Huber is Loss {
   fn value(self, target: F64, prediction: F64) -> F64 {
@@ -65,7 +67,7 @@ pub Logistic is Loss {
 
   fn accepts(self, target: F64) -> Bool { 0.0 <= target <= 1.0 }
 
-  fn max_step(self) -> F64 { max_log_step }
+  fn max_step(self) -> Positive { max_log_step }
 }
 
 // For counts. The model predicts the log of the mean.
@@ -81,7 +83,7 @@ pub Poisson is Loss {
 
   fn accepts(self, target: F64) -> Bool { target >= 0.0 }
 
-  fn max_step(self) -> F64 { max_log_step }
+  fn max_step(self) -> Positive { max_log_step }
 }
 
 // One tree may multiply the odds or the mean by about 20.

@@ -1,0 +1,102 @@
+// Grows one tree after another from the training rows. It's never given the held-out rows.
+
+import parallel
+import ./bins { bin_column }
+import ./fit_error { FitError, Source }
+import ./grow { Entry, Grower }
+import ./loss { Loss, Slopes }
+import ./model { Model, assemble }
+import ./options { Options }
+import ./rows { Column, Example, check_row }
+import ./start { best_constant, checked_slopes }
+import ./totals { Bounds }
+import ./tree { Tree }
+
+// `predictions` has what `start` and the trees so far predict for each training row.
+pub type Booster {
+  columns: List<Column>,
+  grower: Grower,
+  targets: List<F64>,
+  predictions: List<F64>,
+  pub readonly start: F64,
+  pub readonly trees: List<Tree>,
+}
+
+pub fn check_examples(columns: [Column], examples: [Example], source: Source, loss: any Loss)
+    fails FitError {
+  for row, example in examples {
+    check_row(columns, example.cells) catch reason { fail :bad_row(source, row, reason) }
+    if not example.target.is_finite() or not loss.accepts(example.target) {
+      fail :bad_target(source, row)
+    }
+  }
+}
+
+pub fn Booster.new(
+  columns: [Column],
+  training: [Example],
+  loss: any Loss,
+  options: Options,
+) -> Booster fails FitError {
+  // Even a tree with no splits has a leaf to fill.
+  if training.size < options.min_leaf_rows {
+    fail :too_few_rows(options.min_leaf_rows, training.size)
+  }
+
+  check_examples(columns, training, :training, loss)
+
+  targets = training.map(example => example.target)
+  start = best_constant(loss, targets)
+  binned = parallel.filled_by(
+    columns.size,
+    at => bin_column(training, at, columns[at].kind, options.max_bins),
+  )
+  Booster {
+    columns,
+    grower: Grower { columns: binned, options },
+    targets,
+    predictions: List.filled(training.size, start),
+    start,
+    trees: [],
+  }
+}
+
+pub fn Booster.add_tree(edit self, loss: any Loss) fails FitError {
+  var entries = parallel.filled_by(@targets.size, row => {
+    Entry { row, slopes: checked_slopes(loss, row, @targets[row], @predictions[row]) }
+  })
+
+  reach = loss.max_step() * @grower.options.learning_rate
+  if not reach.is_finite() and is_straight(entries) { fail :no_curvature }
+
+  tree = @grower.grow(edit entries, Bounds { low: -reach, high: reach })
+  _ = add_leaves(tree, entries, edit @predictions)
+  @trees.push(tree)
+}
+
+// Whether the slopes say which way to move, but not how far. The steps would then depend only on
+// l2 and the number of rows, and make a poor model with no sign of trouble.
+fn is_straight(entries: [Entry]) -> Bool {
+  entries.all(entry => entry.slopes.curvature == 0.0)
+    and entries.any(entry => entry.slopes.slope != 0.0)
+}
+
+// Adds each leaf's value to its rows, which lead `entries` in leaf order. Returns how many there
+// were.
+fn add_leaves(tree: Tree, entries: [Entry], edit predictions: [F64]) -> Size {
+  match tree {
+    :leaf(leaf) => {
+      for entry in entries[..leaf.row_count] { predictions[entry.row] += leaf.value }
+      leaf.row_count
+    }
+    :split(split) => {
+      left_count = add_leaves(split.left, entries, edit predictions)
+      left_count + add_leaves(split.right, entries[left_count..], edit predictions)
+    }
+  }
+}
+
+// Returns the model that has only the first `tree_count` trees.
+pub fn Booster.model(self, tree_count: Size) -> Model {
+  assemble(@columns, @start, @trees[..tree_count])
+}

@@ -1,0 +1,81 @@
+import boost {
+  Cell, Column, Example, Logistic, Loss, Options, Poisson, Slopes, Squared, fit_rounds,
+}
+
+const one_column: List<Column> = [Column { name: "x" }]
+const exact = Options { learning_rate: 1.0, l2: 0.0, min_leaf_rows: 1 }
+
+// The rows have x = 0, 1, 2 and so on.
+fn series(targets: [F64]) -> List<Example> {
+  List.filled_by(targets.size, x => Example { cells: [:number(F64(x))], target: targets[x] })
+}
+
+test "each tree corrects a part of the error that's left" {
+  (rounds, expected) = each((0, 8.0), (1, 12.0), (2, 14.0), (3, 15.0))
+  options = Options { ..exact, learning_rate: 0.5 }
+  model = fit_rounds(one_column, series([0.0, 16.0]), Squared {}, rounds, options)
+  expect model.trees.size == rounds and model.predict([:number(1.0)]) == expected
+}
+
+test "a logistic model learns each group's rate" {
+  rows = series([0.0, 0.0, 0.0, 1.0]) + series([0.0, 1.0, 1.0, 1.0]) + series([1.0]) + series([0.0])
+  model = fit_rounds(one_column, rows, Logistic {}, 20, exact)
+  expect (boost.probability(model.predict([:number(0.0)])) - 0.25).abs() < 1e-9
+  expect (boost.probability(model.predict([:number(1.0)])) - 0.5).abs() < 1e-9
+  expect boost.probability(model.predict([:number(3.0)])) > 0.999
+}
+
+test "one huge count doesn't make a Poisson model overflow" {
+  rows = series(List.filled_by(1000, x => if x == 999 { 1e6 } else { 0.0 }))
+  model = fit_rounds(one_column, rows, Poisson {}, 12, Options { ..exact, max_depth: 8 })
+  expect model.trees.size == 12 and model.predict([:number(999.0)]).exp() < 1e7
+}
+
+test "with nothing to learn from, the model predicts the mean and no column has a share" {
+  (columns, cells) = each((one_column, List<Cell>.filled(1, :missing)), ([], []))
+  rows = [1.0, 3.0].map(target => Example { cells, target })
+  model = fit_rounds(columns, rows, Squared {}, 2, exact)
+  expect (model.predict(cells) - 2.0).abs() < 1e-15
+  expect model.shares == List.filled(columns.size, 0.0)
+}
+
+test "there have to be enough rows for one leaf" {
+  expect fit_rounds(one_column, [], Squared {}, 1, exact) fails :too_few_rows(1, 0)
+  expect fit_rounds(one_column, series([0.0; 19]), Squared {}, 1) fails :too_few_rows(20, 19)
+  expect fit_rounds(one_column, series([0.0; 20]), Squared {}, 1) succeeds
+}
+
+test "a bad row is named" {
+  var rows = series([0.0, 1.0])
+  rows[1].cells[0] = :category("one")
+  expect fit_rounds(one_column, rows, Squared {}, 1, exact) fails :bad_row(
+    :training,
+    1,
+    :wrong_kind("x"),
+  )
+}
+
+test "a target has to be finite, and to suit the loss" {
+  expect fit_rounds(one_column, series([0.0, F64.nan()]), Squared {}, 1, exact) fails :bad_target(
+    :training,
+    1,
+  )
+  expect fit_rounds(one_column, series([-1.0, 1.0]), Logistic {}, 1, exact) fails :bad_target(
+    :training,
+    0,
+  )
+}
+
+data Absolute {}
+
+Absolute is Loss {
+  fn value(self, target: F64, prediction: F64) -> F64 { (prediction - target).abs() }
+
+  fn slopes(self, target: F64, prediction: F64) -> Slopes {
+    Slopes { slope: (prediction - target).sign(), curvature: 0.0 }
+  }
+}
+
+test "a loss with no curvature at all is refused" {
+  expect fit_rounds(one_column, series([1.0, 2.0, 9.0]), Absolute {}, 1, exact) fails :no_curvature
+}
