@@ -1,0 +1,30 @@
+// Makes small, noisy tables with many ties, gaps and rare categories.
+
+import boost { Cell, Column, Example }
+import random
+
+pub const columns: List<Column> = [
+  Column { name: "coarse" },
+  Column { name: "fine" },
+  Column { name: "wavy" },
+  Column { name: "group", kind: :categories },
+]
+
+const group_effects = [0.0, 3.0, -2.0, 1.0, 5.0]
+
+pub fn random_examples(edit rng: random.Rng, count: Size) -> List<Example> {
+  List.filled_by(count, _ => {
+    (coarse, fine, wavy) = (F64(rng.below(5)), 4.0 * rng.float(), 6.0 * rng.float())
+    group = min(rng.below(5), rng.below(5))
+    var cells: List<Cell> = [:number(coarse), :number(fine), :number(wavy), :category("g{group}")]
+    var target = coarse - fine + 2.0 * (wavy + coarse * fine).sin() + group_effects[group]
+    for at, edit cell in cells {
+      if rng.chance(0.15) {
+        cell = :missing
+        target += F64(at) - 1.5
+      }
+    }
+
+    Example { cells, target: target + rng.normal() }
+  })
+}
