@@ -2,12 +2,13 @@
 
 pub module
 
-import ./src/booster { Booster }
+import ./src/booster { Booster, check_examples }
 import ./src/fit_error
 import ./src/loss as losses
 import ./src/model
 import ./src/options as settings
 import ./src/rows
+import ./src/stopping as early_stopping { Scores, apply_tree, is_first_lowest, mean_loss }
 import ./src/tree
 import ./src/bins
 
@@ -39,7 +40,41 @@ pub type Options = settings.Options
 pub type FitError = fit_error.FitError
 pub type Source = fit_error.Source
 
-// Grows exactly `rounds` trees.
+pub type Stopping = early_stopping.Stopping
+
+// `held_out_losses` has the mean loss before any tree, and then after each round that was tried.
+pub data Fitted { model: Model, held_out_losses: List<F64> }
+
+// Grows trees on the training rows until the held-out rows stop improving, and keeps those up to
+// the best round.
+pub fn fit(
+  columns: [Column],
+  training: [Example],
+  held_out: [Example],
+  loss: any Loss,
+  options: Options = Options {},
+  stopping: Stopping = Stopping {},
+) -> Fitted fails FitError {
+  claim if succeeds {
+    is_first_lowest(result.held_out_losses, result.model.trees.size)
+  }
+
+  if held_out.is_empty() { fail :no_held_out_rows }
+  check_examples(columns, held_out, :held_out, loss)
+
+  var booster = Booster.new(columns, training, loss, options)
+  var predictions = List.filled(held_out.size, booster.start)
+  var scores = Scores.new(mean_loss(loss, held_out, predictions))
+  while not scores.should_stop(stopping) {
+    booster.add_tree(loss)
+    apply_tree(booster.trees[booster.trees.size - 1], held_out, edit predictions)
+    scores.add(mean_loss(loss, held_out, predictions))
+  }
+
+  Fitted { model: booster.model(scores.best_round), held_out_losses: scores.losses }
+}
+
+// Grows exactly `rounds` trees, as when refitting on all the rows once `fit` has found how many.
 pub fn fit_rounds(
   columns: [Column],
   training: [Example],

@@ -9,7 +9,9 @@ pub type FitError =
   | bad_row(source: Source, row: Size, reason: RowError)
   | bad_target(source: Source, row: Size)
   | too_few_rows(needed: Size, found: Size)
+  | no_held_out_rows
   | bad_slopes(row: Size, prediction: F64)
+  | bad_loss_value(row: Size, prediction: F64)
   | no_curvature
   | no_minimum
   | overflow
@@ -29,8 +31,11 @@ FitError is Shown {
       :bad_row(source, row, reason) => "{source} row {row}: {reason}"
       :bad_target(source, row) => "{source} row {row}: the loss can't take its target"
       :too_few_rows(needed, found) => "min_leaf_rows is {needed}, but training has only {found}"
+      :no_held_out_rows => "there are no held-out rows to pick the best round by"
       :bad_slopes(row, prediction) => "training row {row}: the loss's slopes at {prediction} "
         + "aren't finite, or its curvature is negative"
+      :bad_loss_value(row, prediction) =>
+        "held-out row {row}: the loss at {prediction} isn't finite"
       :no_curvature => "the loss has no curvature at any row, so nothing says how far to step"
       :no_minimum => "the loss keeps falling however far the prediction moves"
       :overflow => "a sum or a step is too large for a float, so scale the targets or raise l2"

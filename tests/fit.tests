@@ -1,0 +1,81 @@
+import boost { Column, Example, Model, Options, Poisson, Squared, Stopping, fit, fit_rounds }
+import random
+import ./tables { columns, random_examples }
+
+// These overfit a small table within a few rounds.
+const eager = Options { learning_rate: 0.5, max_depth: 3, min_leaf_rows: 2 }
+
+fn mean_squared_loss(model: Model, examples: [Example]) -> F64 {
+  var total = 0.0
+  for example in examples {
+    total += 0.5 * (model.predict(example.cells) - example.target).powi(2)
+  }
+
+  total / F64(examples.size)
+}
+
+test "the model is the one from the best round, as grown with no held-out rows" (seed: u32) {
+  var rng = random.new(seed)
+  training = random_examples(edit rng, 40)
+  held_out = random_examples(edit rng, 1 + rng.below(30))
+  stopping = Stopping { max_rounds: rng.below(10), patience: 1 + rng.below(4) }
+  fitted = fit(columns, training, held_out, Squared {}, eager, stopping)
+
+  var best = 0
+  for round, reported in fitted.held_out_losses {
+    model = fit_rounds(columns, training, Squared {}, round, eager)
+    expect (reported - mean_squared_loss(model, held_out)).abs() < 1e-12
+    if reported < fitted.held_out_losses[best] { best = round }
+    is_time_to_stop = round == stopping.max_rounds or round - best == stopping.patience
+    expect is_time_to_stop == (round == fitted.held_out_losses.size - 1)
+  }
+
+  expect fitted.model == fit_rounds(columns, training, Squared {}, best, eager)
+}
+
+const one_column: List<Column> = [Column { name: "x" }]
+const halves = Options { learning_rate: 0.5, l2: 0.0, min_leaf_rows: 1 }
+
+fn at(x: F64, target: F64) -> Example { Example { cells: [:number(x)], target } }
+
+// At x = 1, round after round predicts 8, 12, 14, 15, 15.5 and so on.
+fn fit_two_rows(held_out: [Example]) -> boost.Fitted {
+  fit(one_column, [at(0.0, 0.0), at(1.0, 16.0)], held_out, Squared {}, halves, Stopping {
+    patience: 2,
+  })
+}
+
+test "the earlier of two equal rounds is kept" {
+  fitted = fit_two_rows([at(1.0, 13.0)])
+  expect fitted.held_out_losses == [12.5, 0.5, 0.5, 2.0] and fitted.model.trees.size == 1
+}
+
+test "if no tree helps, none is kept and no column has a share" {
+  model = fit_two_rows([at(1.0, 0.0)]).model
+  expect model.trees.is_empty() and model.shares == [0.0] and model.start == 8.0
+}
+
+test "held-out values don't move a threshold" {
+  model = fit_two_rows([at(0.6, 14.0), at(0.7, 14.0), at(99.0, 14.0)]).model
+  expect model.trees.size == 2
+  expect model.trees.all(tree => tree is :split(split) and split.test == :at_most(0.5))
+}
+
+test "held-out rows are required, and are checked like training rows" {
+  expect fit_two_rows([]) fails :no_held_out_rows
+  expect fit_two_rows([at(0.0, 0.0), at(F64.nan(), 0.0)]) fails :bad_row(
+    :held_out,
+    1,
+    :not_finite("x"),
+  )
+  expect fit_two_rows([at(0.0, F64.infinity())]) fails :bad_target(:held_out, 0)
+  expect fit(one_column, [at(0.0, 1.0)], [at(0.0, -1.0)], Poisson {}, halves) fails :bad_target(
+    :held_out,
+    0,
+  )
+}
+
+test "a held-out loss that isn't finite is an error" {
+  expect fit_two_rows([at(0.0, 0.0), at(0.0, 1e200)]) fails :bad_loss_value(1, _)
+  expect fit_two_rows(List.filled(8, at(0.0, 1e154))) fails :overflow
+}
