@@ -23,7 +23,8 @@ pub fn bin_column(
   max_bins: BinCount,
 ) -> BinnedColumn {
   match kind {
-    :numbers => bin_numbers(examples.map(example => number_in(example.cells[column])), max_bins)
+    :numbers | :increasing | :decreasing =>
+      bin_numbers(examples.map(example => number_in(example.cells[column])), max_bins)
     :categories => bin_names(examples.map(example => name_in(example.cells[column])), max_bins)
   }
 }

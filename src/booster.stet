@@ -14,7 +14,6 @@ import ./tree { Tree }
 
 // `predictions` has what `start` and the trees so far predict for each training row.
 pub type Booster {
-  columns: List<Column>,
   grower: Grower,
   targets: List<F64>,
   predictions: List<F64>,
@@ -52,8 +51,7 @@ pub fn Booster.new(
     at => bin_column(training, at, columns[at].kind, options.max_bins),
   )
   Booster {
-    columns,
-    grower: Grower { columns: binned, options },
+    grower: Grower { columns, binned, options },
     targets,
     predictions: List.filled(training.size, start),
     start,
@@ -98,5 +96,5 @@ fn add_leaves(tree: Tree, entries: [Entry], edit predictions: [F64]) -> Size {
 
 // Returns the model that has only the first `tree_count` trees.
 pub fn Booster.model(self, tree_count: Size) -> Model {
-  assemble(@columns, @start, @trees[..tree_count])
+  assemble(@grower.columns, @start, @trees[..tree_count])
 }

@@ -5,6 +5,7 @@ import ./bins { BinnedColumn, missing_bin }
 import ./fit_error { FitError }
 import ./loss { Slopes }
 import ./options { Options }
+import ./rows { Column, Kind }
 import ./splits { Choice, Histogram, best_choice }
 import ./totals { Bounds, Totals }
 import ./tree { Leaf, Split, Tree }
@@ -12,7 +13,7 @@ import ./tree { Leaf, Split, Tree }
 // A training row's number, and its slopes in this round.
 pub data Entry { row: Size, slopes: Slopes }
 
-pub data Grower { columns: List<BinnedColumn>, options: Options }
+pub data Grower { columns: List<Column>, binned: List<BinnedColumn>, options: Options }
 
 // Leaves the entries grouped by leaf, from left to right.
 pub fn Grower.grow(self, edit entries: [Entry], bounds: Bounds) -> Tree fails FitError {
@@ -32,21 +33,38 @@ fn Grower.grow_node(
 
   if levels_left == 0 { return @leaf(entries, bounds) }
   (column, choice) = @best_split(histograms, bounds) else return @leaf(entries, bounds)
-  middle = partition(edit entries, @columns[column].bins, choice.goes_left)
+  middle = partition(edit entries, @binned[column].bins, choice.goes_left)
   (left_histograms, right_histograms) = if levels_left == 1 {
     (List<Histogram>(), List<Histogram>())
   } else {
     @divide(histograms, entries[..middle], entries[middle..])
   }
 
+  (left_bounds, right_bounds) = side_bounds(@columns[column].kind, choice, bounds)
   :split(Split {
     column,
     test: choice.test,
     missing_goes_left: choice.goes_left[missing_bin],
     gain: choice.gain,
-    left: @grow_node(edit entries[..middle], left_histograms, bounds, levels_left - 1),
-    right: @grow_node(edit entries[middle..], right_histograms, bounds, levels_left - 1),
+    left: @grow_node(edit entries[..middle], left_histograms, left_bounds, levels_left - 1),
+    right: @grow_node(edit entries[middle..], right_histograms, right_bounds, levels_left - 1),
   })
+}
+
+// Putting the two sides' own values in order isn't enough on a one-way column, since later splits
+// could make them overlap. So all the leaves of each side are kept to their side of the pivot.
+fn side_bounds(kind: Kind, choice: Choice, bounds: Bounds) -> (Bounds, Bounds) {
+  if choice.test is not :at_most(_) { return (bounds, bounds) }
+
+  // Halving the smallest floats can round the pivot out of bounds.
+  pivot = choice.pivot.clamp(bounds.low, bounds.high)
+  (below, above) =
+    (Bounds { low: bounds.low, high: pivot }, Bounds { low: pivot, high: bounds.high })
+  match kind {
+    :increasing => (below, above)
+    :decreasing => (above, below)
+    :numbers | :categories => (bounds, bounds)
+  }
 }
 
 fn Grower.leaf(self, entries: [Entry], bounds: Bounds) -> Tree fails FitError {
@@ -59,7 +77,7 @@ fn Grower.leaf(self, entries: [Entry], bounds: Bounds) -> Tree fails FitError {
 fn Grower.best_split(self, histograms: [Histogram], bounds: Bounds) -> (Size, Choice)?
     fails FitError {
   choices = parallel.filled_by(@columns.size, column => {
-    best_choice(histograms[column], @columns[column].scale, bounds, @options)
+    best_choice(histograms[column], @columns[column].kind, @binned[column].scale, bounds, @options)
   })
 
   column = try choices.find_max_by(choice => choice?.gain else 0.0)
@@ -83,7 +101,7 @@ fn Grower.divide(
 }
 
 fn Grower.histograms_of(self, entries: [Entry]) -> List<Histogram> {
-  parallel.map(@columns, column => histogram_of(entries, column.bins))
+  parallel.map(@binned, column => histogram_of(entries, column.bins))
 }
 
 fn histogram_of(entries: [Entry], bins: [u8]) -> Histogram {

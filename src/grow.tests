@@ -1,9 +1,10 @@
 const anywhere = Bounds { low: -F64.infinity(), high: F64.infinity() }
 
 // Four rows, which have each combination of two columns' two values.
-fn grower(max_depth: Int, min_leaf_rows: Int) -> Grower {
+fn grower(max_depth: Int, min_leaf_rows: Int, kind: Kind = :numbers) -> Grower {
   Grower {
-    columns: [
+    columns: [Column { name: "a" }, Column { name: "b", kind }],
+    binned: [
       BinnedColumn { scale: :limits([0.5]), bins: [0, 1, 0, 1] },
       BinnedColumn { scale: :limits([0.5]), bins: [1, 1, 0, 0] },
     ],
@@ -48,4 +49,10 @@ test "leaves stay within the bounds" {
   var entries = entries_for([10.0, 12.0, -9.0, -7.0])
   tree = grower(6, 1).grow(edit entries, Bounds { low: -1.0, high: 3.0 })
   expect sketch(tree) == "(column 1: -1x2 3x2)"
+}
+
+test "later splits can't undo the order of a one-way column's sides" {
+  var entries = entries_for([8.0, 10.0, 9.0, -7.0])
+  tree = grower(2, 1, :increasing).grow(edit entries, anywhere)
+  expect sketch(tree) == "(column 1: (column 0: 5x1 -7x1) (column 0: 8x1 10x1))"
 }

@@ -40,3 +40,9 @@ test "a saved model that splits on a column that it doesn't have is refused" {
   damaged = json.encode_deep(sample()).replace(`"column":1`, `"column":2`)
   expect json.decode<Model>(damaged) fails json.Error { .. }
 }
+
+test "a saved model that goes against a one-way column is refused" {
+  saved = json.encode_deep(sample())
+  expect json.decode<Model>(saved.replace(`"numbers"`, `"increasing"`)) succeeds
+  expect json.decode<Model>(saved.replace(`"numbers"`, `"decreasing"`)) fails json.Error { .. }
+}

@@ -1,6 +1,8 @@
 // The table that a caller gives: its columns, its cells, and the check that a row fits them.
 
-pub type Kind = numbers | categories
+// `increasing` and `decreasing` columns hold numbers, and say which way a prediction may move as
+// their number rises.
+pub type Kind = numbers | increasing | decreasing | categories
 
 pub data Column { name: Text, kind: Kind = :numbers }
 

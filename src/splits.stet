@@ -3,24 +3,38 @@
 import ./bins { Scale, missing_bin }
 import ./fit_error { FitError }
 import ./options { Options }
+import ./rows { Kind }
 import ./totals { Bounds, Totals }
 import ./tree { Test }
 
 // The totals of a node's rows in each bin of one column.
 pub type Histogram = [Totals; 256]
 
-// `goes_left` says of each bin what `test` says of the values in it.
-pub data Choice { gain: F64, test: Test, goes_left: [Bool; 256] }
+// `goes_left` says of each bin what `test` says of the values in it. `pivot` is halfway
+// between the two sides' best steps.
+pub data Choice { gain: F64, pivot: F64, test: Test, goes_left: [Bool; 256] }
 
 // A way to divide a list of bins: the first `bin_count` go left.
-data Cut { gain: F64, bin_count: Size, missing_goes_left: Bool, left: Totals, right: Totals }
+data Cut {
+  gain: F64,
+  pivot: F64,
+  bin_count: Size,
+  missing_goes_left: Bool,
+  left: Totals,
+  right: Totals,
+}
 
 // A gain is the difference of two savings, so one that's this small a part of them is rounding.
 const rounding_noise = 1e-12
 
 // Returns none if no split gains anything and leaves enough rows on both sides.
-pub fn best_choice(histogram: Histogram, scale: Scale, bounds: Bounds, options: Options) -> Choice?
-    fails FitError {
+pub fn best_choice(
+  histogram: Histogram,
+  kind: Kind,
+  scale: Scale,
+  bounds: Bounds,
+  options: Options,
+) -> Choice? fails FitError {
   var order = List<Int>()
   for bin in 0..missing_bin {
     if histogram[bin].row_count > 0 { order.push(bin) }
@@ -31,7 +45,7 @@ pub fn best_choice(histogram: Histogram, scale: Scale, bounds: Bounds, options: 
     order.sort_by(bin => -histogram[bin].unbounded_step(options))
   }
 
-  cut = try best_cut(histogram, order, bounds, options)
+  cut = try best_cut(histogram, kind, order, bounds, options)
   if cut.bin_count == order.size { return by_presence(cut) }
   match scale {
     :limits(limits) => by_limit(cut, order, limits)
@@ -40,8 +54,13 @@ pub fn best_choice(histogram: Histogram, scale: Scale, bounds: Bounds, options: 
 }
 
 // Tries each place in `order`, with the missing values on each side. The first wins a tie.
-fn best_cut(histogram: Histogram, order: [Int], bounds: Bounds, options: Options) -> Cut?
-    fails FitError {
+fn best_cut(
+  histogram: Histogram,
+  kind: Kind,
+  order: [Int],
+  bounds: Bounds,
+  options: Options,
+) -> Cut? fails FitError {
   missing = histogram[missing_bin]
   var all = missing
   for bin in order { all = all.plus(histogram[bin]) }
@@ -58,11 +77,16 @@ fn best_cut(histogram: Histogram, order: [Int], bounds: Bounds, options: Options
 
       left_step = left.best_step(bounds, options)
       right_step = right.best_step(bounds, options)
+
+      // The last place only parts the numbers from the missing values, which may go either way.
+      if at + 1 < order.size and goes_against(kind, left_step, right_step) { continue }
+
       saving = left.saving(left_step, options) + right.saving(right_step, options)
       gain = saving - unsplit_saving
       if not gain.is_finite() { fail :overflow }
       if gain > rounding_noise * saving.abs() and gain > (best?.gain else 0.0) {
-        best = Cut { gain, bin_count: at + 1, missing_goes_left, left, right }
+        pivot = left_step / 2.0 + right_step / 2.0
+        best = Cut { gain, pivot, bin_count: at + 1, missing_goes_left, left, right }
       }
     }
   }
@@ -75,12 +99,20 @@ fn best_cut(histogram: Histogram, order: [Int], bounds: Bounds, options: Options
   best
 }
 
+fn goes_against(kind: Kind, left_step: F64, right_step: F64) -> Bool {
+  match kind {
+    :increasing => left_step > right_step
+    :decreasing => left_step < right_step
+    :numbers | :categories => false
+  }
+}
+
 fn Cut.is_left_larger(self) -> Bool { @left.row_count > @right.row_count }
 
 fn by_presence(cut: Cut) -> Choice {
   var goes_left = [true; 256]
   goes_left[missing_bin] = false
-  Choice { gain: cut.gain, test: :present, goes_left }
+  Choice { gain: cut.gain, pivot: cut.pivot, test: :present, goes_left }
 }
 
 fn by_limit(cut: Cut, order: [Int], limits: [F64]) -> Choice {
@@ -89,7 +121,7 @@ fn by_limit(cut: Cut, order: [Int], limits: [F64]) -> Choice {
   var goes_left = [false; 256]
   goes_left[..last_left + 1].fill(true)
   goes_left[missing_bin] = cut.missing_goes_left
-  Choice { gain: cut.gain, test: :at_most(limits[last_left]), goes_left }
+  Choice { gain: cut.gain, pivot: cut.pivot, test: :at_most(limits[last_left]), goes_left }
 }
 
 // A category that the test doesn't name goes right. So the sides are swapped if need be, to have
@@ -107,5 +139,10 @@ fn by_names(cut: Cut, order: [Int], names: [Text]) -> Choice {
   var goes_left = [false; 256]
   for bin in named { goes_left[bin] = true }
   goes_left[missing_bin] = cut.missing_goes_left != is_swapped
-  Choice { gain: cut.gain, test: :one_of(Set.of(named.map(bin => names[bin]))), goes_left }
+  Choice {
+    gain: cut.gain,
+    pivot: cut.pivot,
+    test: :one_of(Set.of(named.map(bin => names[bin]))),
+    goes_left,
+  }
 }

@@ -6,10 +6,21 @@ const five_bins = Scale.limits([10.0, 20.0, 30.0, 40.0])
 const colors = Scale.names(["red", "green", "blue"])
 
 // Each row is a bin and a slope.
-fn choose(rows: [(Int, F64)], scale: Scale, options: Options = exact) -> Choice? {
+fn choose(
+  rows: [(Int, F64)],
+  scale: Scale,
+  options: Options = exact,
+  kind: Kind = :numbers,
+) -> Choice? {
   var histogram = [Totals {}; 256]
   for (bin, slope) in rows { histogram[bin].add_row(Slopes { slope, curvature: 1.0 }) }
-  best_choice(histogram, scale, anywhere, options)
+  best_choice(
+    histogram,
+    if scale is :names(_) { :categories } else { kind },
+    scale,
+    anywhere,
+    options,
+  )
 }
 
 fn missing_goes_left(choice: Choice?) -> Bool? { choice.map(found => found.goes_left[missing_bin]) }
@@ -66,4 +77,16 @@ test "the group that has the rare categories is never the named one" {
 
 test "a gain that overflows is an error, and not a split to pass over" {
   expect choose([(0, -1e200), (1, 1e200)], five_bins) fails :overflow
+}
+
+test "a one-way column takes the best cut that goes its way" {
+  rows = [(0, -3.0), (1, 3.0), (2, -2.0)]
+  expect choose(rows, five_bins, kind: :increasing)?.test == :at_most(20.0)
+  expect choose(rows, five_bins, kind: :decreasing)?.test == :at_most(10.0)
+  expect choose(rows[..2], five_bins, kind: :increasing) is none
+}
+
+test "a one-way column's missing values may be above or below all of its numbers" {
+  rows = [(0, 0.0), (missing_bin, each(-5.0, 5.0))]
+  expect choose(rows, five_bins, kind: each(:increasing, :decreasing))?.test == :present
 }

@@ -1,6 +1,6 @@
 // One decision tree, and the way that a row goes through it.
 
-import ./rows { Cell, Column }
+import ./rows { Cell, Column, Kind }
 
 pub type Tree = leaf(Leaf) | split(Split)
 
@@ -49,23 +49,37 @@ pub fn Tree.add_gains(self, edit totals: [F64]) {
   split.right.add_gains(edit totals)
 }
 
-// Whether each leaf is finite, and each split is on one of the columns.
-pub spec fn Tree.suits(self, columns: [Column]) -> Bool {
+pub fn Tree.lowest(self) -> F64 {
   match self {
-    :leaf(leaf) => leaf.value.is_finite()
-    :split(split) =>
-      split.column < columns.size and split.left.suits(columns) and split.right.suits(columns)
+    :leaf(leaf) => leaf.value
+    :split(split) => min(split.left.lowest(), split.right.lowest())
   }
 }
 
-// Tests `suits` at run time, for a tree that comes from outside.
-pub fn Tree.passes_check(self, columns: [Column]) -> Bool {
-  claim result == @suits(columns)
+pub fn Tree.highest(self) -> F64 {
+  match self {
+    :leaf(leaf) => leaf.value
+    :split(split) => max(split.left.highest(), split.right.highest())
+  }
+}
 
+// Whether each leaf is finite, each split is on one of the columns, and each threshold on a one-way
+// column has all the leaves of one side at or below all those of the other.
+pub fn Tree.suits(self, columns: [Column]) -> Bool {
   match self {
     :leaf(leaf) => leaf.value.is_finite()
     :split(split) => split.column < columns.size
-      and split.left.passes_check(columns)
-      and split.right.passes_check(columns)
+      and split.goes_the_way_of(columns[split.column].kind)
+      and split.left.suits(columns)
+      and split.right.suits(columns)
+  }
+}
+
+fn Split.goes_the_way_of(self, kind: Kind) -> Bool {
+  if @test is not :at_most(_) { return true }
+  match kind {
+    :increasing => @left.highest() <= @right.lowest()
+    :decreasing => @right.highest() <= @left.lowest()
+    :numbers | :categories => true
   }
 }
