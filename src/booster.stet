@@ -51,7 +51,7 @@ pub fn Booster.new(
     at => bin_column(training, at, columns[at].kind, options.max_bins),
   )
   Booster {
-    grower: Grower { columns, binned, options },
+    grower: Grower.new(columns, binned, training.size, options),
     targets,
     predictions: List.filled(training.size, start),
     start,

@@ -7,48 +7,95 @@ import ./loss { Slopes }
 import ./options { Options }
 import ./rows { Column, Kind }
 import ./splits { Choice, Histogram, best_choice }
+import ./start { parts_in_a_sum }
 import ./totals { Bounds, Totals }
 import ./tree { Leaf, Split, Tree }
 
 // A training row's number, and its slopes in this round.
 pub data Entry { row: Size, slopes: Slopes }
 
-pub data Grower { columns: List<Column>, binned: List<BinnedColumn>, options: Options }
+// Fewer rows than this aren't worth a set of histograms of their own.
+const min_part_size = 4096
+const prefetch_distance = 16
+
+// `bins_by_row` has the same bins as `binned`, a row at a time. Counting reads all of a row's bins,
+// and partitioning reads one column's.
+pub type Grower {
+  pub readonly columns: List<Column>,
+  binned: List<BinnedColumn>,
+  bins_by_row: List<u8>,
+  pub readonly options: Options,
+}
+
+pub fn Grower.new(
+  columns: [Column],
+  take binned: List<BinnedColumn>,
+  row_count: Size,
+  options: Options,
+) -> Grower {
+  var bins_by_row = List<u8>()
+  for row in 0..row_count {
+    for column in binned { bins_by_row.push(column.bins[row]) }
+  }
+
+  Grower { columns, binned, bins_by_row, options }
+}
+
+// A node that has yet to be grown. It has a histogram for each column, unless no levels are left.
+data Bud { histograms: List<Histogram>, bounds: Bounds, levels_left: Size }
 
 // Leaves the entries grouped by leaf, from left to right.
 pub fn Grower.grow(self, edit entries: [Entry], bounds: Bounds) -> Tree fails FitError {
-  @grow_node(edit entries, @histograms_of(entries), bounds, @options.max_depth)
+  var spare = copy entries
+  root = Bud { histograms: @histograms_of(entries), bounds, levels_left: @options.max_depth }
+  @grow_node(root, edit entries, edit spare)
 }
 
-// `histograms` has one for each column, unless there are no levels left.
-fn Grower.grow_node(
-  self,
-  edit entries: [Entry],
-  take histograms: List<Histogram>,
-  bounds: Bounds,
-  levels_left: Size,
-) -> Tree fails FitError {
+// `spare` is scratch space of the same size as `entries`.
+fn Grower.grow_node(self, bud: Bud, edit entries: [Entry], edit spare: [Entry]) -> Tree
+    fails FitError {
   // The search counted each side's rows in a histogram. This checks the rows that really arrived.
   require entries.size >= @options.min_leaf_rows
 
-  if levels_left == 0 { return @leaf(entries, bounds) }
-  (column, choice) = @best_split(histograms, bounds) else return @leaf(entries, bounds)
-  middle = partition(edit entries, @binned[column].bins, choice.goes_left)
-  (left_histograms, right_histograms) = if levels_left == 1 {
+  if bud.levels_left == 0 { return @leaf(entries, bud.bounds) }
+  (column, choice) = @best_split(bud.histograms, bud.bounds) else return @leaf(entries, bud.bounds)
+  middle = partition(edit entries, edit spare, @binned[column].bins, choice.goes_left)
+
+  levels_left = bud.levels_left - 1
+  (left_bounds, right_bounds) = side_bounds(@columns[column].kind, choice, bud.bounds)
+  (left_histograms, right_histograms) = if levels_left == 0 {
     (List<Histogram>(), List<Histogram>())
   } else {
-    @divide(histograms, entries[..middle], entries[middle..])
+    @divide(bud.histograms, entries[..middle], entries[middle..])
   }
 
-  (left_bounds, right_bounds) = side_bounds(@columns[column].kind, choice, bounds)
-  :split(Split {
-    column,
-    test: choice.test,
-    missing_goes_left: choice.goes_left[missing_bin],
-    gain: choice.gain,
-    left: @grow_node(edit entries[..middle], left_histograms, left_bounds, levels_left - 1),
-    right: @grow_node(edit entries[middle..], right_histograms, right_bounds, levels_left - 1),
-  })
+  (left, right) = @grow_both(
+    Bud { histograms: left_histograms, bounds: left_bounds, levels_left },
+    edit entries[..middle],
+    edit spare[..middle],
+    Bud { histograms: right_histograms, bounds: right_bounds, levels_left },
+    edit entries[middle..],
+    edit spare[middle..],
+  )
+
+  missing_goes_left = choice.goes_left[missing_bin]
+  :split(Split { column, test: choice.test, missing_goes_left, gain: choice.gain, left, right })
+}
+
+// The halves are parameters, since two closures can't both capture `entries`.
+fn Grower.grow_both(
+  self,
+  left: Bud,
+  edit left_entries: [Entry],
+  edit left_spare: [Entry],
+  right: Bud,
+  edit right_entries: [Entry],
+  edit right_spare: [Entry],
+) -> (Tree, Tree) fails FitError {
+  parallel.both_complete(
+    () => @grow_node(left, edit left_entries, edit left_spare),
+    () => @grow_node(right, edit right_entries, edit right_spare),
+  )
 }
 
 // Putting the two sides' own values in order isn't enough on a one-way column, since later splits
@@ -87,43 +134,72 @@ fn Grower.best_split(self, histograms: [Histogram], bounds: Bounds) -> (Size, Ch
 // Returns the two sides' histograms. Only the smaller side is counted, and the other is the rest.
 fn Grower.divide(
   self,
-  take whole: List<Histogram>,
+  whole: [Histogram],
   left: [Entry],
   right: [Entry],
 ) -> (List<Histogram>, List<Histogram>) {
   is_left_smaller = left.size < right.size
   smaller = @histograms_of(if is_left_smaller { left } else { right })
-  for column, edit histogram in whole {
-    for bin, edit totals in histogram { totals = totals.minus(smaller[column][bin]) }
+  larger = List.filled_by(whole.size, column => without(whole[column], smaller[column]))
+  if is_left_smaller { (smaller, larger) } else { (larger, smaller) }
+}
+
+fn without(whole: Histogram, part: Histogram) -> Histogram {
+  var rest = [Totals {}; 256]
+  for bin, edit totals in rest { totals = whole[bin].minus(part[bin]) }
+  rest
+}
+
+// The number of parts depends only on the rows, so the sums are the same on any number of cores.
+fn Grower.histograms_of(self, entries: [Entry]) -> List<Histogram> {
+  part_size = max(entries.size.ceil_div(parts_in_a_sum), min_part_size)
+  var parts = parallel.map(entries.chunks(part_size).list(), part => {
+    count_bins(part, @bins_by_row, @binned.size)
+  })
+
+  var histograms = parts.remove(0)
+  histograms.parallel_each((column, edit histogram) => {
+    for part in parts {
+      for bin, edit totals in histogram { totals = totals.plus(part[column][bin]) }
+    }
+  })
+
+  histograms
+}
+
+fn count_bins(entries: [Entry], bins_by_row: [u8], width: Size) -> List<Histogram> {
+  var histograms = List.filled(width, [Totals {}; 256])
+  for at, entry in entries {
+    if entries.get(at + prefetch_distance) is some(later) {
+      bins_by_row.prefetch(later.row * width)
+    }
+
+    slopes = entry.slopes
+    bins = bins_by_row[entry.row * width..][..width]
+    for column, edit histogram in histograms { histogram[bins[column]].add_row(slopes) }
   }
 
-  if is_left_smaller { (smaller, whole) } else { (whole, smaller) }
-}
-
-fn Grower.histograms_of(self, entries: [Entry]) -> List<Histogram> {
-  parallel.map(@binned, column => histogram_of(entries, column.bins))
-}
-
-fn histogram_of(entries: [Entry], bins: [u8]) -> Histogram {
-  var histogram = [Totals {}; 256]
-  for entry in entries { histogram[bins[entry.row]].add_row(entry.slopes) }
-  histogram
+  histograms
 }
 
 // Moves the entries that go left to the front, and returns how many there are. Each side stays in
 // the order of its rows, so that reading their bins only moves forward through memory.
-fn partition(edit entries: [Entry], bins: [u8], goes_left: [Bool; 256]) -> Size {
-  var right = List<Entry>(), left_count = 0
+fn partition(
+  edit entries: [Entry],
+  edit spare: [Entry],
+  bins: [u8],
+  goes_left: [Bool; 256],
+) -> Size {
+  var left_count = 0
+
+  // Writing each entry to both sides saves a branch that can't be predicted.
   for at in 0..entries.size {
     entry = entries[at]
-    if goes_left[bins[entry.row]] {
-      entries[left_count] = entry
-      left_count += 1
-    } else {
-      right.push(entry)
-    }
+    entries[left_count] = entry
+    spare[at - left_count] = entry
+    left_count += Int(goes_left[bins[entry.row]])
   }
 
-  entries[left_count..].copy_from(right)
+  entries[left_count..].copy_from(spare[..entries.size - left_count])
   left_count
 }

@@ -2,14 +2,15 @@ const anywhere = Bounds { low: -F64.infinity(), high: F64.infinity() }
 
 // Four rows, which have each combination of two columns' two values.
 fn grower(max_depth: Int, min_leaf_rows: Int, kind: Kind = :numbers) -> Grower {
-  Grower {
-    columns: [Column { name: "a" }, Column { name: "b", kind }],
-    binned: [
+  Grower.new(
+    [Column { name: "a" }, Column { name: "b", kind }],
+    [
       BinnedColumn { scale: :limits([0.5]), bins: [0, 1, 0, 1] },
       BinnedColumn { scale: :limits([0.5]), bins: [1, 1, 0, 0] },
     ],
-    options: Options { learning_rate: 1.0, l2: 0.0, max_depth, min_leaf_rows },
-  }
+    4,
+    Options { learning_rate: 1.0, l2: 0.0, max_depth, min_leaf_rows },
+  )
 }
 
 fn entries_for(targets: [F64]) -> List<Entry> {

@@ -141,9 +141,9 @@ test "each leaf has enough rows and the right value, and each split is the best"
   }
 }
 
-test "the same holds of deep trees on more values than there are bins" {
+test "the same holds of deep trees on rows that are counted in several parts" {
   var rng = random.new(1)
-  training = random_examples(edit rng, 3000)
+  training = random_examples(edit rng, 10_000)
   options = Options { max_depth: 12, min_leaf_rows: 7, max_bins: 254 }
   audit(boost.fit_rounds(columns, training, Squared {}, 2, options), training, Squared {}, options)
 }

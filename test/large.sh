@@ -1,0 +1,10 @@
+#!/bin/sh
+# Fits a million rows, and checks that the number of cores doesn't change a result.
+set -e
+
+stet build bench/main.stet -o tmp/bench
+tmp/bench 1000000
+
+one_core=$(STET_CORES=1 tmp/bench 50000)
+four_cores=$(STET_CORES=4 tmp/bench 50000)
+test "${one_core##*loss: }" = "${four_cores##*loss: }"
