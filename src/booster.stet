@@ -20,6 +20,8 @@ pub type Booster {
   pub readonly start: F64,
   pub readonly trees: List<Tree>,
 }
+  claim @start.is_finite()
+  claim every tree in @trees { tree.suits(@grower.columns) }
 
 pub fn check_examples(columns: [Column], examples: [Example], source: Source, loss: any Loss)
     fails FitError {

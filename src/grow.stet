@@ -46,9 +46,15 @@ data Bud { histograms: List<Histogram>, bounds: Bounds, levels_left: Size }
 
 // Leaves the entries grouped by leaf, from left to right.
 pub fn Grower.grow(self, edit entries: [Entry], bounds: Bounds) -> Tree fails FitError {
+  claim if succeeds { result.suits(@columns) }
+
   var spare = copy entries
   root = Bud { histograms: @histograms_of(entries), bounds, levels_left: @options.max_depth }
   @grow_node(root, edit entries, edit spare)
+}
+
+spec fn Grower.is_sound(self, tree: Tree, bounds: Bounds) -> Bool {
+  tree.suits(@columns) and bounds.low <= tree.lowest() and tree.highest() <= bounds.high
 }
 
 // `spare` is scratch space of the same size as `entries`.
@@ -56,6 +62,9 @@ fn Grower.grow_node(self, bud: Bud, edit entries: [Entry], edit spare: [Entry]) 
     fails FitError {
   // The search counted each side's rows in a histogram. This checks the rows that really arrived.
   require entries.size >= @options.min_leaf_rows
+
+  claim if succeeds { @is_sound(result, bud.bounds) }
+  decreases (bud.levels_left, 0)
 
   if bud.levels_left == 0 { return @leaf(entries, bud.bounds) }
   (column, choice) = @best_split(bud.histograms, bud.bounds) else return @leaf(entries, bud.bounds)
@@ -69,6 +78,7 @@ fn Grower.grow_node(self, bud: Bud, edit entries: [Entry], edit spare: [Entry]) 
     @divide(bud.histograms, entries[..middle], entries[middle..])
   }
 
+  // allow(deep-input): each level lowers `levels_left`, which starts at `max_depth`.
   (left, right) = @grow_both(
     Bud { histograms: left_histograms, bounds: left_bounds, levels_left },
     edit entries[..middle],
@@ -92,6 +102,12 @@ fn Grower.grow_both(
   edit right_entries: [Entry],
   edit right_spare: [Entry],
 ) -> (Tree, Tree) fails FitError {
+  claim if succeeds {
+    @is_sound(result.0, left.bounds) and @is_sound(result.1, right.bounds)
+  }
+
+  decreases (max(left.levels_left, right.levels_left), 1)
+
   parallel.both_complete(
     () => @grow_node(left, edit left_entries, edit left_spare),
     () => @grow_node(right, edit right_entries, edit right_spare),

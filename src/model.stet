@@ -30,7 +30,7 @@ pub Model is StandIn {
   fn from_stand_in(take saved: Saved) -> Model? {
     Saved { columns, start, trees, shares } = take saved
     if not start.is_finite() or shares.size != columns.size { return none }
-    if not trees.all(tree => tree.suits(columns)) { return none }
+    if not trees.all(tree => tree.checked_range(columns) is not none) { return none }
     Model { columns, start, trees, shares }
   }
 }

@@ -10,6 +10,8 @@ pub const parts_in_a_sum = 16
 // Returns the prediction at which the rows' slopes cancel out. It bisects, since Newton's method
 // can run away on a loss whose curvature fades.
 pub fn best_constant(loss: any Loss, targets: [F64]) -> F64 fails FitError {
+  claim if succeeds { result.is_finite() }
+
   slope_at_zero = total_slope(loss, targets, 0.0)
   if slope_at_zero == 0.0 { return 0.0 }
 
@@ -17,18 +19,21 @@ pub fn best_constant(loss: any Loss, targets: [F64]) -> F64 fails FitError {
   downhill = if slope_at_zero < 0.0 { 1.0 } else { -1.0 }
   var near = 0.0, far = 1.0
   while downhill * total_slope(loss, targets, downhill * far) < 0.0 {
+    invariant near.is_finite() and far.is_finite()
+
     (near, far) = (far, 2.0 * far)
     if not far.is_finite() { fail :no_minimum }
   }
 
   // Positive floats are in the order of their bits, so this takes under 64 steps at any scale.
-  while far.bits() - near.bits() > 1 {
+  loop {
+    invariant near.is_finite() and far.is_finite()
+
     middle = F64.from_bits(near.bits() + (far.bits() - near.bits()) / 2)
+    if not (near < middle < far) { return downhill * far }
     is_short = downhill * total_slope(loss, targets, downhill * middle) < 0.0
     if is_short { near = middle } else { far = middle }
   }
-
-  downhill * far
 }
 
 fn total_slope(loss: any Loss, targets: [F64], prediction: F64) -> F64 fails FitError {

@@ -49,23 +49,32 @@ pub fn Tree.add_gains(self, edit totals: [F64]) {
   split.right.add_gains(edit totals)
 }
 
-pub fn Tree.lowest(self) -> F64 {
+// Returns the lowest and highest leaf values, or none if the tree doesn't suit the columns.
+pub fn Tree.checked_range(self, columns: [Column]) -> (F64, F64)? {
+  claim (result is not none) == @suits(columns)
+  claim if result is some((low, high)) { low == @lowest() and high == @highest() }
+
   match self {
-    :leaf(leaf) => leaf.value
-    :split(split) => min(split.left.lowest(), split.right.lowest())
+    :leaf(leaf) => if leaf.value.is_finite() { (leaf.value, leaf.value) } else { none }
+    :split(split) => {
+      column = try columns.get(split.column)
+      (left_low, left_high) = try split.left.checked_range(columns)
+      (right_low, right_high) = try split.right.checked_range(columns)
+      if split.test is :at_most(_) {
+        if column.kind is :increasing and left_high > right_low { return none }
+        if column.kind is :decreasing and right_high > left_low { return none }
+      }
+
+      (min(left_low, right_low), max(left_high, right_high))
+    }
   }
 }
 
-pub fn Tree.highest(self) -> F64 {
-  match self {
-    :leaf(leaf) => leaf.value
-    :split(split) => max(split.left.highest(), split.right.highest())
-  }
-}
+// The rest of this file defines terms for claims.
 
 // Whether each leaf is finite, each split is on one of the columns, and each threshold on a one-way
 // column has all the leaves of one side at or below all those of the other.
-pub fn Tree.suits(self, columns: [Column]) -> Bool {
+pub spec fn Tree.suits(self, columns: [Column]) -> Bool {
   match self {
     :leaf(leaf) => leaf.value.is_finite()
     :split(split) => split.column < columns.size
@@ -75,11 +84,25 @@ pub fn Tree.suits(self, columns: [Column]) -> Bool {
   }
 }
 
-fn Split.goes_the_way_of(self, kind: Kind) -> Bool {
+spec fn Split.goes_the_way_of(self, kind: Kind) -> Bool {
   if @test is not :at_most(_) { return true }
   match kind {
     :increasing => @left.highest() <= @right.lowest()
     :decreasing => @right.highest() <= @left.lowest()
     :numbers | :categories => true
+  }
+}
+
+pub spec fn Tree.lowest(self) -> F64 {
+  match self {
+    :leaf(leaf) => leaf.value
+    :split(split) => min(split.left.lowest(), split.right.lowest())
+  }
+}
+
+pub spec fn Tree.highest(self) -> F64 {
+  match self {
+    :leaf(leaf) => leaf.value
+    :split(split) => max(split.left.highest(), split.right.highest())
   }
 }
