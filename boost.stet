@@ -59,6 +59,8 @@ pub fn fit(
     is_first_lowest(result.held_out_losses, result.model.trees.size)
   }
 
+  claim if succeeds { result.model.columns == columns }
+
   if held_out.is_empty() { fail :no_held_out_rows }
   check_examples(columns, held_out, :held_out, loss)
 
@@ -82,6 +84,8 @@ pub fn fit_rounds(
   rounds: Size,
   options: Options = Options {},
 ) -> Model fails FitError {
+  claim if succeeds { result.columns == columns and result.trees.size == rounds }
+
   var booster = Booster.new(columns, training, loss, options)
   for _ in 0..rounds { booster.add_tree(loss) }
   booster.model(rounds)

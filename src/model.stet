@@ -1,7 +1,7 @@
 // A fitted model, which predicts a starting value plus one leaf of each tree.
 
 import json { Json }
-import ./rows { Cell, Column, RowError, check_row }
+import ./rows { Cell, Column, RowError, check_row, row_fits }
 import ./tree { Tree }
 
 // `shares` has each column's part of the trees' total gain. They add up to 1, or are all 0 if no
@@ -54,8 +54,21 @@ fn shares_of_gain(trees: [Tree], column_count: Size) -> List<F64> {
 
 // Takes a cell for each of the model's columns, in their order.
 pub fn Model.predict(self, cells: [Cell]) -> F64 fails RowError {
+  claim succeeds == row_fits(@columns, cells)
+  claim if succeeds { identical(result, sum_of_leaves(@start, @trees, cells)) }
+
   check_row(@columns, cells)
   var prediction = @start
-  for tree in @trees { prediction += tree.value_for(cells) }
+  for at, tree in @trees {
+    invariant identical(prediction, sum_of_leaves(@start, @trees[..at], cells))
+
+    prediction += tree.value_for(cells)
+  }
+
   prediction
+}
+
+pub spec fn sum_of_leaves(start: F64, trees: [Tree], cells: [Cell]) -> F64 {
+  last = trees.last() else return start
+  sum_of_leaves(start, trees[..trees.size - 1], cells) + last.leaf_value(cells)
 }

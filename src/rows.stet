@@ -26,7 +26,19 @@ RowError is Shown {
   }
 }
 
+pub spec fn row_fits(columns: [Column], cells: [Cell]) -> Bool {
+  cells.size == columns.size and every at, cell in cells {
+    match cell {
+      :number(number) => columns[at].kind is not :categories and number.is_finite()
+      :category(_) => columns[at].kind is :categories
+      :missing => true
+    }
+  }
+}
+
 pub fn check_row(columns: [Column], cells: [Cell]) fails RowError {
+  claim succeeds == row_fits(columns, cells)
+
   if cells.size != columns.size { fail :wrong_size(columns.size, cells.size) }
   for at, column in columns {
     match cells[at] {

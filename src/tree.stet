@@ -31,6 +31,8 @@ pub fn Split.sends_left(self, cell: Cell) -> Bool {
 }
 
 pub fn Tree.value_for(self, cells: [Cell]) -> F64 {
+  claim identical(result, @leaf_value(cells))
+
   match self {
     :leaf(leaf) => leaf.value
     :split(split) => if split.sends_left(cells[split.column]) {
@@ -71,6 +73,17 @@ pub fn Tree.checked_range(self, columns: [Column]) -> (F64, F64)? {
 }
 
 // The rest of this file defines terms for claims.
+
+pub spec fn Tree.leaf_value(self, cells: [Cell]) -> F64 {
+  match self {
+    :leaf(leaf) => leaf.value
+    :split(split) => if split.sends_left(cells.get(split.column) else :missing) {
+      split.left.leaf_value(cells)
+    } else {
+      split.right.leaf_value(cells)
+    }
+  }
+}
 
 // Whether each leaf is finite, each split is on one of the columns, and each threshold on a one-way
 // column has all the leaves of one side at or below all those of the other.

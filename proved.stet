@@ -1,0 +1,97 @@
+// Laws that compare two calls. This file is only here for its proofs.
+
+import ./src/model { Model, sum_of_leaves }
+import ./src/rows { Cell, Column }
+import ./src/tree { Tree }
+
+// Whether two rows are the same, except that the second's number in `column` is at least as high.
+spec fn is_raised(before: [Cell], after: [Cell], column: Int) -> Bool {
+  before.size == after.size
+    and 0 <= column < before.size
+    and before[column] is :number(low)
+    and after[column] is :number(high)
+    and low <= high
+    and every other in 0..before.size { other == column or identical(before[other], after[other]) }
+}
+
+// Raising a column marked as increasing never lowers a prediction, and raising one marked as
+// decreasing never raises it. This holds of every Model, whether it was fitted or loaded.
+pub proof fn predictions_go_one_way(model: Model, before: [Cell], after: [Cell], column: Size) {
+  require column < model.columns.size, is_raised(before, after, column)
+
+  claim if model.predict(before) returns was and model.predict(after) returns now {
+    (if model.columns[column].kind is :increasing { was <= now })
+      and if model.columns[column].kind is :decreasing { now <= was }
+  }
+
+  sums_go_one_way(model.start, model.trees, model.columns, before, after, column)
+}
+
+spec fn goes_one_way(column: Column, was: F64, now: F64) -> Bool {
+  (if column.kind is :increasing { was <= now }) and if column.kind is :decreasing { now <= was }
+}
+
+proof fn sums_go_one_way(
+  start: F64,
+  trees: [Tree],
+  columns: [Column],
+  before: [Cell],
+  after: [Cell],
+  column: Size,
+) {
+  require column < columns.size, is_raised(before, after, column)
+  require start.is_finite(), every tree in trees { tree.suits(columns) }
+
+  claim goes_one_way(
+    columns[column],
+    sum_of_leaves(start, trees, before),
+    sum_of_leaves(start, trees, after),
+  )
+
+  if trees.last() is some(last) {
+    earlier = trees[..trees.size - 1]
+    sums_go_one_way(start, earlier, columns, before, after, column)
+    leaves_go_one_way(last, columns, before, after, column)
+    leaf_is_in_range(last, columns, before)
+    leaf_is_in_range(last, columns, after)
+    (was, now) = (sum_of_leaves(start, earlier, before), sum_of_leaves(start, earlier, after))
+    adding_keeps_order(was, now, last.leaf_value(before), last.leaf_value(after))
+    adding_keeps_order(now, was, last.leaf_value(after), last.leaf_value(before))
+  }
+}
+
+proof fn leaves_go_one_way(
+  tree: Tree,
+  columns: [Column],
+  before: [Cell],
+  after: [Cell],
+  column: Size,
+) {
+  require column < columns.size, is_raised(before, after, column), tree.suits(columns)
+
+  claim goes_one_way(columns[column], tree.leaf_value(before), tree.leaf_value(after))
+
+  if tree is :split(split) {
+    leaves_go_one_way(split.left, columns, before, after, column)
+    leaves_go_one_way(split.right, columns, before, after, column)
+    leaf_is_in_range(split.left, columns, before)
+    leaf_is_in_range(split.right, columns, after)
+  }
+}
+
+proof fn leaf_is_in_range(tree: Tree, columns: [Column], cells: [Cell]) {
+  require tree.suits(columns)
+
+  claim tree.leaf_value(cells).is_finite()
+  claim tree.lowest() <= tree.leaf_value(cells) <= tree.highest()
+}
+
+// Rounding can make two sums equal, but can't swap them.
+proof fn adding_keeps_order(a: F64, b: F64, x: F64, y: F64) {
+  require x.is_finite(), y.is_finite()
+
+  claim if a <= b and x <= y { a + x <= b + y }
+
+  prove if a <= b { a + x <= b + x }
+  prove if x <= y and a <= b { b + x <= b + y }
+}
