@@ -60,6 +60,9 @@ pub fn fit(
   }
 
   claim if succeeds { result.model.columns == columns }
+  claim if succeeds {
+    every tree in result.model.trees { tree.has_leaves_of(options.min_leaf_rows) }
+  }
 
   if held_out.is_empty() { fail :no_held_out_rows }
   check_examples(columns, held_out, :held_out, loss)
@@ -85,6 +88,9 @@ pub fn fit_rounds(
   options: Options = Options {},
 ) -> Model fails FitError {
   claim if succeeds { result.columns == columns and result.trees.size == rounds }
+  claim if succeeds {
+    every tree in result.trees { tree.has_leaves_of(options.min_leaf_rows) }
+  }
 
   var booster = Booster.new(columns, training, loss, options)
   for _ in 0..rounds { booster.add_tree(loss) }

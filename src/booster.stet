@@ -22,6 +22,7 @@ pub type Booster {
 }
   claim @start.is_finite()
   claim every tree in @trees { tree.suits(@grower.columns) }
+  claim every tree in @trees { tree.has_leaves_of(@grower.options.min_leaf_rows) }
 
 pub fn check_examples(columns: [Column], examples: [Example], source: Source, loss: any Loss)
     fails FitError {

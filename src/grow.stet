@@ -46,7 +46,9 @@ data Bud { histograms: List<Histogram>, bounds: Bounds, levels_left: Size }
 
 // Leaves the entries grouped by leaf, from left to right.
 pub fn Grower.grow(self, edit entries: [Entry], bounds: Bounds) -> Tree fails FitError {
-  claim if succeeds { result.suits(@columns) }
+  claim if succeeds {
+    result.suits(@columns) and result.has_leaves_of(@options.min_leaf_rows)
+  }
 
   var spare = copy entries
   root = Bud { histograms: @histograms_of(entries), bounds, levels_left: @options.max_depth }
@@ -54,7 +56,10 @@ pub fn Grower.grow(self, edit entries: [Entry], bounds: Bounds) -> Tree fails Fi
 }
 
 spec fn Grower.is_sound(self, tree: Tree, bounds: Bounds) -> Bool {
-  tree.suits(@columns) and bounds.low <= tree.lowest() and tree.highest() <= bounds.high
+  tree.suits(@columns)
+    and tree.has_leaves_of(@options.min_leaf_rows)
+    and bounds.low <= tree.lowest()
+    and tree.highest() <= bounds.high
 }
 
 // `spare` is scratch space of the same size as `entries`.

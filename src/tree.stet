@@ -119,3 +119,10 @@ pub spec fn Tree.highest(self) -> F64 {
     :split(split) => max(split.left.highest(), split.right.highest())
   }
 }
+
+pub spec fn Tree.has_leaves_of(self, min_rows: Int) -> Bool {
+  match self {
+    :leaf(leaf) => leaf.row_count >= min_rows
+    :split(split) => split.left.has_leaves_of(min_rows) and split.right.has_leaves_of(min_rows)
+  }
+}
