@@ -64,13 +64,22 @@ pub fn fit(
     every tree in result.model.trees { tree.has_leaves_of(options.min_leaf_rows) }
   }
 
+  // The held-out rows have no part in what's kept, but only in how much of it.
+  claim if succeeds {
+    Booster.new(columns, training, loss, options).leads_to(result.model, loss)
+  }
+
   if held_out.is_empty() { fail :no_held_out_rows }
   check_examples(columns, held_out, :held_out, loss)
 
   var booster = Booster.new(columns, training, loss, options)
+  spec first = booster
   var predictions = List.filled(held_out.size, booster.start)
   var scores = Scores.new(mean_loss(loss, held_out, predictions))
   while not scores.should_stop(stopping) {
+    invariant identical(first.after(booster.trees.size, loss), some(booster))
+    invariant first.grows(booster.trees, loss)
+
     booster.add_tree(loss)
     apply_tree(booster.trees[booster.trees.size - 1], held_out, edit predictions)
     scores.add(mean_loss(loss, held_out, predictions))

@@ -1,8 +1,30 @@
 // Laws that compare two calls. This file is only here for its proofs.
 
+import ./boost { Stopping, fit }
+import ./src/loss { Loss }
 import ./src/model { Model, sum_of_leaves }
-import ./src/rows { Cell, Column }
+import ./src/options { Options }
+import ./src/rows { Cell, Column, Example }
 import ./src/tree { Tree }
+
+// With other held-out rows, a fit may keep more or fewer trees, but never different ones.
+pub proof fn held_out_rows_change_no_tree(
+  columns: [Column],
+  training: [Example],
+  held_out: [Example],
+  other_held_out: [Example],
+  loss: any Loss,
+  options: Options,
+  stopping: Stopping,
+) {
+  claim if fit(columns, training, held_out, loss, options, stopping) returns one
+      and fit(columns, training, other_held_out, loss, options, stopping) returns other {
+    identical(one.model.start, other.model.start)
+      and every at in 0..min(one.model.trees.size, other.model.trees.size) {
+        identical(one.model.trees[at], other.model.trees[at])
+      }
+  }
+}
 
 // Whether two rows are the same, except that the second's number in `column` is at least as high.
 spec fn is_raised(before: [Cell], after: [Cell], column: Int) -> Bool {

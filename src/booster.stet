@@ -101,3 +101,28 @@ fn add_leaves(tree: Tree, entries: [Entry], edit predictions: [F64]) -> Size {
 pub fn Booster.model(self, tree_count: Size) -> Model {
   assemble(@grower.columns, @start, @trees[..tree_count])
 }
+
+// The rest of this file defines terms for claims.
+
+// Whether the model's start and each of its trees are those that boosting from `first` gives.
+pub spec fn Booster.leads_to(self, model: Model, loss: any Loss) -> Bool {
+  identical(model.start, @start) and @grows(model.trees, loss)
+}
+
+pub spec fn Booster.grows(self, trees: [Tree], loss: any Loss) -> Bool {
+  every round, tree in trees { identical(some(tree), @tree_of_round(round, loss)) }
+}
+
+pub spec fn Booster.tree_of_round(self, round: Int, loss: any Loss) -> Tree? {
+  (try @after(round + 1, loss)).trees.last()
+}
+
+pub spec fn Booster.after(self, rounds: Int, loss: any Loss) -> Booster? {
+  if rounds <= 0 { self } else { (try @after(rounds - 1, loss)).with_tree(loss) }
+}
+
+fn Booster.with_tree(self, loss: any Loss) -> Booster? {
+  var next = copy self
+  next.add_tree(loss) catch _ { return none }
+  next
+}
