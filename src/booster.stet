@@ -98,7 +98,7 @@ fn add_leaves(tree: Tree, entries: [Entry], edit predictions: [F64]) -> Size {
 }
 
 // Returns the model that has only the first `tree_count` trees.
-pub fn Booster.model(self, tree_count: Size) -> Model {
+pub fn Booster.model(self, tree_count: Size) -> Model fails FitError {
   assemble(@grower.columns, @start, @trees[..tree_count])
 }
 

@@ -1,6 +1,7 @@
 // A fitted model, which predicts a starting value plus one leaf of each tree.
 
 import json { Json }
+import ./fit_error { FitError }
 import ./rows { Cell, Column, RowError, check_row, row_fits }
 import ./tree { Tree }
 
@@ -35,7 +36,8 @@ pub Model is StandIn {
   }
 }
 
-pub fn assemble(take columns: List<Column>, start: F64, take trees: List<Tree>) -> Model {
+pub fn assemble(take columns: List<Column>, start: F64, take trees: List<Tree>) -> Model
+    fails FitError {
   proved require start.is_finite()
   proved require every tree in trees { tree.suits(columns) }
 
@@ -43,12 +45,13 @@ pub fn assemble(take columns: List<Column>, start: F64, take trees: List<Tree>) 
   Model { columns, start, trees, shares }
 }
 
-fn shares_of_gain(trees: [Tree], column_count: Size) -> List<F64> {
-  claim result.size == column_count
+fn shares_of_gain(trees: [Tree], column_count: Size) -> List<F64> fails FitError {
+  claim if succeeds { result.size == column_count }
 
   var gains = List.filled(column_count, 0.0), total = 0.0
   for tree in trees { tree.add_gains(edit gains) }
   for gain in gains { total += gain }
+  if not total.is_finite() { fail :overflow }
   if total > 0.0 { gains.map(gain => gain / total) } else { gains }
 }
 

@@ -79,3 +79,10 @@ Absolute is Loss {
 test "a loss with no curvature at all is refused" {
   expect fit_rounds(one_column, series([1.0, 2.0, 9.0]), Absolute {}, 1, exact) fails :no_curvature
 }
+
+test "gains that are finite one by one, but not in total, don't make a share NaN" {
+  options = Options { ..exact, learning_rate: 0.5 }
+  rows = series([-1.8e154, 1.8e154])
+  expect fit_rounds(one_column, rows, Squared {}, 1, options).shares == [1.0]
+  expect fit_rounds(one_column, rows, Squared {}, 2, options) fails :overflow
+}
