@@ -1,0 +1,81 @@
+import boost {
+  Cell, Column, Example, FitError, Logistic, Model, Options, Squared, Tree, fit, fit_rounds,
+}
+import json
+import random
+
+const one_column: List<Column> = [Column { name: "x" }]
+
+fn depth(tree: Tree) -> Int {
+  if tree is :split(split) { 1 + max(depth(split.left), depth(split.right)) } else { 0 }
+}
+
+test "the deepest tree reads back from JSON" {
+  // With alternating targets, each split takes just one row off an end.
+  rows = List.filled_by(40, x => Example { cells: [:number(F64(x))], target: F64(x % 2) })
+  options = Options { max_depth: 24, min_leaf_rows: 1, l2: 0.0, learning_rate: 1.0 }
+  model = fit_rounds(one_column, rows, Squared {}, 3, options)
+  expect model.trees.any(tree => depth(tree) == 24)
+  expect json.decode<Model>(json.encode_deep(model)) == model
+}
+
+test "a category that's new is treated as a rare one, and not as missing" {
+  var rows = List<Example>()
+  for n in 0..300 {
+    rows.push(Example { cells: [:category("common")], target: 0.0 })
+    rows.push(Example { cells: [:category("rare {n}")], target: 3.0 })
+    rows.push(Example { cells: [:missing], target: 9.0 })
+  }
+
+  columns = [Column { name: "kind", kind: :categories }]
+  model = fit_rounds(columns, rows, Squared {}, 1, Options { learning_rate: 1.0, l2: 0.0 })
+  (cell, expected) =
+    each((Cell.category("common"), 0.0), (Cell.category("new"), 3.0), (Cell.missing, 9.0))
+  expect (model.predict([cell]) - expected).abs() < 1e-12
+}
+
+test "a logistic model survives targets that are all the same, or perfectly separated" {
+  (low, high) = each((0.0, 0.0), (1.0, 1.0), (0.0, 1.0))
+  rows = [
+    Example { cells: [:number(0.0)], target: low },
+    Example { cells: [:number(1.0)], target: high },
+  ]
+  options = Options { learning_rate: 1.0, l2: 0.0, min_leaf_rows: 1 }
+  model = fit(one_column, rows, rows, Logistic {}, options).model
+  expect rows.all(row => (boost.probability(model.predict(row.cells)) - row.target).abs() < 1e-9)
+}
+
+const wild = [0.0, -0.0, 5e-324, 1e-160, 1.0, -1.0, 1e17, 1e154, -1e154, 1e308, -1e308]
+
+test "extreme numbers give a model that can be saved, or else an overflow" (seed: u32) {
+  var rng = random.new(seed)
+  targets = wild[..rng.between(1, wild.size)]
+  rows = List.filled_by(rng.between(1, 12), _ => Example {
+    cells: [if rng.chance(0.2) { Cell.missing } else { :number(wild[rng.below(wild.size)]) }],
+    target: targets[rng.below(targets.size)],
+  })
+
+  columns = [Column { name: "x", kind: if rng.chance(0.5) { :increasing } else { :numbers } }]
+  options = Options { learning_rate: 1.0, l2: F64(rng.below(2)), min_leaf_rows: 1 }
+  model = fit_rounds(columns, rows, Squared {}, 3, options) catch error {
+    expect error is :overflow | :bad_slopes(_, _) and rows.any(row => row.target.abs() >= 1e154)
+    return
+  }
+
+  expect json.decode<Model>(json.encode_deep(model)) == model
+  expect rows.all(row => model.predict(row.cells).is_finite())
+}
+
+test "an error says where the trouble is" {
+  (error, message) = each(
+    (FitError.bad_row(:held_out, 3, :wrong_size(1, 2)), "held-out row 3: expected 1 cell, not 2"),
+    (
+      FitError.bad_row(:training, 0, :not_finite("x")),
+      `training row 0: the column "x" has a NaN or an infinity`,
+    ),
+    (FitError.bad_target(:training, 7), "training row 7: the loss can't take its target"),
+    (FitError.too_few_rows(20, 4), "min_leaf_rows is 20, but training has only 4"),
+  )
+
+  expect "{error}" == message
+}
