@@ -2,6 +2,7 @@
 
 pub module
 
+import ./src/bins
 import ./src/booster { Booster, check_examples }
 import ./src/fit_error
 import ./src/loss as losses
@@ -10,24 +11,14 @@ import ./src/options as settings
 import ./src/rows
 import ./src/stopping as early_stopping { Scores, apply_tree, is_first_lowest, mean_loss }
 import ./src/tree
-import ./src/bins
 
-pub type BinCount = bins.BinCount
-
-pub type AtLeastOne = settings.AtLeastOne
-
+// The table.
 pub type Column = rows.Column
 pub type Kind = rows.Kind
 pub type Cell = rows.Cell
 pub type Example = rows.Example
-pub type RowError = rows.RowError
 
-pub type Model = model.Model
-pub type Tree = tree.Tree
-pub type Leaf = tree.Leaf
-pub type Split = tree.Split
-pub type Test = tree.Test
-
+// Losses.
 pub trait Loss = losses.Loss
 pub type Slopes = losses.Slopes
 pub type Positive = losses.Positive
@@ -36,11 +27,23 @@ pub type Huber = losses.Huber
 pub type Logistic = losses.Logistic
 pub type Poisson = losses.Poisson
 
+// Settings.
 pub type Options = settings.Options
+pub type Stopping = early_stopping.Stopping
+pub type AtLeastOne = settings.AtLeastOne
+pub type BinCount = bins.BinCount
+
+// The model.
+pub type Model = model.Model
+pub type Tree = tree.Tree
+pub type Leaf = tree.Leaf
+pub type Split = tree.Split
+pub type Test = tree.Test
+
+// Failures.
 pub type FitError = fit_error.FitError
 pub type Source = fit_error.Source
-
-pub type Stopping = early_stopping.Stopping
+pub type RowError = rows.RowError
 
 // `held_out_losses` has the mean loss before any tree, and then after each round that was tried.
 pub data Fitted { model: Model, held_out_losses: List<F64> }

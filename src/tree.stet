@@ -30,7 +30,7 @@ pub fn Split.sends_left(self, cell: Cell) -> Bool {
   }
 }
 
-pub fn Tree.value_for(self, cells: [Cell]) -> F64 {
+internal fn Tree.value_for(self, cells: [Cell]) -> F64 {
   claim identical(result, @leaf_value(cells))
 
   match self {
@@ -44,7 +44,7 @@ pub fn Tree.value_for(self, cells: [Cell]) -> F64 {
 }
 
 // Adds the gain of each split to its column's total.
-pub fn Tree.add_gains(self, edit totals: [F64]) {
+internal fn Tree.add_gains(self, edit totals: [F64]) {
   :split(split) = self else return
   totals[split.column] += split.gain
   split.left.add_gains(edit totals)
@@ -52,7 +52,7 @@ pub fn Tree.add_gains(self, edit totals: [F64]) {
 }
 
 // Returns the lowest and highest leaf values, or none if the tree doesn't suit the columns.
-pub fn Tree.checked_range(self, columns: [Column]) -> (F64, F64)? {
+internal fn Tree.checked_range(self, columns: [Column]) -> (F64, F64)? {
   claim (result is not none) == @suits(columns)
   claim if result is some((low, high)) { low == @lowest() and high == @highest() }
 

@@ -1,0 +1,19 @@
+import system { FakeLog, FakeStdout }
+
+// The true prices are 230, 155 and 530 thousand, and the loss prefers to be under them.
+test "the demo finds the columns that matter, and prices cautiously" {
+  set_time_limit(120s)
+  var stdout = FakeStdout.new()
+  code = with Console = edit stdout, Log = FakeLog.new() { main() }
+  expect code == 0
+  expect stdout.out.utf8_lossy().lines() == [
+    "Kept 141 of 161 trees.",
+    "area         77.8%",
+    "age           4.6%",
+    "town         17.6%",
+    "door number   0.0%",
+    "80 m2 in Ely, 10 years old: 218,000",
+    "80 m2 in Ely, age not given: 153,000",
+    "120 m2 in Hove, 10 years old: 526,000",
+  ]
+}
