@@ -18,3 +18,21 @@
    saved.
 6. The columns' shares of the improvement add up to 1, and count only the trees that were kept.
 7. Bad rows or a broken loss get an error, and never a model that has a NaN or an infinity in it.
+
+## Other rules
+- The model starts from the constant at which the training rows' slopes cancel out.
+- A threshold is halfway between two neighboring training values, and a number equal to it goes
+  left. If a column has more distinct values than bins, the bins are as even as its ties allow.
+- Only a column's `max_bins - 1` commonest categories are told apart, with ties going by name. The
+  rest are one group of rare ones. Names are compared byte for byte.
+- A category that a split didn't see in training goes with the rare ones, or with the larger side
+  if the split saw no rare ones. It isn't treated as missing.
+- If a split saw no missing values in training, they go to its larger side.
+- Of two equally good splits, the earlier column wins, and then the lower threshold.
+- A round that finds no split still adds a tree, which is a single leaf.
+- Under `Logistic` and `Poisson`, one tree moves a prediction by at most 3 times the learning rate.
+- Fitting fails with fewer training rows than `min_leaf_rows`, and `fit` fails with no held-out rows.
+- Fitting fails if a loss is a straight line at every training row, unless it gives a `max_step`.
+- A setting outside its range is the caller's bug, and panics where the setting is made.
+- A saved model is refused if a split is on a column that it lacks, or goes against a one-way
+  column. Its shares, gains and row counts are taken as they're written.

@@ -1,3 +1,88 @@
 # boost
 
-Boosted regression trees, as a Stet package. SPEC.md says what it's for.
+Boosted regression trees for Stet. Give it rows of numbers and categories, their targets, some
+held-out rows and a loss. It grows one shallow tree after another, each correcting the errors left
+so far, and returns a model as plain data, with each column's share of the improvement.
+
+Add it to a program with `stet add PATH/TO/boost local/boost`.
+
+```stet
+import local/boost { Column, Example, Squared }
+
+fn sale(n: Int) -> Example {
+  area = F64(40 + n * 7 % 101)
+  (town, rate) = if n % 3 == 0 { ("Hove", 4.0) } else { ("Ely", 3.0) }
+  Example { cells: [:number(area), :category(town)], target: area * rate }
+}
+
+fn main() {
+  columns = [Column { name: "area", kind: :increasing }, Column { name: "town", kind: :categories }]
+  sales = List.filled_by(1000, sale)
+  model = boost.fit(columns, sales[..800], sales[800..], Squared {}).model
+
+  Console.print(model.predict([:number(100.0), :category("Hove")]).to_fixed(0))  // 403
+  Console.print("area's share is {model.shares[0].to_fixed(2)}")  // 0.81
+}
+```
+
+demo/main.stet is a longer example, with missing values, a loss of its own and a saved model.
+
+## Using it
+| Call | What it does |
+|-|-|
+| `fit(columns, training, held_out, loss, options, stopping)` | Returns the `model` of the best held-out round, and every round's `held_out_losses`. The last two arguments are optional. |
+| `fit_rounds(columns, training, loss, rounds, options)` | Returns a model of exactly that many trees, as when refitting on all your rows. |
+| `model.predict(cells)` | Returns `model.start` plus a leaf from each of `model.trees`. |
+| `model.shares` | Each column's part of the kept trees' estimated gain in training loss. They add up to 1, or are all 0 if nothing was split. |
+| `json.encode_deep(model)`, `json.decode<Model>(text)` | Saves and loads a model. |
+
+A column's `kind` is `:numbers` (the default), `:increasing`, `:decreasing` or `:categories`. A cell
+is `:number(x)`, `:category(name)` or `:missing`, and each split learns which way missing values
+should go. A NaN, an infinity or a cell of the wrong kind is an error that names its column.
+
+| Loss | For | The model predicts |
+|-|-|-|
+| `Squared {}` | Any numbers | The mean |
+| `Huber { width }` | Numbers with outliers | A center that errors over `width` pull on less |
+| `Logistic {}` | Targets from 0 to 1 | The log of the odds, which `boost.probability` converts |
+| `Poisson {}` | Counts | The log of the mean, which `.exp()` converts |
+
+For your own, give a type the trait `Loss`, with its `value` and its `slopes` (the first and second
+derivatives) at a target and a prediction. src/loss.stet says what to do if it has no curvature.
+
+| Setting | Default | Meaning |
+|-|-|-|
+| `Options.learning_rate` | 0.1 | The part of each tree's correction that's applied, over 0 and up to 1 |
+| `Options.max_depth` | 6 | The most splits from a root to a leaf, 1 to 24 |
+| `Options.min_leaf_rows` | 20 | The fewest training rows in a leaf |
+| `Options.l2` | 1 | Added to each leaf's curvature, to pull small leaves toward 0 |
+| `Options.max_bins` | 255 | The most bins for a column's values, 2 to 255 |
+| `Stopping.max_rounds` | 1000 | The most trees to try |
+| `Stopping.patience` | 20 | How many rounds in a row may fail to beat the best |
+
+On four cores, bench/main.stet fits 100 trees to a million rows of 20 columns in about 7 seconds and
+900 MB, most of which is the rows themselves. A prediction from that model takes about 10 µs.
+
+## What's proved
+These hold of every call that returns, float rounding included.
+- Raising a number in an increasing column never lowers a prediction, and raising one in a
+  decreasing column never raises it. That's so of fitted and of loaded models.
+- `predict` answers exactly those rows that fit the model's columns.
+- `fit` keeps exactly as many trees as the first round with the lowest of its `held_out_losses`.
+  That those losses are worked out correctly is only tested.
+- Held-out rows never influence a split. With other held-out rows, a fit may keep more or fewer
+  trees, but its start and each tree that both fits keep are identical.
+- A model's start and its leaves are finite.
+
+The proofs about fitting are checked for `Squared` and for a stand-in for any other loss.
+
+## What's checked at run time
+- Every leaf holds at least `min_leaf_rows` training rows. The search only picks such splits, and
+  each node's rows are counted again as it's grown, so a slip would be a panic.
+
+## What's only tested
+- A plain version sends the training rows down each fitted tree, and confirms each leaf's row count
+  and value, each split's gain, and the shares. Where each value has its own bin, it confirms that
+  no threshold would have gained more.
+- The bins, the starting value, the losses' slopes, when training stops, and the errors.
+- A saved model reads back the same, and the number of cores doesn't change a fit's held-out loss.
