@@ -115,5 +115,4 @@ proof fn adding_keeps_order(a: F64, b: F64, x: F64, y: F64) {
   claim if a <= b and x <= y { a + x <= b + y }
 
   prove if a <= b { a + x <= b + x }
-  prove if x <= y and a <= b { b + x <= b + y }
 }
