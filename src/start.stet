@@ -19,8 +19,8 @@ pub fn best_constant(loss: any Loss, targets: [F64]) -> F64 fails FitError {
   downhill = if slope_at_zero < 0.0 { 1.0 } else { -1.0 }
   var near = 0.0, far = 1.0
   while downhill * total_slope(loss, targets, downhill * far) < 0.0 {
-    (near, far) = (far, 2.0 * far)
-    if not far.is_finite() { fail :no_minimum }
+    if far == F64.max_value() { fail :no_minimum }
+    (near, far) = (far, min(2.0 * far, F64.max_value()))
   }
 
   // Positive floats are in the order of their bits, so this takes under 64 steps at any scale.

@@ -6,6 +6,11 @@ test "the squared loss starts at the mean, at any scale" {
   expect (start - mean).abs() <= 1e-15 * mean.abs()
 }
 
+test "a minimum beyond the largest power of two is found" {
+  target = each(1e308, F64.min_value())
+  expect best_constant(Squared {}, [target]) == target
+}
+
 test "the other losses start at their own best constants" {
   expect (best_constant(Logistic {}, [1.0, 0.0, 0.0, 0.0]) - F64(1.0 / 3.0).ln()).abs() < 1e-12
   expect (best_constant(Poisson {}, [0.0, 2000.0]) - F64(1000).ln()).abs() < 1e-12
