@@ -46,3 +46,14 @@ test "a saved model that goes against a one-way column is refused" {
   expect json.decode<Model>(saved.replace(`"numbers"`, `"increasing"`)) succeeds
   expect json.decode<Model>(saved.replace(`"numbers"`, `"decreasing"`)) fails json.Error { .. }
 }
+
+test "a saved model that falls along an increasing column is refused" {
+  falling = assemble([Column { name: "area" }], 0.0, [stump(0, :at_most(5.0), true, 1.0, -1.0)])
+  damaged = json.encode_deep(falling).replace(`"numbers"`, `"increasing"`)
+  expect json.decode<Model>(damaged) fails json.Error { .. }
+}
+
+test "a saved model needs a share for each column" {
+  damaged = json.encode_deep(sample()).replace("[0.75,0.25]", "[1]")
+  expect json.decode<Model>(damaged) fails json.Error { .. }
+}
