@@ -57,3 +57,8 @@ test "later splits can't undo the order of a one-way column's sides" {
   tree = grower(2, 1, :increasing).grow(edit entries, anywhere)
   expect sketch(tree) == "(column 1: (column 0: 5x1 -7x1) (column 0: 8x1 10x1))"
 }
+
+test "the earlier of two equally good columns wins" {
+  var entries = entries_for([1.0, 2.0, 0.0, 1.0])
+  expect sketch(grower(1, 1).grow(edit entries, anywhere)) == "(column 0: 0.5x2 1.5x2)"
+}

@@ -90,3 +90,13 @@ test "a one-way column's missing values may be above or below all of its numbers
   rows = [(0, 0.0), (missing_bin, each(-5.0, 5.0))]
   expect choose(rows, five_bins, kind: each(:increasing, :decreasing))?.test == :present
 }
+
+test "the lower of two equally good thresholds wins" {
+  rows = [(0, -1.0), (1, 0.0), (2, 1.0)]
+  expect choose(rows, five_bins, kind: each(:numbers, :decreasing))?.test == :at_most(10.0)
+}
+
+test "missing values go right if the two sides suit them equally" {
+  expect missing_goes_left(choose([(0, -1.0), (1, 1.0), (missing_bin, 0.0)], five_bins)) == false
+  expect missing_goes_left(choose([(0, -1.0), (1, 1.0)], five_bins)) == false
+}

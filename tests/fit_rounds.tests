@@ -31,6 +31,23 @@ test "one huge count doesn't make a Poisson model overflow" {
   expect model.trees.size == 12 and model.predict([:number(999.0)]).exp() < 1e7
 }
 
+// Returns how far the first tree moves the first row, whose target is unlike all the others.
+fn first_step(loss: any Loss, first: F64, others: F64, learning_rate: F64) -> F64 {
+  rows = series([first] + List.filled(99, others))
+  model = fit_rounds(one_column, rows, loss, 1, Options { ..exact, learning_rate })
+  [:split(split)] = model.trees[..] else panic("the first row is split off")
+  :leaf(leaf) = split.left else panic("one row can't be split")
+  leaf.value
+}
+
+// With no limit, each of these steps would be about 100 times the learning rate.
+test "under Logistic and Poisson, a tree moves a prediction by at most 3 learning rates" {
+  rate = each(1.0, 0.25, 0.1)
+  expect first_step(Logistic {}, 1.0, 0.0, rate) == 3.0 * rate
+  expect first_step(Logistic {}, 0.0, 1.0, rate) == -3.0 * rate
+  expect first_step(Poisson {}, 50.0, 0.0, rate) == 3.0 * rate
+}
+
 test "with nothing to learn from, the model predicts the mean and no column has a share" {
   (columns, cells) = each((one_column, List<Cell>.filled(1, :missing)), ([], []))
   rows = [1.0, 3.0].map(target => Example { cells, target })
