@@ -1,11 +1,18 @@
 // Checks fitted models by slow, plain code that has no bins or histograms, and that reads a model
 // only as data.
 
-import boost { Cell, Example, Huber, Loss, Model, Options, Slopes, Split, Squared, Tree }
+import boost {
+  Cell, Column, Example, Huber, Kind, Logistic, Loss, Model, Options, Poisson, Slopes, Split,
+  Squared, Tree,
+}
+import json
 import random
-import ./tables { columns, random_examples }
+import ./tables { as_counts, as_yes_or_no, columns, random_examples, randomly_marked_columns }
 
 data Row { cells: List<Cell>, slopes: Slopes }
+
+// What a node has to keep to. Its leaves' values are from `low` to `high`.
+data Rules { columns: List<Column>, options: Options, levels_left: Int, low: F64, high: F64 }
 
 fn goes_left(split: Split, cells: [Cell]) -> Bool {
   match (cells[split.column], split.test) {
@@ -25,43 +32,54 @@ fn leaf_value(tree: Tree, cells: [Cell]) -> F64 {
   }
 }
 
-// Returns the textbook's step, -G / (H + l2), and saving, G^2 / 2(H + l2), times the learning rate.
-fn newton(rows: [Row], options: Options) -> (F64, F64) {
-  var slope = 0.0, curvature = options.l2
+// Returns the textbook's step, -G / (H + l2) times the learning rate, or the nearest one that's
+// allowed, and what it's estimated to save.
+fn newton(rows: [Row], rules: Rules) -> (F64, F64) {
+  var slope = 0.0, curvature = rules.options.l2
   for row in rows {
     slope += row.slopes.slope
     curvature += row.slopes.curvature
   }
 
-  step = -options.learning_rate * slope / curvature
-  (step, -0.5 * step * slope)
+  if slope == 0.0 and curvature == 0.0 { return (F64(0).clamp(rules.low, rules.high), 0.0) }
+  rate = rules.options.learning_rate
+  step = (-rate * slope / curvature).clamp(rules.low, rules.high)
+  (step, -step * slope - 0.5 * step * step * curvature / rate)
 }
 
-fn gain_of(rows: [Row], options: Options, is_left: fn(Row) -> Bool) -> F64 {
+// A split gains nothing if a side is too small, or if the sides' steps go against `kind`.
+fn gain_of(rows: [Row], rules: Rules, kind: Kind, is_left: fn(Row) -> Bool) -> F64 {
   (left, right) = (rows.filter(is_left), rows.filter(row => not is_left(row)))
-  if min(left.size, right.size) < options.min_leaf_rows { return 0.0 }
-  newton(left, options).1 + newton(right, options).1 - newton(rows, options).1
+  if min(left.size, right.size) < rules.options.min_leaf_rows { return 0.0 }
+  (left_step, left_saving) = newton(left, rules)
+  (right_step, right_saving) = newton(right, rules)
+  if kind is :increasing and left_step > right_step { return 0.0 }
+  if kind is :decreasing and left_step < right_step { return 0.0 }
+  left_saving + right_saving - newton(rows, rules).1
 }
 
 // Tries every threshold, with the missing values on each side. It tries every set of categories
 // too, in the case where putting them in order is known to find the best.
-fn best_gain(rows: [Row], options: Options) -> F64 {
+fn best_gain(rows: [Row], rules: Rules) -> F64 {
   var best = 0.0
-  for column in 0..columns.size {
+  for column in 0..rules.columns.size {
+    kind = rules.columns[column].kind
+    best = max(best, gain_of(rows, rules, :numbers, row => row.cells[column] is :missing))
+
     var values = List<Cell>()
     for row in rows { _ = values.push_unique(row.cells[column]) }
-    if columns[column].kind is not :categories {
+    if kind is not :categories {
       for value in values {
         :number(limit) = value else continue
         for missing_goes_left in [false, true] {
-          best = max(best, gain_of(rows, options, row => {
+          best = max(best, gain_of(rows, rules, kind, row => {
             if row.cells[column] is :number(number) { number <= limit } else { missing_goes_left }
           }))
         }
       }
-    } else if options.l2 == 0.0 and options.min_leaf_rows == 1 {
+    } else if rules.options.l2 == 0.0 and rules.options.min_leaf_rows == 1 {
       for chosen in 0..(1 << values.size) {
-        best = max(best, gain_of(rows, options, row => {
+        best = max(best, gain_of(rows, rules, kind, row => {
           ((chosen >> (values.find(row.cells[column]) else panic("it was listed"))) & 1) == 1
         }))
       }
@@ -74,41 +92,81 @@ fn best_gain(rows: [Row], options: Options) -> F64 {
 fn is_close(a: F64, b: F64) -> Bool { (a - b).abs() <= 1e-9 }
 
 // Sends the rows down the tree, checks each node against those that arrive, and totals the gains.
-fn audit_tree(tree: Tree, rows: [Row], levels_left: Int, options: Options, edit gains: [F64]) {
-  has_a_bin_per_value = options.max_bins == 255
+fn audit_tree(tree: Tree, rows: [Row], rules: Rules, edit gains: [F64]) {
   gain = match tree {
     :leaf(leaf) => {
-      expect rows.size >= options.min_leaf_rows and leaf.row_count == rows.size
-      expect is_close(leaf.value, newton(rows, options).0)
+      expect rows.size >= rules.options.min_leaf_rows and leaf.row_count == rows.size
+      expect is_close(leaf.value, newton(rows, rules).0)
       0.0
     }
     :split(split) => {
-      expect levels_left > 0 and split.gain > 0.0
-      expect is_close(split.gain, gain_of(rows, options, row => goes_left(split, row.cells)))
-      gains[split.column] += split.gain
-      left = rows.filter(row => goes_left(split, row.cells))
-      right = rows.filter(row => not goes_left(split, row.cells))
-      audit_tree(split.left, left, levels_left - 1, options, edit gains)
-      audit_tree(split.right, right, levels_left - 1, options, edit gains)
+      audit_split(split, rows, rules, edit gains)
       split.gain
     }
   }
 
-  if levels_left > 0 and has_a_bin_per_value { expect best_gain(rows, options) <= gain + 1e-9 }
+  has_a_bin_per_value = rules.options.max_bins == 255
+  if rules.levels_left > 0 and has_a_bin_per_value { expect best_gain(rows, rules) <= gain + 1e-9 }
 }
 
-fn audit(model: Model, training: [Example], loss: any Loss, options: Options) {
-  var predictions = List.filled(training.size, model.start), gains = List.filled(columns.size, 0.0)
+fn audit_split(split: Split, rows: [Row], rules: Rules, edit gains: [F64]) {
+  // Only a threshold puts a one-way column's numbers on both sides.
+  kind = if split.test is :at_most(_) { rules.columns[split.column].kind } else { Kind.numbers }
+  expect rules.levels_left > 0 and split.gain > 0.0
+  expect is_close(split.gain, gain_of(rows, rules, kind, row => goes_left(split, row.cells)))
+  gains[split.column] += split.gain
+
+  left = rows.filter(row => goes_left(split, row.cells))
+  right = rows.filter(row => not goes_left(split, row.cells))
+  if left.size != right.size and rows.all(row => row.cells[split.column] is not :missing) {
+    expect split.missing_goes_left == (left.size > right.size)
+  }
+
+  anywhere = Rules { ..rules, levels_left: rules.levels_left - 1 }
+  middle = (newton(left, rules).0 + newton(right, rules).0) / 2.0
+  (below, above) = (Rules { ..anywhere, high: middle }, Rules { ..anywhere, low: middle })
+  (left_rules, right_rules) = match kind {
+    :increasing => (below, above)
+    :decreasing => (above, below)
+    :numbers | :categories => (anywhere, anywhere)
+  }
+
+  audit_tree(split.left, left, left_rules, edit gains)
+  audit_tree(split.right, right, right_rules, edit gains)
+}
+
+fn fit_and_audit(
+  marked: [Column],
+  training: [Example],
+  loss: any Loss,
+  rounds: Size,
+  options: Options,
+  max_step: F64 = F64.infinity(),
+) {
+  model = boost.fit_rounds(marked, training, loss, rounds, options)
+  reach = max_step * options.learning_rate
+  rules = Rules {
+    columns: marked,
+    options,
+    levels_left: options.max_depth,
+    low: -reach,
+    high: reach,
+  }
+
+  var predictions = List.filled(training.size, model.start), gains = List.filled(marked.size, 0.0)
   for tree in model.trees {
     rows = List.filled_by(training.size, at => {
       Row { cells: training[at].cells, slopes: loss.slopes(training[at].target, predictions[at]) }
     })
 
-    audit_tree(tree, rows, options.max_depth, options, edit gains)
+    audit_tree(tree, rows, rules, edit gains)
     for at, example in training { predictions[at] += leaf_value(tree, example.cells) }
   }
 
+  loaded = json.decode<Model>(json.encode_deep(model))
+  expect loaded == model
   expect training.map(example => model.predict(example.cells)) == predictions
+  expect training.map(example => loaded.predict(example.cells)) == predictions
 
   var total_gain = 0.0
   for gain in gains { total_gain += gain }
@@ -117,33 +175,55 @@ fn audit(model: Model, training: [Example], loss: any Loss, options: Options) {
   }
 }
 
-test "each leaf has enough rows and the right value, and each split is the best" (seed: u32) {
-  var rng = random.new(seed)
-  options = Options {
+fn random_options(edit rng: random.Rng) -> Options {
+  Options {
     learning_rate: [0.3, 1.0][rng.below(2)],
     max_depth: 1 + rng.below(4),
     min_leaf_rows: [1, 1, 3, 8][rng.below(4)],
     l2: [0.0, 2.0][rng.below(2)],
     max_bins: [2, 4, 255, 255][rng.below(4)],
   }
+}
 
+test "each leaf has enough rows and the right value, and each split is the best" (seed: u32) {
+  var rng = random.new(seed)
+  options = random_options(edit rng)
   training = random_examples(edit rng, 8 + rng.below(33))
   if rng.chance(0.5) {
-    audit(
-      boost.fit_rounds(columns, training, Squared {}, 3, options),
-      training,
-      Squared {},
-      options,
-    )
+    fit_and_audit(columns, training, Squared {}, 3, options)
   } else {
-    loss = Huber { width: 1.0 }
-    audit(boost.fit_rounds(columns, training, loss, 3, options), training, loss, options)
+    fit_and_audit(columns, training, Huber { width: 1.0 }, 3, options)
   }
+}
+
+test "the same holds with one-way columns" (seed: u32) {
+  var rng = random.new(seed)
+  (marked, options) = (randomly_marked_columns(edit rng), random_options(edit rng))
+  training = random_examples(edit rng, 8 + rng.below(33))
+  if rng.chance(0.5) {
+    fit_and_audit(marked, training, Squared {}, 3, options)
+  } else {
+    fit_and_audit(marked, training, Huber { width: 1.0 }, 3, options)
+  }
+}
+
+test "the same holds under Logistic" (seed: u32) {
+  var rng = random.new(seed)
+  (marked, options) = (randomly_marked_columns(edit rng), random_options(edit rng))
+  training = as_yes_or_no(random_examples(edit rng, 8 + rng.below(33)))
+  fit_and_audit(marked, training, Logistic {}, 3, options, max_step: 3.0)
+}
+
+test "the same holds under Poisson" (seed: u32) {
+  var rng = random.new(seed)
+  (marked, options) = (randomly_marked_columns(edit rng), random_options(edit rng))
+  training = as_counts(random_examples(edit rng, 8 + rng.below(33)))
+  fit_and_audit(marked, training, Poisson {}, 3, options, max_step: 3.0)
 }
 
 test "the same holds of deep trees on rows that are counted in several parts" {
   var rng = random.new(1)
   training = random_examples(edit rng, 10_000)
   options = Options { max_depth: 12, min_leaf_rows: 7, max_bins: 254 }
-  audit(boost.fit_rounds(columns, training, Squared {}, 2, options), training, Squared {}, options)
+  fit_and_audit(columns, training, Squared {}, 2, options)
 }

@@ -1,15 +1,11 @@
 import boost { Column, Example, Kind, Model, Options, Squared, fit_rounds }
 import json
 import random
-import ./tables { columns, random_examples }
+import ./tables { random_examples, randomly_marked_columns }
 
-// The targets don't keep to these ways, so the trees are always tempted to break them.
 test "a prediction only moves the way that its column is marked" (seed: u32) {
-  var rng = random.new(seed), marked = copy columns
-  for edit column in marked[..3] {
-    column.kind = [Kind.numbers, :increasing, :decreasing][rng.below(3)]
-  }
-
+  var rng = random.new(seed)
+  marked = randomly_marked_columns(edit rng)
   options = Options {
     learning_rate: 0.7,
     min_leaf_rows: 1 + rng.below(3),

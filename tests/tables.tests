@@ -1,6 +1,6 @@
 // Makes small, noisy tables with many ties, gaps and rare categories.
 
-import boost { Cell, Column, Example }
+import boost { Cell, Column, Example, Kind }
 import random
 
 pub const columns: List<Column> = [
@@ -9,6 +9,16 @@ pub const columns: List<Column> = [
   Column { name: "wavy" },
   Column { name: "group", kind: :categories },
 ]
+
+// The targets don't keep to the ways that this picks, so trees are always tempted to break them.
+pub fn randomly_marked_columns(edit rng: random.Rng) -> List<Column> {
+  var marked = copy columns
+  for edit column in marked[..3] {
+    column.kind = [Kind.numbers, :increasing, :decreasing][rng.below(3)]
+  }
+
+  marked
+}
 
 const group_effects = [0.0, 3.0, -2.0, 1.0, 5.0]
 
@@ -27,4 +37,16 @@ pub fn random_examples(edit rng: random.Rng, count: Size) -> List<Example> {
 
     Example { cells, target: target + rng.normal() }
   })
+}
+
+// These two change the targets to suit Logistic and Poisson.
+pub fn as_yes_or_no(examples: [Example]) -> List<Example> {
+  examples.map(example => Example {
+    ..example,
+    target: if example.target > 3.0 { 1.0 } else { 0.0 },
+  })
+}
+
+pub fn as_counts(examples: [Example]) -> List<Example> {
+  examples.map(example => Example { ..example, target: (example.target / 2.0).exp().floor() })
 }
