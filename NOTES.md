@@ -22,7 +22,10 @@
 ## Other rules
 - The model starts from the constant at which the training rows' slopes cancel out.
 - A threshold is halfway between two neighboring training values, and a number equal to it goes
-  left. If a column has more distinct values than bins, the bins are as even as its ties allow.
+  left.
+- If a column has more distinct values than bins, every bin is used, and they're as even as its ties
+  allow: no other cuts give the squares of their sizes a lower sum. So with no ties, their sizes
+  differ by at most 1.
 - Only a column's `max_bins - 1` commonest categories are told apart, with ties going by name. The
   rest are one group of rare ones. Names are compared byte for byte.
 - A category that a split didn't see in training goes with the rare ones, or with the larger side

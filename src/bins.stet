@@ -1,6 +1,7 @@
 // Reduces each training cell to one byte, its bin. Splits fall only between bins.
 
 import sorted/numbers { sort_floats }
+import ./even_cuts { even_cuts }
 import ./rows { Cell, Example, Kind }
 
 // A bin's number is a byte, and the last one is kept for missing values.
@@ -47,35 +48,6 @@ fn bin_numbers(numbers: [F64?], max_bins: BinCount) -> BinnedColumn {
   })
 
   BinnedColumn { scale: :limits(limits), bins }
-}
-
-// Returns where each bin but the first begins. Bins are as small as `max_bins` allows, so few
-// distinct values get a bin each, and one common value doesn't coarsen the bins of the others.
-fn even_cuts(sorted: [F64], max_bins: BinCount) -> List<Int> {
-  var too_small = 0, enough = max(sorted.size, 1)
-  while enough - too_small > 1 {
-    size = (too_small + enough) / 2
-    if cuts_every(sorted, size).size < max_bins { enough = size } else { too_small = size }
-  }
-
-  cuts_every(sorted, enough)
-}
-
-// Cuts bins of at most `size` values, except that equal values always stay together.
-fn cuts_every(sorted: [F64], size: Size) -> List<Int> {
-  var cuts = List<Int>(), start = 0
-  while start + size < sorted.size {
-    first_left_out = sorted[start + size]
-    start = if first_left_out > sorted[start] {
-      sorted.partition_point(number => number < first_left_out)
-    } else {
-      sorted.partition_point(number => number <= first_left_out)
-    }
-
-    if start < sorted.size { cuts.push(start) }
-  }
-
-  cuts
 }
 
 // Returns the midpoint, unless the two are so close that it rounds to one on the wrong side.

@@ -34,8 +34,7 @@ test "a column with no values has no limits" {
 test "a number's bin agrees with every limit" (values: List<i8>, max_bins: BinCount) {
   column = binned(values.map(value => F64(value)), max_bins)
   :limits(limits) = column.scale else panic("a column of numbers has limits")
-  expect limits.size < max_bins
-  if Set.of(values).size <= max_bins { expect limits.size == max(Set.of(values).size - 1, 0) }
+  expect limits.size + 1 == Set.of(values).size.clamp(1, max_bins)
   for row, value in values {
     for bin, limit in limits { expect (column.bins[row] <= bin) == (F64(value) <= limit) }
   }
