@@ -37,5 +37,6 @@
 - Fitting fails with fewer training rows than `min_leaf_rows`, and `fit` fails with no held-out rows.
 - Fitting fails if a loss is a straight line at every training row, unless it gives a `max_step`.
 - A setting outside its range is the caller's bug, and panics where the setting is made.
-- A saved model is refused if a split is on a column that it lacks, or goes against a one-way
-  column. Its shares, gains and row counts are taken as they're written.
+- A saved model is refused if it has a NaN or an infinity, or a split that's on a column that it
+  lacks, has a test for the wrong kind of column, or goes against a one-way column. Otherwise its
+  shares, gains and row counts are taken as they're written.

@@ -16,13 +16,18 @@ pub type Scale = limits(List<F64>) | names(List<Text>)
 // `bins` has an item for each training row.
 pub data BinnedColumn { scale: Scale, bins: List<u8> }
 
-// The examples have to have passed `check_row`.
 pub fn bin_column(
   examples: [Example],
   column: Size,
   kind: Kind,
   max_bins: BinCount,
 ) -> BinnedColumn {
+  proved require every example in examples {
+    column < example.cells.size and example.cells[column].fits(kind)
+  }
+
+  claim result.scale.suits(kind)
+
   match kind {
     :numbers | :increasing | :decreasing =>
       bin_numbers(examples.map(example => number_in(example.cells[column])), max_bins)
@@ -39,6 +44,12 @@ fn name_in(cell: Cell) -> Str? {
 }
 
 fn bin_numbers(numbers: [F64?], max_bins: BinCount) -> BinnedColumn {
+  proved require every cell in numbers {
+    if cell is some(number) { number.is_finite() }
+  }
+
+  claim result.scale.suits(:numbers)
+
   var sorted = numbers.filter_map(number => number)
   sort_floats(edit sorted)
   limits = even_cuts(sorted, max_bins).map(cut => limit_between(sorted[cut - 1], sorted[cut]))
@@ -62,6 +73,8 @@ fn limit_between(below: F64, above: F64) -> F64 {
 
 // The commonest categories get a bin each, and any others share the last.
 fn bin_names(cells: [Str?], max_bins: BinCount) -> BinnedColumn {
+  claim result.scale is :names(_)
+
   var counts = Map<Text, Int>()
   for cell in cells {
     if cell is some(name) { counts.increment(name) }
@@ -78,4 +91,13 @@ fn bin_names(cells: [Str?], max_bins: BinCount) -> BinnedColumn {
   })
 
   BinnedColumn { scale: :names(names), bins }
+}
+
+// The rest of this file defines terms for claims.
+
+pub spec fn Scale.suits(self, kind: Kind) -> Bool {
+  match self {
+    :limits(limits) => kind is not :categories and every limit in limits { limit.is_finite() }
+    :names(_) => kind is :categories
+  }
 }

@@ -7,7 +7,7 @@ import ./grow { Entry, Grower }
 import ./loss { Loss, Slopes }
 import ./model { Model, assemble }
 import ./options { Options }
-import ./rows { Column, Example, check_row }
+import ./rows { Column, Example, check_row, row_fits }
 import ./start { best_constant, checked_slopes }
 import ./totals { Bounds }
 import ./tree { Tree }
@@ -26,6 +26,10 @@ pub type Booster {
 
 pub fn check_examples(columns: [Column], examples: [Example], source: Source, loss: any Loss)
     fails FitError {
+  claim if succeeds {
+    every example in examples { row_fits(columns, example.cells) }
+  }
+
   for row, example in examples {
     check_row(columns, example.cells) catch reason { fail :bad_row(source, row, reason) }
     if not example.target.is_finite() or not loss.accepts(example.target) {

@@ -26,6 +26,12 @@ pub type Grower {
   bins_by_row: List<u8>,
   pub readonly options: Options,
 }
+  claim has_scales_for(@binned, @columns)
+
+pub spec fn has_scales_for(binned: [BinnedColumn], columns: [Column]) -> Bool {
+  binned.size == columns.size
+    and every at, column in columns { binned[at].scale.suits(column.kind) }
+}
 
 pub fn Grower.new(
   columns: [Column],
@@ -33,6 +39,8 @@ pub fn Grower.new(
   row_count: Size,
   options: Options,
 ) -> Grower {
+  proved require has_scales_for(binned, columns)
+
   var bins_by_row = List<u8>()
   for row in 0..row_count {
     for column in binned { bins_by_row.push(column.bins[row]) }
@@ -144,9 +152,19 @@ fn Grower.leaf(self, entries: [Entry], bounds: Bounds) -> Tree fails FitError {
 // Returns the column with the most to gain, and how to split it. The first wins a tie.
 fn Grower.best_split(self, histograms: [Histogram], bounds: Bounds) -> (Size, Choice)?
     fails FitError {
+  claim if succeeds and result is some((column, choice)) {
+    column < @columns.size and choice.gain.is_finite() and choice.test.suits(@columns[column].kind)
+  }
+
   choices = parallel.filled_by(@columns.size, column => {
     best_choice(histograms[column], @columns[column].kind, @binned[column].scale, bounds, @options)
   })
+
+  prove every at, found in choices {
+    if found is some(choice) {
+      choice.gain.is_finite() and choice.test.suits(@columns[at].kind)
+    }
+  }
 
   column = try choices.find_max_by(choice => choice?.gain else 0.0)
   (column, try choices[column])

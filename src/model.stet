@@ -26,11 +26,12 @@ pub Model is StandIn {
     Saved { columns: @columns, start: @start, trees: @trees, shares: @shares }
   }
 
-  rejection = "must have trees and shares that suit its columns"
+  rejection = "must have only finite numbers, and trees and shares that suit its columns"
 
   fn from_stand_in(take saved: Saved) -> Model? {
     Saved { columns, start, trees, shares } = take saved
     if not start.is_finite() or shares.size != columns.size { return none }
+    if not shares.all(share => share.is_finite()) { return none }
     if not trees.all(tree => tree.checked_range(columns) is not none) { return none }
     Model { columns, start, trees, shares }
   }

@@ -57,3 +57,30 @@ test "a saved model needs a share for each column" {
   damaged = json.encode_deep(sample()).replace("[0.75,0.25]", "[1]")
   expect json.decode<Model>(damaged) fails json.Error { .. }
 }
+
+test "a saved model with a NaN or an infinity anywhere in it is refused" {
+  (before, number) = each(
+    (`"start":`, "1000"),
+    (`"at_most":`, "50"),
+    (`"gain":`, "4"),
+    (`"value":`, "100"),
+    (`"shares":[`, "0.75"),
+  )
+
+  saved = json.encode_deep(sample())
+  expect json.decode<Model>(saved.replace(before + number, before + "7")) != sample()
+  damaged = saved.replace(before + number, before + each(`"NaN"`, `"Infinity"`, `"-Infinity"`))
+  expect json.decode<Model>(damaged) fails json.Error { .. }
+}
+
+test "a saved model with a test for the wrong kind of column is refused" {
+  (kind, wrong_kind) = each(
+    (`"numbers"`, `"categories"`),
+    (`"categories"`, `"numbers"`),
+    (`"categories"`, `"increasing"`),
+    (`"categories"`, `"decreasing"`),
+  )
+
+  damaged = json.encode_deep(sample()).replace(kind, wrong_kind)
+  expect json.decode<Model>(damaged) fails json.Error { .. }
+}

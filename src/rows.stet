@@ -27,12 +27,14 @@ RowError is Shown {
 }
 
 pub spec fn row_fits(columns: [Column], cells: [Cell]) -> Bool {
-  cells.size == columns.size and every at, cell in cells {
-    match cell {
-      :number(number) => columns[at].kind is not :categories and number.is_finite()
-      :category(_) => columns[at].kind is :categories
-      :missing => true
-    }
+  cells.size == columns.size and every at, cell in cells { cell.fits(columns[at].kind) }
+}
+
+pub spec fn Cell.fits(self, kind: Kind) -> Bool {
+  match self {
+    :number(number) => kind is not :categories and number.is_finite()
+    :category(_) => kind is :categories
+    :missing => true
   }
 }
 

@@ -35,6 +35,12 @@ pub fn best_choice(
   bounds: Bounds,
   options: Options,
 ) -> Choice? fails FitError {
+  proved require scale.suits(kind)
+
+  claim if succeeds and result is some(choice) {
+    choice.gain.is_finite() and choice.test.suits(kind)
+  }
+
   var order = List<Int>()
   for bin in 0..missing_bin {
     if histogram[bin].row_count > 0 { order.push(bin) }
@@ -61,6 +67,8 @@ fn best_cut(
   bounds: Bounds,
   options: Options,
 ) -> Cut? fails FitError {
+  claim if succeeds and result is some(cut) { cut.gain.is_finite() }
+
   missing = histogram[missing_bin]
   var all = missing
   for bin in order { all = all.plus(histogram[bin]) }

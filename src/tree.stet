@@ -51,6 +51,14 @@ internal fn Tree.add_gains(self, edit totals: [F64]) {
   split.right.add_gains(edit totals)
 }
 
+fn Test.is_for(self, kind: Kind) -> Bool {
+  match self {
+    :at_most(limit) => limit.is_finite() and kind is not :categories
+    :one_of(_) => kind is :categories
+    :present => true
+  }
+}
+
 // Returns the lowest and highest leaf values, or none if the tree doesn't suit the columns.
 internal fn Tree.checked_range(self, columns: [Column]) -> (F64, F64)? {
   claim (result is not none) == @suits(columns)
@@ -60,6 +68,7 @@ internal fn Tree.checked_range(self, columns: [Column]) -> (F64, F64)? {
     :leaf(leaf) => if leaf.value.is_finite() { (leaf.value, leaf.value) } else { none }
     :split(split) => {
       column = try columns.get(split.column)
+      if not split.gain.is_finite() or not split.test.is_for(column.kind) { return none }
       (left_low, left_high) = try split.left.checked_range(columns)
       (right_low, right_high) = try split.right.checked_range(columns)
       if split.test is :at_most(_) {
@@ -85,16 +94,24 @@ pub spec fn Tree.leaf_value(self, cells: [Cell]) -> F64 {
   }
 }
 
-// Whether each leaf is finite, each split is on one of the columns, and each threshold on a one-way
-// column has all the leaves of one side at or below all those of the other.
+// Whether each leaf, gain and threshold is finite, each split's test is of its column's kind, and
+// each threshold on a one-way column has all the leaves of one side at or below those of the other.
 pub spec fn Tree.suits(self, columns: [Column]) -> Bool {
   match self {
     :leaf(leaf) => leaf.value.is_finite()
     :split(split) => split.column < columns.size
+      and split.gain.is_finite()
+      and split.test.suits(columns[split.column].kind)
       and split.goes_the_way_of(columns[split.column].kind)
       and split.left.suits(columns)
       and split.right.suits(columns)
   }
+}
+
+pub spec fn Test.suits(self, kind: Kind) -> Bool {
+  (if self is :at_most(limit) {
+    limit.is_finite() and kind is :numbers | :increasing | :decreasing
+  }) and if self is :one_of(_) { kind is :categories }
 }
 
 spec fn Split.goes_the_way_of(self, kind: Kind) -> Bool {
