@@ -67,6 +67,8 @@ pub fn fit(
     every tree in result.model.trees { tree.has_leaves_of(options.min_leaf_rows) }
   }
 
+  claim if succeeds { result.model.has_true_shares() }
+
   // The held-out rows have no part in what's kept, but only in how much of it.
   claim if succeeds {
     Booster.new(columns, training, loss, options).leads_to(result.model, loss)
@@ -103,6 +105,8 @@ pub fn fit_rounds(
   claim if succeeds {
     every tree in result.trees { tree.has_leaves_of(options.min_leaf_rows) }
   }
+
+  claim if succeeds { result.has_true_shares() }
 
   var booster = Booster.new(columns, training, loss, options)
   for _ in 0..rounds { booster.add_tree(loss) }

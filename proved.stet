@@ -1,10 +1,12 @@
-// Laws that compare two calls. This file is only here for its proofs.
+// Laws that compare two calls, or follow from what a call claims. This file is only here for its
+// proofs.
 
 import ./boost { Stopping, fit }
 import ./src/loss { Loss }
 import ./src/model { Model, sum_of_leaves }
 import ./src/options { Options }
 import ./src/rows { Cell, Column, Example }
+import ./src/shares { float_sum, gain_is_positive, shares_add_up, total_gain }
 import ./src/tree { Tree }
 
 // With other held-out rows, a fit may keep more or fewer trees, but never different ones.
@@ -24,6 +26,26 @@ pub proof fn held_out_rows_change_no_tree(
         identical(one.model.trees[at], other.model.trees[at])
       }
   }
+}
+
+// A column gets no credit for a tree that was grown and then dropped, or for another's split.
+pub proof fn only_kept_splits_have_shares(model: Model, column: Size) {
+  require model.has_true_shares(), column < model.columns.size
+
+  claim if model.shares[column] != 0.0 {
+    any tree in model.trees { tree.splits_on(column) }
+  }
+
+  gain_is_positive(column, model.trees)
+}
+
+pub proof fn shares_add_up_to_one(model: Model) {
+  require model.has_true_shares(), model.columns.size <= 1_000_000_000
+  require 1e-50 <= total_gain(model.columns.size, model.trees) <= 1e50
+
+  claim (float_sum(model.shares) - 1.0).abs() <= F64(model.columns.size) * 1e-14
+
+  shares_add_up(model.shares, model.trees)
 }
 
 // Whether two rows are the same, except that the second's number in `column` is at least as high.

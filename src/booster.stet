@@ -21,7 +21,7 @@ pub type Booster {
   pub readonly trees: List<Tree>,
 }
   claim @start.is_finite()
-  claim every tree in @trees { tree.suits(@grower.columns) }
+  claim every tree in @trees { tree.suits(@grower.columns) and tree.has_positive_gains() }
   claim every tree in @trees { tree.has_leaves_of(@grower.options.min_leaf_rows) }
 
 pub fn check_examples(columns: [Column], examples: [Example], source: Source, loss: any Loss)

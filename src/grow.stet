@@ -54,18 +54,17 @@ data Bud { histograms: List<Histogram>, bounds: Bounds, levels_left: Size }
 
 // Leaves the entries grouped by leaf, from left to right.
 pub fn Grower.grow(self, edit entries: [Entry], bounds: Bounds) -> Tree fails FitError {
-  claim if succeeds {
-    result.suits(@columns) and result.has_leaves_of(@options.min_leaf_rows)
-  }
+  claim if succeeds { @is_sound(result, bounds) }
 
   var spare = copy entries
   root = Bud { histograms: @histograms_of(entries), bounds, levels_left: @options.max_depth }
   @grow_node(root, edit entries, edit spare)
 }
 
-spec fn Grower.is_sound(self, tree: Tree, bounds: Bounds) -> Bool {
+pub spec fn Grower.is_sound(self, tree: Tree, bounds: Bounds) -> Bool {
   tree.suits(@columns)
     and tree.has_leaves_of(@options.min_leaf_rows)
+    and tree.has_positive_gains()
     and bounds.low <= tree.lowest()
     and tree.highest() <= bounds.high
 }
@@ -153,7 +152,9 @@ fn Grower.leaf(self, entries: [Entry], bounds: Bounds) -> Tree fails FitError {
 fn Grower.best_split(self, histograms: [Histogram], bounds: Bounds) -> (Size, Choice)?
     fails FitError {
   claim if succeeds and result is some((column, choice)) {
-    column < @columns.size and choice.gain.is_finite() and choice.test.suits(@columns[column].kind)
+    column < @columns.size
+      and 0.0 < choice.gain < F64.infinity()
+      and choice.test.suits(@columns[column].kind)
   }
 
   choices = parallel.filled_by(@columns.size, column => {
@@ -162,7 +163,7 @@ fn Grower.best_split(self, histograms: [Histogram], bounds: Bounds) -> (Size, Ch
 
   prove every at, found in choices {
     if found is some(choice) {
-      choice.gain.is_finite() and choice.test.suits(@columns[at].kind)
+      0.0 < choice.gain < F64.infinity() and choice.test.suits(@columns[at].kind)
     }
   }
 

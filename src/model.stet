@@ -3,6 +3,7 @@
 import json { Json }
 import ./fit_error { FitError }
 import ./rows { Cell, Column, RowError, check_row, row_fits }
+import ./shares { are_shares_of, shares_of_gain }
 import ./tree { Tree }
 
 // `shares` has each column's part of the trees' total gain. They add up to 1, or are all 0 if no
@@ -14,6 +15,7 @@ pub type Model {
   pub readonly shares: List<F64>,
 }
   claim @start.is_finite() and @shares.size == @columns.size
+  claim every share in @shares { share.is_finite() }
   claim every tree in @trees { tree.suits(@columns) }
 
 // A model as it's written in JSON or any other format, before it has been checked.
@@ -40,20 +42,10 @@ pub Model is StandIn {
 pub fn assemble(take columns: List<Column>, start: F64, take trees: List<Tree>) -> Model
     fails FitError {
   proved require start.is_finite()
-  proved require every tree in trees { tree.suits(columns) }
+  proved require every tree in trees { tree.suits(columns) and tree.has_positive_gains() }
 
   shares = shares_of_gain(trees, columns.size)
   Model { columns, start, trees, shares }
-}
-
-fn shares_of_gain(trees: [Tree], column_count: Size) -> List<F64> fails FitError {
-  claim if succeeds { result.size == column_count }
-
-  var gains = List.filled(column_count, 0.0), total = 0.0
-  for tree in trees { tree.add_gains(edit gains) }
-  for gain in gains { total += gain }
-  if not total.is_finite() { fail :overflow }
-  if total > 0.0 { gains.map(gain => gain / total) } else { gains }
 }
 
 // Takes a cell for each of the model's columns, in their order.
@@ -75,4 +67,9 @@ pub fn Model.predict(self, cells: [Cell]) -> F64 fails RowError {
 pub spec fn sum_of_leaves(start: F64, trees: [Tree], cells: [Cell]) -> F64 {
   last = trees.last() else return start
   sum_of_leaves(start, trees[..trees.size - 1], cells) + last.leaf_value(cells)
+}
+
+// This holds of a fitted model. A loaded one has the gains and the shares that were written.
+pub spec fn Model.has_true_shares(self) -> Bool {
+  are_shares_of(@shares, @trees) and every tree in @trees { tree.has_positive_gains() }
 }

@@ -38,7 +38,7 @@ pub fn best_choice(
   proved require scale.suits(kind)
 
   claim if succeeds and result is some(choice) {
-    choice.gain.is_finite() and choice.test.suits(kind)
+    0.0 < choice.gain < F64.infinity() and choice.test.suits(kind)
   }
 
   var order = List<Int>()
@@ -67,7 +67,7 @@ fn best_cut(
   bounds: Bounds,
   options: Options,
 ) -> Cut? fails FitError {
-  claim if succeeds and result is some(cut) { cut.gain.is_finite() }
+  claim if succeeds and result is some(cut) { 0.0 < cut.gain < F64.infinity() }
 
   missing = histogram[missing_bin]
   var all = missing

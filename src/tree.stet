@@ -43,14 +43,6 @@ internal fn Tree.value_for(self, cells: [Cell]) -> F64 {
   }
 }
 
-// Adds the gain of each split to its column's total.
-internal fn Tree.add_gains(self, edit totals: [F64]) {
-  :split(split) = self else return
-  totals[split.column] += split.gain
-  split.left.add_gains(edit totals)
-  split.right.add_gains(edit totals)
-}
-
 fn Test.is_for(self, kind: Kind) -> Bool {
   match self {
     :at_most(limit) => limit.is_finite() and kind is not :categories
@@ -142,4 +134,14 @@ pub spec fn Tree.has_leaves_of(self, min_rows: Int) -> Bool {
     :leaf(leaf) => leaf.row_count >= min_rows
     :split(split) => split.left.has_leaves_of(min_rows) and split.right.has_leaves_of(min_rows)
   }
+}
+
+pub spec fn Tree.has_positive_gains(self) -> Bool {
+  :split(split) = self else return true
+  split.gain > 0.0 and split.left.has_positive_gains() and split.right.has_positive_gains()
+}
+
+pub spec fn Tree.splits_on(self, column: Int) -> Bool {
+  :split(split) = self else return false
+  split.column == column or split.left.splits_on(column) or split.right.splits_on(column)
 }

@@ -3,6 +3,7 @@ import boost {
 }
 import json
 import random
+import ./tables { random_examples }
 
 const one_column: List<Column> = [Column { name: "x" }]
 
@@ -64,6 +65,17 @@ test "extreme numbers give a model that can be saved, or else an overflow" (seed
 
   expect json.decode<Model>(json.encode_deep(model)) == model
   expect rows.all(row => model.predict(row.cells).is_finite())
+}
+
+// The proof that they do covers total gains from 1e-50 to 1e50.
+test "shares add up to 1, however large or small the gains are" {
+  var rng = random.new(1)
+  scale = each(1e-160, 1e-100, 1.0, 1e100, 1e150)
+  rows = random_examples(edit rng, 100).map(row => Example { ..row, target: scale * row.target })
+  model = fit_rounds(tables.columns, rows, Squared {}, 3, Options { min_leaf_rows: 2 })
+  var total = 0.0
+  for share in model.shares { total += share }
+  expect (total - 1.0).abs() <= 1e-15 and model.shares.all(share => 0.0 < share < 1.0)
 }
 
 test "an error says where the trouble is" {
