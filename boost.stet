@@ -9,7 +9,9 @@ import ./src/loss as losses
 import ./src/model
 import ./src/options as settings
 import ./src/rows
-import ./src/stopping as early_stopping { Scores, apply_tree, is_first_lowest, mean_loss }
+import ./src/stopping as early_stopping {
+  Scores, apply_tree, is_first_lowest, mean_loss, mean_loss_of, predictions_of,
+}
 import ./src/tree
 
 // The table.
@@ -62,6 +64,18 @@ pub fn fit(
     is_first_lowest(result.held_out_losses, result.model.trees.size)
   }
 
+  // The losses are those of the model's own predictions, and of the rounds that weren't kept.
+  claim if succeeds {
+    identical(
+      result.held_out_losses[result.model.trees.size],
+      mean_loss_of(result.model.start, result.model.trees, held_out, loss),
+    )
+  }
+
+  claim if succeeds {
+    Booster.new(columns, training, loss, options).scores(result.held_out_losses, held_out, loss)
+  }
+
   claim if succeeds { result.model.columns == columns }
   claim if succeeds {
     every tree in result.model.trees { tree.has_leaves_of(options.min_leaf_rows) }
@@ -80,13 +94,22 @@ pub fn fit(
   var booster = Booster.new(columns, training, loss, options)
   spec first = booster
   var predictions = List.filled(held_out.size, booster.start)
+  prove identical(predictions, predictions_of(booster.start, booster.trees, held_out))
   var scores = Scores.new(mean_loss(loss, held_out, predictions))
   while not scores.should_stop(stopping) {
     invariant identical(first.after(booster.trees.size, loss), some(booster))
     invariant first.grows(booster.trees, loss)
+    invariant scores.losses.size == booster.trees.size + 1
+    invariant identical(predictions, predictions_of(booster.start, booster.trees, held_out))
+    invariant first.scores(scores.losses, held_out, loss)
+    invariant identical(
+      scores.losses[scores.best_round],
+      mean_loss_of(booster.start, booster.trees[..scores.best_round], held_out, loss),
+    )
 
     booster.add_tree(loss)
     apply_tree(booster.trees[booster.trees.size - 1], held_out, edit predictions)
+    prove identical(predictions, predictions_of(booster.start, booster.trees, held_out))
     scores.add(mean_loss(loss, held_out, predictions))
   }
 
@@ -107,9 +130,20 @@ pub fn fit_rounds(
   }
 
   claim if succeeds { result.has_true_shares() }
+  claim if succeeds {
+    Booster.new(columns, training, loss, options).after(rounds, loss) is some(last)
+      and identical(result.start, last.start)
+      and identical(result.trees, last.trees)
+  }
 
   var booster = Booster.new(columns, training, loss, options)
-  for _ in 0..rounds { booster.add_tree(loss) }
+  spec first = booster
+  for round in 0..rounds {
+    invariant identical(first.after(round, loss), some(booster))
+
+    booster.add_tree(loss)
+  }
+
   booster.model(rounds)
 }
 

@@ -1,12 +1,14 @@
 // Laws that compare two calls, or follow from what a call claims. This file is only here for its
 // proofs.
 
-import ./boost { Stopping, fit }
+import ./boost { Stopping, fit, fit_rounds }
 import ./src/loss { Loss }
 import ./src/model { Model, sum_of_leaves }
 import ./src/options { Options }
 import ./src/rows { Cell, Column, Example }
-import ./src/shares { float_sum, gain_is_positive, shares_add_up, total_gain }
+import ./src/shares { gain_is_positive, shares_add_up, total_gain }
+import ./src/stopping { mean_loss_of }
+import ./src/sums { float_sum }
 import ./src/tree { Tree }
 
 // With other held-out rows, a fit may keep more or fewer trees, but never different ones.
@@ -25,6 +27,28 @@ pub proof fn held_out_rows_change_no_tree(
       and every at in 0..min(one.model.trees.size, other.model.trees.size) {
         identical(one.model.trees[at], other.model.trees[at])
       }
+  }
+}
+
+// Each loss that `fit` reports is that of a model with that many trees, so none does better than
+// the one that it returns, and each one with fewer trees does worse.
+pub proof fn no_round_beats_the_model(
+  columns: [Column],
+  training: [Example],
+  held_out: [Example],
+  loss: any Loss,
+  options: Options,
+  stopping: Stopping,
+  round: Size,
+) {
+  claim if fit(columns, training, held_out, loss, options, stopping) returns fitted
+      and round < fitted.held_out_losses.size
+      and fit_rounds(columns, training, loss, round, options) returns rival {
+    kept_loss = mean_loss_of(fitted.model.start, fitted.model.trees, held_out, loss)
+    rival_loss = mean_loss_of(rival.start, rival.trees, held_out, loss)
+    identical(fitted.held_out_losses[round], rival_loss)
+      and kept_loss <= rival_loss
+      and if round < fitted.model.trees.size { kept_loss < rival_loss }
   }
 }
 

@@ -9,6 +9,7 @@ import ./model { Model, assemble }
 import ./options { Options }
 import ./rows { Column, Example, check_row, row_fits }
 import ./start { best_constant, checked_slopes }
+import ./stopping { mean_loss_of }
 import ./totals { Bounds }
 import ./tree { Tree }
 
@@ -115,6 +116,14 @@ pub spec fn Booster.leads_to(self, model: Model, loss: any Loss) -> Bool {
 
 pub spec fn Booster.grows(self, trees: [Tree], loss: any Loss) -> Bool {
   every round, tree in trees { identical(some(tree), @tree_of_round(round, loss)) }
+}
+
+// Whether each of the losses is that of the held-out rows after that many rounds.
+pub spec fn Booster.scores(self, losses: [F64], held_out: [Example], loss: any Loss) -> Bool {
+  every round, reported in losses {
+    @after(round, loss) is some(later)
+      and identical(reported, mean_loss_of(later.start, later.trees, held_out, loss))
+  }
 }
 
 pub spec fn Booster.tree_of_round(self, round: Int, loss: any Loss) -> Tree? {

@@ -3,6 +3,7 @@
 part proofs/shares
 
 import ./fit_error { FitError }
+import ./sums { float_sum }
 import ./tree { Tree }
 
 pub fn shares_of_gain(trees: [Tree], column_count: Size) -> List<F64> fails FitError {
@@ -76,9 +77,4 @@ spec fn plus_gain_on(column: Int, tree: Tree, before: F64) -> F64 {
   :split(split) = tree else return before
   with_own = if split.column == column { before + split.gain } else { before }
   plus_gain_on(column, split.right, plus_gain_on(column, split.left, with_own))
-}
-
-pub spec fn float_sum(numbers: [F64]) -> F64 {
-  last = numbers.last() else return 0.0
-  float_sum(numbers[..numbers.size - 1]) + last
 }

@@ -3,9 +3,10 @@
 import parallel
 import ./fit_error { FitError }
 import ./loss { Loss }
+import ./model { sum_of_leaves }
 import ./options { AtLeastOne }
 import ./rows { Example }
-import ./start { parts_in_a_sum }
+import ./sums { float_sum }
 import ./tree { Tree }
 
 // Training ends after `max_rounds`, or after `patience` rounds in a row with no new best.
@@ -41,24 +42,55 @@ pub fn Scores.should_stop(self, stopping: Stopping) -> Bool {
 
 // Brings the held-out rows' predictions up to date with one more tree.
 pub fn apply_tree(tree: Tree, held_out: [Example], edit predictions: [F64]) {
+  proved require predictions.size == held_out.size
+
+  claim every row, prediction in predictions {
+    identical(prediction, (old predictions)[row] + tree.leaf_value(held_out[row].cells))
+  }
+
   predictions.parallel_each((row, edit prediction) => {
     prediction += tree.value_for(held_out[row].cells)
   })
 }
 
 pub fn mean_loss(loss: any Loss, held_out: [Example], predictions: [F64]) -> F64 fails FitError {
-  total = parallel.fold(
-    held_out.size,
-    parts_in_a_sum,
-    0.0,
-    (edit sum, row) => {
-      value = loss.value(held_out[row].target, predictions[row])
-      if not value.is_finite() { fail FitError.bad_loss_value(row, predictions[row]) }
-      sum += value
-    },
-    (edit sum, take later) => { sum += later },
-  )
+  proved require predictions.size == held_out.size
+
+  claim if succeeds { identical(result, mean_loss_at(predictions, held_out, loss)) }
+
+  values =
+    parallel.filled_by(held_out.size, row => loss.value(held_out[row].target, predictions[row]))
+  var total = 0.0
+  for row, value in values {
+    invariant identical(total, float_sum(values[..row]))
+
+    if not value.is_finite() { fail :bad_loss_value(row, predictions[row]) }
+    total += value
+  }
 
   if not total.is_finite() { fail :overflow }
+  prove identical(
+    values,
+    range_list(0, held_out.size).map(row => loss.value(held_out[row].target, predictions[row])),
+  )
   total / F64(held_out.size)
+}
+
+// The rest of this file defines terms for claims.
+
+// The held-out rows' mean loss, under what a model with this start and these trees predicts.
+pub spec fn mean_loss_of(start: F64, trees: [Tree], held_out: [Example], loss: any Loss) -> F64 {
+  mean_loss_at(predictions_of(start, trees, held_out), held_out, loss)
+}
+
+pub spec fn predictions_of(start: F64, trees: [Tree], examples: [Example]) -> [F64] {
+  examples.map(example => sum_of_leaves(start, trees, example.cells))
+}
+
+spec fn mean_loss_at(predictions: [F64], held_out: [Example], loss: any Loss) -> F64 {
+  require predictions.size == held_out.size
+
+  values =
+    range_list(0, held_out.size).map(row => loss.value(held_out[row].target, predictions[row]))
+  float_sum(values) / F64(held_out.size)
 }

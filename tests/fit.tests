@@ -1,36 +1,51 @@
-import boost { Column, Example, Model, Options, Poisson, Squared, Stopping, fit, fit_rounds }
+import boost {
+  Column, Example, Huber, Logistic, Loss, Model, Options, Poisson, Squared, Stopping, fit,
+  fit_rounds,
+}
 import random
-import ./tables { columns, random_examples }
+import ./tables { as_counts, as_yes_or_no, columns, random_examples, randomly_marked_columns }
 
 // These overfit a small table within a few rounds.
 const eager = Options { learning_rate: 0.5, max_depth: 3, min_leaf_rows: 2 }
 
-fn mean_squared_loss(model: Model, examples: [Example]) -> F64 {
+fn mean_loss(model: Model, examples: [Example], loss: any Loss) -> F64 {
   var total = 0.0
   for example in examples {
-    total += 0.5 * (model.predict(example.cells) - example.target).powi(2)
+    total += loss.value(example.target, model.predict(example.cells))
   }
 
   total / F64(examples.size)
 }
 
-test "the model is the one from the best round, as grown with no held-out rows" (seed: u32) {
-  var rng = random.new(seed)
-  training = random_examples(edit rng, 40)
-  held_out = random_examples(edit rng, 1 + rng.below(30))
+fn expect_best_round(edit rng: random.Rng, examples: [Example], loss: any Loss) {
+  marked = if rng.chance(0.5) { columns } else { randomly_marked_columns(edit rng) }
+  (training, held_out) = (examples[..40], examples[40..])
   stopping = Stopping { max_rounds: rng.below(10), patience: 1 + rng.below(4) }
-  fitted = fit(columns, training, held_out, Squared {}, eager, stopping)
+  fitted = fit(marked, training, held_out, loss, eager, stopping)
 
   var best = 0
   for round, reported in fitted.held_out_losses {
-    model = fit_rounds(columns, training, Squared {}, round, eager)
-    expect (reported - mean_squared_loss(model, held_out)).abs() < 1e-12
+    model = fit_rounds(marked, training, loss, round, eager)
+    expect reported == mean_loss(model, held_out, loss)
     if reported < fitted.held_out_losses[best] { best = round }
     is_time_to_stop = round == stopping.max_rounds or round - best == stopping.patience
     expect is_time_to_stop == (round == fitted.held_out_losses.size - 1)
   }
 
-  expect fitted.model == fit_rounds(columns, training, Squared {}, best, eager)
+  expect fitted.model == fit_rounds(marked, training, loss, best, eager)
+}
+
+type LossName = squared | huber | logistic | poisson
+
+test "the model is the one from the best round, as grown with no held-out rows" (seed: u32) {
+  var rng = random.new(seed)
+  examples = random_examples(edit rng, 41 + rng.below(30))
+  match each(LossName.all) {
+    :squared => expect_best_round(edit rng, examples, Squared {})
+    :huber => expect_best_round(edit rng, examples, Huber { width: 1.0 })
+    :logistic => expect_best_round(edit rng, as_yes_or_no(examples), Logistic {})
+    :poisson => expect_best_round(edit rng, as_counts(examples), Poisson {})
+  }
 }
 
 const one_column: List<Column> = [Column { name: "x" }]
