@@ -26,7 +26,7 @@ pub fn bin_column(
     column < example.cells.size and example.cells[column].fits(kind)
   }
 
-  claim result.scale.suits(kind)
+  claim result.scale.suits(kind) and result.describes(examples, column)
 
   match kind {
     :numbers | :increasing | :decreasing =>
@@ -48,11 +48,27 @@ fn bin_numbers(numbers: [F64?], max_bins: BinCount) -> BinnedColumn {
     if cell is some(number) { number.is_finite() }
   }
 
-  claim result.scale.suits(:numbers)
+  claim result.scale.suits(:numbers) and result.bins.size == numbers.size
+  claim result.scale is :limits(limits) and every row, cell in numbers {
+    if cell is some(number) {
+      is_bin_of_number(result.bins[row], number, limits)
+    } else {
+      result.bins[row] == missing_bin
+    }
+  }
 
   var sorted = numbers.filter_map(number => number)
   sort_floats(edit sorted)
+  prove every number in sorted { number.is_finite() }
+  prove every later in 0..sorted.size {
+    every at in 0..=later { sorted[at] <= sorted[later] }
+  }
+
   limits = even_cuts(sorted, max_bins).map(cut => limit_between(sorted[cut - 1], sorted[cut]))
+  prove every later in 0..limits.size {
+    every at in 0..=later { limits[at] <= limits[later] }
+  }
+
   bins = numbers.map(cell => {
     number = cell else return u8(missing_bin)
     u8(limits.partition_point(limit => limit < number))
@@ -73,7 +89,14 @@ fn limit_between(below: F64, above: F64) -> F64 {
 
 // The commonest categories get a bin each, and any others share the last.
 fn bin_names(cells: [Str?], max_bins: BinCount) -> BinnedColumn {
-  claim result.scale is :names(_)
+  claim result.scale.suits(:categories) and result.bins.size == cells.size
+  claim result.scale is :names(names) and every row, cell in cells {
+    if cell is some(name) {
+      is_bin_of_name(result.bins[row], name, names)
+    } else {
+      result.bins[row] == missing_bin
+    }
+  }
 
   var counts = Map<Text, Int>()
   for cell in cells {
@@ -82,8 +105,17 @@ fn bin_names(cells: [Str?], max_bins: BinCount) -> BinnedColumn {
 
   ranked = counts.entry_list().sorted_by(entry => (-entry.value, entry.key[..]))
   names = ranked.first_items(max_bins - 1).map(entry => entry.key)
+  prove every later in 0..names.size {
+    every at in 0..later { names[at] != names[later] }
+  }
+
   var bin_of = Map<Text, u8>()
-  for bin, name in names { bin_of[name] = u8(bin) }
+  for bin, name in names {
+    invariant every at in 0..bin { bin_of.get(names[at]) is some(found) and found == at }
+    invariant every key, found in bin_of { found < bin and names[found] == key }
+
+    bin_of[name] = u8(bin)
+  }
 
   bins = cells.map(cell => {
     name = cell else return u8(missing_bin)
@@ -97,7 +129,32 @@ fn bin_names(cells: [Str?], max_bins: BinCount) -> BinnedColumn {
 
 pub spec fn Scale.suits(self, kind: Kind) -> Bool {
   match self {
-    :limits(limits) => kind is not :categories and every limit in limits { limit.is_finite() }
-    :names(_) => kind is :categories
+    :limits(limits) => kind is not :categories
+      and limits.size < missing_bin
+      and every limit in limits { limit.is_finite() }
+    :names(names) => kind is :categories and names.size < missing_bin
   }
+}
+
+// Whether each example's cell in `column` belongs in the bin that it was given.
+pub spec fn BinnedColumn.describes(self, examples: [Example], column: Int) -> Bool {
+  @bins.size == examples.size and every row, example in examples {
+    @scale.is_bin_of(@bins[row], example.cells.get(column) else :missing)
+  }
+}
+
+pub spec fn Scale.is_bin_of(self, bin: Int, cell: Cell) -> Bool {
+  match cell {
+    :number(number) => self is :limits(limits) and is_bin_of_number(bin, number, limits)
+    :category(name) => self is :names(names) and is_bin_of_name(bin, name, names)
+    :missing => bin == missing_bin
+  }
+}
+
+spec fn is_bin_of_number(bin: Int, number: F64, limits: [F64]) -> Bool {
+  bin != missing_bin and every at, limit in limits { (bin <= at) == (number <= limit) }
+}
+
+spec fn is_bin_of_name(bin: Int, name: Str, names: [Text]) -> Bool {
+  bin != missing_bin and every at, other in names { (bin == at) == (name == other) }
 }

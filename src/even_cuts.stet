@@ -12,8 +12,12 @@ type Edges = List<Int>
 pub fn even_cuts(sorted: [F64], bin_count: Size) -> List<Int> {
   require bin_count > 0
 
+  claim result.size < bin_count and is_rising(result)
+
   var allowed: Edges = [0]
   for at in 1..sorted.size {
+    invariant is_rising(allowed) and every edge in allowed { 0 <= edge < at }
+
     if sorted[at - 1] < sorted[at] { allowed.push(at) }
   }
 
@@ -24,12 +28,18 @@ pub fn even_cuts(sorted: [F64], bin_count: Size) -> List<Int> {
 
 // Picks `count` of the allowed edges.
 fn most_even(allowed: [Int], count: Size) -> Edges {
+  proved require count >= 2 and is_rising(allowed) and every edge in allowed { edge >= 0 }
+
+  claim result.size == count and is_rising(result)
+
   total = allowed[allowed.size - 1]
 
   // Each is the most even choice of its size. With no ties, the first price is the right one.
   var few: Edges = [0, total], many: Edges = copy allowed
   var price = total * total / ((count - 1) * (count - 1))
   while few.size < count {
+    invariant few.size <= count and is_rising(few) and is_rising(many)
+
     found = cheapest(allowed, price)
     if found.size <= count { few = found } else { many = found }
 
@@ -55,11 +65,23 @@ data Start { index: Size, cost_before: Int, best_after: Int }
 // Returns the edges that cost least, if a bin costs `price` plus the square of its size. In a tie,
 // it returns the fewest.
 fn cheapest(allowed: [Int], price: Int) -> Edges {
+  proved require is_rising(allowed) and every edge in allowed { edge >= 0 }
+
+  claim is_rising(result)
+
   var starts = Deque.of([Start { index: 0, cost_before: 0, best_after: 0 }])
   var previous = List.filled(allowed.size, 0)
   for index in 1..allowed.size {
+    invariant every start in starts { start.index < index }
+    invariant every at in 1..previous.size { 0 <= previous[at] < at }
+
     edge = allowed[index]
-    while starts.size > 1 and starts[1].best_after < edge { starts.pop_front() }
+    while starts.size > 1 and starts[1].best_after < edge {
+      invariant every start in starts { start.index < index }
+
+      starts.pop_front()
+    }
+
     best = starts[0]
     previous[index] = best.index
     cost_before = best.cost_before + price + (edge - allowed[best.index]).pow(2)
@@ -67,6 +89,8 @@ fn cheapest(allowed: [Int], price: Int) -> Edges {
     // A later start is better than an earlier one for all the ends past some point. So one that's
     // overtaken before it has taken the lead is never the best.
     loop {
+      invariant every start in starts { start.index < index }
+
       rival = starts[starts.size - 1]
       gap = edge - allowed[rival.index]
       best_after = allowed[rival.index] + (cost_before - rival.cost_before + gap * gap) / (2 * gap)
@@ -81,6 +105,13 @@ fn cheapest(allowed: [Int], price: Int) -> Edges {
 
   var edges: Edges = [], index = allowed.size - 1
   while index > 0 {
+    invariant index < allowed.size and every at in 0..edges.size {
+      (if index >= 0 { allowed[index] <= edges[at] })
+        and every later in at..edges.size { edges[later] <= edges[at] }
+    }
+
+    invariant every edge in edges { edge >= 0 }
+
     edges.push(allowed[index])
     index = previous[index]
   }
@@ -91,8 +122,18 @@ fn cheapest(allowed: [Int], price: Int) -> Edges {
 // Returns `count` edges: the first of `many`, and then the last of `few`. If it changes over where
 // a bin of `many` lies inside one of `few`, that costs no more than either of them.
 fn spliced(few: [Int], many: [Int], count: Size) -> Edges {
+  proved require is_rising(few) and is_rising(many) and few.size <= count
+
+  claim result.size == count and is_rising(result)
+
   extra = count - few.size
   var at = 1
   while many[at + extra] > few[at] { at += 1 }
   many[..at + extra] + few[at..]
+}
+
+pub spec fn is_rising(edges: [Int]) -> Bool {
+  every later in 0..edges.size {
+    every at in 0..later { edges[at] <= edges[later] }
+  }
 }
