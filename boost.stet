@@ -78,7 +78,9 @@ pub fn fit(
 
   claim if succeeds { result.model.columns == columns }
   claim if succeeds {
-    every tree in result.model.trees { tree.has_leaves_of(options.min_leaf_rows) }
+    every tree in result.model.trees {
+      tree.counts(training) and tree.has_leaves_of(options.min_leaf_rows)
+    }
   }
 
   claim if succeeds { result.model.has_true_shares() }
@@ -126,7 +128,9 @@ pub fn fit_rounds(
 ) -> Model fails FitError {
   claim if succeeds { result.columns == columns and result.trees.size == rounds }
   claim if succeeds {
-    every tree in result.trees { tree.has_leaves_of(options.min_leaf_rows) }
+    every tree in result.trees {
+      tree.counts(training) and tree.has_leaves_of(options.min_leaf_rows)
+    }
   }
 
   claim if succeeds { result.has_true_shares() }

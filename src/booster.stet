@@ -15,13 +15,14 @@ import ./tree { Tree }
 
 // `predictions` has what `start` and the trees so far predict for each training row.
 pub type Booster {
-  grower: Grower,
+  pub readonly grower: Grower,
   targets: List<F64>,
   predictions: List<F64>,
   pub readonly start: F64,
   pub readonly trees: List<Tree>,
 }
-  claim @start.is_finite()
+  claim @start.is_finite() and @targets.size == @grower.training.size
+  claim every tree in @trees { tree.counts(@grower.training) }
   claim every tree in @trees { tree.suits(@grower.columns) and tree.has_positive_gains() }
   claim every tree in @trees { tree.has_leaves_of(@grower.options.min_leaf_rows) }
 
@@ -59,7 +60,7 @@ pub fn Booster.new(
     at => bin_column(training, at, columns[at].kind, options.max_bins),
   )
   Booster {
-    grower: Grower.new(columns, binned, training.size, options),
+    grower: Grower.new(columns, binned, training.size, options, proof_only(training)),
     targets,
     predictions: List.filled(training.size, start),
     start,
@@ -75,6 +76,7 @@ pub fn Booster.add_tree(edit self, loss: any Loss) fails FitError {
   reach = loss.max_step() * @grower.options.learning_rate
   if not reach.is_finite() and is_straight(entries) { fail :no_curvature }
 
+  prove identical(@grower.examples_of(entries), @grower.training)
   tree = @grower.grow(edit entries, Bounds { low: -reach, high: reach })
   _ = add_leaves(tree, entries, edit @predictions)
   @trees.push(tree)

@@ -5,7 +5,7 @@ import ./bins { BinnedColumn, missing_bin }
 import ./fit_error { FitError }
 import ./loss { Slopes }
 import ./options { Options }
-import ./rows { Column, Kind }
+import ./rows { Column, Example, Kind }
 import ./splits { Choice, Histogram, best_choice }
 import ./start { parts_in_a_sum }
 import ./totals { Bounds, Totals }
@@ -25,12 +25,14 @@ pub type Grower {
   binned: List<BinnedColumn>,
   bins_by_row: List<u8>,
   pub readonly options: Options,
+  pub readonly training: ProofOnly<List<Example>>,
 }
-  claim has_scales_for(@binned, @columns)
+  claim are_bins_of(@binned, @columns, @training)
 
-pub spec fn has_scales_for(binned: [BinnedColumn], columns: [Column]) -> Bool {
-  binned.size == columns.size
-    and every at, column in columns { binned[at].scale.suits(column.kind) }
+pub spec fn are_bins_of(binned: [BinnedColumn], columns: [Column], training: [Example]) -> Bool {
+  binned.size == columns.size and every at, column in columns {
+    binned[at].scale.suits(column.kind) and binned[at].describes(training, at)
+  }
 }
 
 pub fn Grower.new(
@@ -38,15 +40,16 @@ pub fn Grower.new(
   take binned: List<BinnedColumn>,
   row_count: Size,
   options: Options,
+  training: ProofOnly<List<Example>>,
 ) -> Grower {
-  proved require has_scales_for(binned, columns)
+  proved require are_bins_of(binned, columns, training)
 
   var bins_by_row = List<u8>()
   for row in 0..row_count {
     for column in binned { bins_by_row.push(column.bins[row]) }
   }
 
-  Grower { columns, binned, bins_by_row, options }
+  Grower { columns, binned, bins_by_row, options, training }
 }
 
 // A node that has yet to be grown. It has a histogram for each column, unless no levels are left.
@@ -54,7 +57,9 @@ data Bud { histograms: List<Histogram>, bounds: Bounds, levels_left: Size }
 
 // Leaves the entries grouped by leaf, from left to right.
 pub fn Grower.grow(self, edit entries: [Entry], bounds: Bounds) -> Tree fails FitError {
-  claim if succeeds { @is_sound(result, bounds) }
+  claim if succeeds {
+    @is_sound(result, bounds) and result.counts(@examples_of(old entries))
+  }
 
   var spare = copy entries
   root = Bud { histograms: @histograms_of(entries), bounds, levels_left: @options.max_depth }
@@ -75,7 +80,10 @@ fn Grower.grow_node(self, bud: Bud, edit entries: [Entry], edit spare: [Entry]) 
   // The search counted each side's rows in a histogram. This checks the rows that really arrived.
   require entries.size >= @options.min_leaf_rows
 
-  claim if succeeds { @is_sound(result, bud.bounds) }
+  claim if succeeds {
+    @is_sound(result, bud.bounds) and result.counts(@examples_of(old entries))
+  }
+
   decreases (bud.levels_left, 0)
 
   if bud.levels_left == 0 { return @leaf(entries, bud.bounds) }
@@ -101,7 +109,10 @@ fn Grower.grow_node(self, bud: Bud, edit entries: [Entry], edit spare: [Entry]) 
   )
 
   missing_goes_left = choice.goes_left[missing_bin]
-  :split(Split { column, test: choice.test, missing_goes_left, gain: choice.gain, left, right })
+  spec goes_left = choice.goes_left
+  split = Split { column, test: choice.test, missing_goes_left, gain: choice.gain, left, right }
+  proof sides_are_the_splits(self, split, old entries, goes_left)
+  :split(split)
 }
 
 // The halves are parameters, since two closures can't both capture `entries`.
@@ -116,6 +127,11 @@ fn Grower.grow_both(
 ) -> (Tree, Tree) fails FitError {
   claim if succeeds {
     @is_sound(result.0, left.bounds) and @is_sound(result.1, right.bounds)
+  }
+
+  claim if succeeds {
+    result.0.counts(@examples_of(old left_entries))
+      and result.1.counts(@examples_of(old right_entries))
   }
 
   decreases (max(left.levels_left, right.levels_left), 1)
@@ -155,6 +171,7 @@ fn Grower.best_split(self, histograms: [Histogram], bounds: Bounds) -> (Size, Ch
     column < @columns.size
       and 0.0 < choice.gain < F64.infinity()
       and choice.test.suits(@columns[column].kind)
+      and choice.routes_like_its_test(@binned[column].scale)
   }
 
   choices = parallel.filled_by(@columns.size, column => {
@@ -163,7 +180,9 @@ fn Grower.best_split(self, histograms: [Histogram], bounds: Bounds) -> (Size, Ch
 
   prove every at, found in choices {
     if found is some(choice) {
-      0.0 < choice.gain < F64.infinity() and choice.test.suits(@columns[at].kind)
+      0.0 < choice.gain < F64.infinity()
+        and choice.test.suits(@columns[at].kind)
+        and choice.routes_like_its_test(@binned[at].scale)
     }
   }
 
@@ -230,10 +249,23 @@ fn partition(
   bins: [u8],
   goes_left: [Bool; 256],
 ) -> Size {
+  spec before = old entries
+
+  claim every entry in before { entry.row < bins.size }
+  claim result <= entries.size
+  claim identical(entries[..result], side_of(before, bins, goes_left, true))
+  claim identical(entries[result..], side_of(before, bins, goes_left, false))
+
   var left_count = 0
 
   // Writing each entry to both sides saves a branch that can't be predicted.
   for at in 0..entries.size {
+    invariant left_count <= at and at - left_count <= spare.size
+    invariant every entry in before[..at] { entry.row < bins.size }
+    invariant identical(entries[at..], before[at..])
+    invariant identical(entries[..left_count], side_of(before[..at], bins, goes_left, true))
+    invariant identical(spare[..at - left_count], side_of(before[..at], bins, goes_left, false))
+
     entry = entries[at]
     entries[left_count] = entry
     spare[at - left_count] = entry
@@ -242,4 +274,46 @@ fn partition(
 
   entries[left_count..].copy_from(spare[..entries.size - left_count])
   left_count
+}
+
+// The rest of this file is for proofs.
+
+pub spec fn Grower.example(self, row: Int) -> Example {
+  @training.get(row) else Example { cells: [], target: 0.0 }
+}
+
+pub spec fn Grower.examples_of(self, entries: [Entry]) -> [Example] {
+  entries.map(entry => @example(entry.row))
+}
+
+spec fn side_of(entries: [Entry], bins: [u8], goes_left: [Bool; 256], is_left: Bool) -> [Entry] {
+  entries.filter(entry => goes_left[bins.get(entry.row) else 0] == is_left)
+}
+
+proof fn sides_are_the_splits(
+  grower: Grower,
+  split: Split,
+  entries: [Entry],
+  goes_left: [Bool; 256],
+) {
+  require split.column < grower.binned.size
+  require every entry in entries {
+    goes_left[grower.binned[split.column].bins.get(entry.row) else 0]
+      == split.is_left(grower.example(entry.row).cells)
+  }
+
+  spec bins = grower.binned[split.column].bins
+
+  claim identical(
+    grower.examples_of(side_of(entries, bins, goes_left, true)),
+    grower.examples_of(entries).filter(example => split.is_left(example.cells)),
+  )
+  claim identical(
+    grower.examples_of(side_of(entries, bins, goes_left, false)),
+    grower.examples_of(entries).filter(example => not split.is_left(example.cells)),
+  )
+
+  if entries.size > 0 {
+    sides_are_the_splits(grower, split, entries[..entries.size - 1], goes_left)
+  }
 }

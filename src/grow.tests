@@ -10,6 +10,7 @@ fn grower(max_depth: Int, min_leaf_rows: Int, kind: Kind = :numbers) -> Grower {
     ],
     4,
     Options { learning_rate: 1.0, l2: 0.0, max_depth, min_leaf_rows },
+    proof_only([]),
   )
 }
 

@@ -3,7 +3,7 @@
 import ./bins { Scale, missing_bin }
 import ./fit_error { FitError }
 import ./options { Options }
-import ./rows { Kind }
+import ./rows { Cell, Kind }
 import ./totals { Bounds, Totals }
 import ./tree { Test }
 
@@ -38,7 +38,9 @@ pub fn best_choice(
   proved require scale.suits(kind)
 
   claim if succeeds and result is some(choice) {
-    0.0 < choice.gain < F64.infinity() and choice.test.suits(kind)
+    0.0 < choice.gain < F64.infinity()
+      and choice.test.suits(kind)
+      and choice.routes_like_its_test(scale)
   }
 
   var order = List<Int>()
@@ -124,6 +126,12 @@ fn by_presence(cut: Cut) -> Choice {
 }
 
 fn by_limit(cut: Cut, order: [Int], limits: [F64]) -> Choice {
+  proved require limits.size < missing_bin
+
+  claim identical(result.gain, cut.gain)
+  claim result.test is :at_most(limit) and any other in limits { identical(other, limit) }
+  claim result.routes_like_its_test(:limits(limits))
+
   // Any bins between the two sides are empty in this node, so each side gets half of them.
   last_left = (order[cut.bin_count - 1] + order[cut.bin_count] - 1) / 2
   var goes_left = [false; 256]
@@ -135,6 +143,11 @@ fn by_limit(cut: Cut, order: [Int], limits: [F64]) -> Choice {
 // A category that the test doesn't name goes right. So the sides are swapped if need be, to have
 // such a category join the rare ones, or the majority if this node has no rare ones.
 fn by_names(cut: Cut, order: [Int], names: [Text]) -> Choice {
+  proved require names.size < missing_bin
+
+  claim identical(result.gain, cut.gain) and result.test is :one_of(_)
+  claim result.routes_like_its_test(:names(names))
+
   rare_bin = names.size
   is_swapped = if order.find(rare_bin) is some(at) {
     at < cut.bin_count
@@ -145,12 +158,28 @@ fn by_names(cut: Cut, order: [Int], names: [Text]) -> Choice {
   named = if is_swapped { order[cut.bin_count..] } else { order[..cut.bin_count] }
 
   var goes_left = [false; 256]
-  for bin in named { goes_left[bin] = true }
+  for at, bin in named {
+    invariant every other in 0..256 { goes_left[other] == named[..at].has(other) }
+
+    goes_left[bin] = true
+  }
+
   goes_left[missing_bin] = cut.missing_goes_left != is_swapped
   Choice {
     gain: cut.gain,
     pivot: cut.pivot,
     test: :one_of(Set.of(named.map(bin => names[bin]))),
     goes_left,
+  }
+}
+
+// Whether training, which goes by a cell's bin, sends it the same way as a prediction does.
+pub spec fn Choice.routes_like_its_test(self, scale: Scale) -> Bool {
+  every bin in 0..256 {
+    every cell: Cell {
+      if cell is not :missing and scale.is_bin_of(bin, cell) {
+        @goes_left[bin] == @test.passes(cell)
+      }
+    }
   }
 }

@@ -1,6 +1,6 @@
 // One decision tree, and the way that a row goes through it.
 
-import ./rows { Cell, Column, Kind }
+import ./rows { Cell, Column, Example, Kind }
 
 pub type Tree = leaf(Leaf) | split(Split)
 
@@ -22,6 +22,8 @@ pub data Split {
 pub type Test = at_most(F64) | one_of(Set<Text>) | present
 
 pub fn Split.sends_left(self, cell: Cell) -> Bool {
+  claim result == if cell is :missing { @missing_goes_left } else { @test.passes(cell) }
+
   if cell is :missing { return @missing_goes_left }
   match @test {
     :at_most(limit) => cell is :number(number) and number <= limit
@@ -75,10 +77,23 @@ internal fn Tree.checked_range(self, columns: [Column]) -> (F64, F64)? {
 
 // The rest of this file defines terms for claims.
 
+pub spec fn Test.passes(self, cell: Cell) -> Bool {
+  match (self, cell) {
+    (:at_most(limit), :number(number)) => number <= limit
+    (:one_of(names), :category(name)) => names.has(name)
+    else => self is :present and cell is not :missing
+  }
+}
+
+pub spec fn Split.is_left(self, cells: [Cell]) -> Bool {
+  cell = cells.get(@column) else :missing
+  if cell is :missing { @missing_goes_left } else { @test.passes(cell) }
+}
+
 pub spec fn Tree.leaf_value(self, cells: [Cell]) -> F64 {
   match self {
     :leaf(leaf) => leaf.value
-    :split(split) => if split.sends_left(cells.get(split.column) else :missing) {
+    :split(split) => if split.is_left(cells) {
       split.left.leaf_value(cells)
     } else {
       split.right.leaf_value(cells)
@@ -133,6 +148,15 @@ pub spec fn Tree.has_leaves_of(self, min_rows: Int) -> Bool {
   match self {
     :leaf(leaf) => leaf.row_count >= min_rows
     :split(split) => split.left.has_leaves_of(min_rows) and split.right.has_leaves_of(min_rows)
+  }
+}
+
+// Whether each leaf's `row_count` is the number of these examples that a prediction sends to it.
+pub spec fn Tree.counts(self, examples: [Example]) -> Bool {
+  match self {
+    :leaf(leaf) => leaf.row_count == examples.size
+    :split(split) => split.left.counts(examples.filter(example => split.is_left(example.cells)))
+      and split.right.counts(examples.filter(example => not split.is_left(example.cells)))
   }
 }
 
