@@ -1,5 +1,7 @@
 // Grows one tree after another from the training rows. It's never given the held-out rows.
 
+part proofs/booster
+
 import parallel
 import ./bins { bin_column }
 import ./fit_error { FitError, Source }
@@ -9,7 +11,7 @@ import ./model { Model, assemble }
 import ./options { Options }
 import ./rows { Column, Example, check_row, row_fits }
 import ./start { best_constant, checked_slopes }
-import ./stopping { mean_loss_of }
+import ./stopping { mean_loss_of, predictions_of }
 import ./totals { Bounds }
 import ./tree { Tree }
 
@@ -22,6 +24,7 @@ pub type Booster {
   pub readonly trees: List<Tree>,
 }
   claim @start.is_finite() and @targets.size == @grower.training.size
+  claim identical(@predictions, predictions_of(@start, @trees, @grower.training))
   claim every tree in @trees { tree.counts(@grower.training) }
   claim every tree in @trees { tree.suits(@grower.columns) and tree.has_positive_gains() }
   claim every tree in @trees { tree.has_leaves_of(@grower.options.min_leaf_rows) }
@@ -77,8 +80,14 @@ pub fn Booster.add_tree(edit self, loss: any Loss) fails FitError {
   if not reach.is_finite() and is_straight(entries) { fail :no_curvature }
 
   prove identical(@grower.examples_of(entries), @grower.training)
+  spec in_row_order = entries
   tree = @grower.grow(edit entries, Bounds { low: -reach, high: reach })
+  proof each_row_is_kept_once(entries, in_row_order)
   _ = add_leaves(tree, entries, edit @predictions)
+  prove every row, example in @grower.training {
+    identical(@predictions[row], (old @predictions)[row] + tree.leaf_value(example.cells))
+  }
+
   @trees.push(tree)
 }
 
@@ -92,9 +101,50 @@ fn is_straight(entries: [Entry]) -> Bool {
 // Adds each leaf's value to its rows, which lead `entries` in leaf order. Returns how many there
 // were.
 fn add_leaves(tree: Tree, entries: [Entry], edit predictions: [F64]) -> Size {
+  proved require has_distinct_rows(entries) and tree.row_count() <= entries.size
+  proved require every entry in entries { entry.row < predictions.size }
+
+  claim result == tree.row_count()
+  claim every at, entry in entries {
+    identical(
+      predictions[entry.row],
+      if at < result {
+        (old predictions)[entry.row] + tree.value_at(at)
+      } else {
+        (old predictions)[entry.row]
+      },
+    )
+  }
+
+  claim every row in 0..predictions.size {
+    if every entry in entries { entry.row != row } {
+      identical(predictions[row], (old predictions)[row])
+    }
+  }
+
   match tree {
     :leaf(leaf) => {
-      for entry in entries[..leaf.row_count] { predictions[entry.row] += leaf.value }
+      for done, entry in entries[..leaf.row_count] {
+        invariant every at, other in entries {
+          identical(
+            predictions[other.row],
+            if at < done {
+              (old predictions)[other.row] + leaf.value
+            } else {
+              (old predictions)[other.row]
+            },
+          )
+        }
+
+        invariant every row in 0..predictions.size {
+          if every other in entries { other.row != row } {
+            identical(predictions[row], (old predictions)[row])
+          }
+        }
+
+        predictions[entry.row] += leaf.value
+      }
+
       leaf.row_count
     }
     :split(split) => {
@@ -140,4 +190,10 @@ fn Booster.with_tree(self, loss: any Loss) -> Booster? {
   var next = copy self
   next.add_tree(loss) catch _ { return none }
   next
+}
+
+spec fn has_distinct_rows(entries: [Entry]) -> Bool {
+  every later in 0..entries.size {
+    every at in 0..later { entries[at].row != entries[later].row }
+  }
 }

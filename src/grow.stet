@@ -1,5 +1,7 @@
 // Grows one tree from the binned training rows and their slopes.
 
+part proofs/grow
+
 import parallel
 import ./bins { BinnedColumn, missing_bin }
 import ./fit_error { FitError }
@@ -61,6 +63,10 @@ pub fn Grower.grow(self, edit entries: [Entry], bounds: Bounds) -> Tree fails Fi
     @is_sound(result, bounds) and result.counts(@examples_of(old entries))
   }
 
+  claim if succeeds {
+    is_permutation(entries, old entries) and @is_in_leaf_order(entries, result)
+  }
+
   var spare = copy entries
   root = Bud { histograms: @histograms_of(entries), bounds, levels_left: @options.max_depth }
   @grow_node(root, edit entries, edit spare)
@@ -82,6 +88,10 @@ fn Grower.grow_node(self, bud: Bud, edit entries: [Entry], edit spare: [Entry]) 
 
   claim if succeeds {
     @is_sound(result, bud.bounds) and result.counts(@examples_of(old entries))
+  }
+
+  claim if succeeds {
+    is_permutation(entries, old entries) and @is_in_leaf_order(entries, result)
   }
 
   decreases (bud.levels_left, 0)
@@ -112,6 +122,8 @@ fn Grower.grow_node(self, bud: Bud, edit entries: [Entry], edit spare: [Entry]) 
   spec goes_left = choice.goes_left
   split = Split { column, test: choice.test, missing_goes_left, gain: choice.gain, left, right }
   proof sides_are_the_splits(self, split, old entries, goes_left)
+  prove every entry in entries[..middle] { split.is_left(@example(entry.row).cells) }
+  prove every entry in entries[middle..] { not split.is_left(@example(entry.row).cells) }
   :split(split)
 }
 
@@ -132,6 +144,14 @@ fn Grower.grow_both(
   claim if succeeds {
     result.0.counts(@examples_of(old left_entries))
       and result.1.counts(@examples_of(old right_entries))
+  }
+
+  claim if succeeds {
+    is_permutation(left_entries, old left_entries) and @is_in_leaf_order(left_entries, result.0)
+  }
+
+  claim if succeeds {
+    is_permutation(right_entries, old right_entries) and @is_in_leaf_order(right_entries, result.1)
   }
 
   decreases (max(left.levels_left, right.levels_left), 1)
@@ -252,7 +272,7 @@ fn partition(
   spec before = old entries
 
   claim every entry in before { entry.row < bins.size }
-  claim result <= entries.size
+  claim result <= entries.size and is_permutation(entries, before)
   claim identical(entries[..result], side_of(before, bins, goes_left, true))
   claim identical(entries[result..], side_of(before, bins, goes_left, false))
 
@@ -273,10 +293,15 @@ fn partition(
   }
 
   entries[left_count..].copy_from(spare[..entries.size - left_count])
+  prove identical(
+    entries,
+    side_of(before, bins, goes_left, true) + side_of(before, bins, goes_left, false),
+  )
+  proof sides_lose_nothing(before, bins, goes_left)
   left_count
 }
 
-// The rest of this file is for proofs.
+// The rest of this file defines terms for claims.
 
 pub spec fn Grower.example(self, row: Int) -> Example {
   @training.get(row) else Example { cells: [], target: 0.0 }
@@ -286,34 +311,13 @@ pub spec fn Grower.examples_of(self, entries: [Entry]) -> [Example] {
   entries.map(entry => @example(entry.row))
 }
 
-spec fn side_of(entries: [Entry], bins: [u8], goes_left: [Bool; 256], is_left: Bool) -> [Entry] {
-  entries.filter(entry => goes_left[bins.get(entry.row) else 0] == is_left)
+// Whether the entries at each leaf's positions are ones that a prediction gives that leaf's value.
+pub spec fn Grower.is_in_leaf_order(self, entries: [Entry], tree: Tree) -> Bool {
+  entries.size == tree.row_count() and every at, entry in entries {
+    identical(tree.value_at(at), tree.leaf_value(@example(entry.row).cells))
+  }
 }
 
-proof fn sides_are_the_splits(
-  grower: Grower,
-  split: Split,
-  entries: [Entry],
-  goes_left: [Bool; 256],
-) {
-  require split.column < grower.binned.size
-  require every entry in entries {
-    goes_left[grower.binned[split.column].bins.get(entry.row) else 0]
-      == split.is_left(grower.example(entry.row).cells)
-  }
-
-  spec bins = grower.binned[split.column].bins
-
-  claim identical(
-    grower.examples_of(side_of(entries, bins, goes_left, true)),
-    grower.examples_of(entries).filter(example => split.is_left(example.cells)),
-  )
-  claim identical(
-    grower.examples_of(side_of(entries, bins, goes_left, false)),
-    grower.examples_of(entries).filter(example => not split.is_left(example.cells)),
-  )
-
-  if entries.size > 0 {
-    sides_are_the_splits(grower, split, entries[..entries.size - 1], goes_left)
-  }
+spec fn side_of(entries: [Entry], bins: [u8], goes_left: [Bool; 256], is_left: Bool) -> [Entry] {
+  entries.filter(entry => goes_left[bins.get(entry.row) else 0] == is_left)
 }

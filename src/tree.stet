@@ -160,6 +160,27 @@ pub spec fn Tree.counts(self, examples: [Example]) -> Bool {
   }
 }
 
+pub spec fn Tree.row_count(self) -> Int {
+  claim result >= 0
+
+  match self {
+    :leaf(leaf) => leaf.row_count
+    :split(split) => split.left.row_count() + split.right.row_count()
+  }
+}
+
+// The value of the leaf that has the row at this position, if the rows are in their leaves' order.
+pub spec fn Tree.value_at(self, position: Int) -> F64 {
+  match self {
+    :leaf(leaf) => leaf.value
+    :split(split) => if position < split.left.row_count() {
+      split.left.value_at(position)
+    } else {
+      split.right.value_at(position - split.left.row_count())
+    }
+  }
+}
+
 pub spec fn Tree.has_positive_gains(self) -> Bool {
   :split(split) = self else return true
   split.gain > 0.0 and split.left.has_positive_gains() and split.right.has_positive_gains()
