@@ -83,6 +83,10 @@ pub fn fit(
     }
   }
 
+  claim if succeeds {
+    every tree in result.model.trees { tree.moves_at_most(loss.max_step() * options.learning_rate) }
+  }
+
   claim if succeeds { result.model.has_true_shares() }
 
   // The held-out rows have no part in what's kept, but only in how much of it.
@@ -101,6 +105,10 @@ pub fn fit(
   while not scores.should_stop(stopping) {
     invariant identical(first.after(booster.trees.size, loss), some(booster))
     invariant first.grows(booster.trees, loss)
+    invariant every tree in booster.trees {
+      tree.moves_at_most(loss.max_step() * options.learning_rate)
+    }
+
     invariant scores.losses.size == booster.trees.size + 1
     invariant identical(predictions, predictions_of(booster.start, booster.trees, held_out))
     invariant first.scores(scores.losses, held_out, loss)
@@ -133,6 +141,10 @@ pub fn fit_rounds(
     }
   }
 
+  claim if succeeds {
+    every tree in result.trees { tree.moves_at_most(loss.max_step() * options.learning_rate) }
+  }
+
   claim if succeeds { result.has_true_shares() }
   claim if succeeds {
     Booster.new(columns, training, loss, options).after(rounds, loss) is some(last)
@@ -144,6 +156,9 @@ pub fn fit_rounds(
   spec first = booster
   for round in 0..rounds {
     invariant identical(first.after(round, loss), some(booster))
+    invariant every tree in booster.trees {
+      tree.moves_at_most(loss.max_step() * options.learning_rate)
+    }
 
     booster.add_tree(loss)
   }

@@ -2,7 +2,7 @@
 // proofs.
 
 import ./boost { Stopping, fit, fit_rounds }
-import ./src/loss { Loss }
+import ./src/loss { Logistic, Loss, Poisson }
 import ./src/model { Model, sum_of_leaves }
 import ./src/options { Options }
 import ./src/rows { Cell, Column, Example }
@@ -50,6 +50,11 @@ pub proof fn no_round_beats_the_model(
       and kept_loss <= rival_loss
       and if round < fitted.model.trees.size { kept_loss < rival_loss }
   }
+}
+
+// `fit` and `fit_rounds` claim that no leaf is larger than this times the learning rate.
+pub proof fn log_losses_step_at_most_3() {
+  claim Logistic {}.max_step() == 3.0 and Poisson {}.max_step() == 3.0
 }
 
 // A column gets no credit for a tree that was grown and then dropped, or for another's split.

@@ -190,3 +190,7 @@ pub spec fn Tree.splits_on(self, column: Int) -> Bool {
   :split(split) = self else return false
   split.column == column or split.left.splits_on(column) or split.right.splits_on(column)
 }
+
+pub spec fn Tree.moves_at_most(self, reach: F64) -> Bool {
+  -reach <= @lowest() and @highest() <= reach
+}
