@@ -29,9 +29,12 @@
 - Only a column's `max_bins - 1` commonest categories are told apart, with ties going by name. The
   rest are one group of rare ones. Names are compared byte for byte.
 - A category that a split didn't see in training goes with the rare ones, or with the larger side
-  if the split saw no rare ones. It isn't treated as missing.
-- If a split saw no missing values in training, they go to its larger side.
-- Of two equally good splits, the earlier column wins, and then the lower threshold.
+  if the split saw no rare ones. It isn't treated as missing, so a split that only parts missing
+  values from the rest sends it with the rest.
+- If a split saw no missing values in training, they go to its larger side. They go right if the
+  sides are the same size, or suit the missing values equally well.
+- Of two splits whose gains come out equal, the earlier column wins, and then the lower threshold.
+  Of several thresholds that divide a node's rows in the same way, the middle one is used.
 - A round that finds no split still adds a tree, which is a single leaf.
 - Under `Logistic` and `Poisson`, one tree moves a prediction by at most 3 times the learning rate.
 - Fitting fails with fewer training rows than `min_leaf_rows`, and `fit` fails with no held-out rows.

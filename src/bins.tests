@@ -44,3 +44,8 @@ test "rare categories share the last bin, apart from missing values" {
   column = bin_names(["d", "c", none, "b", "c", "a"], 3)
   expect column == BinnedColumn { scale: :names(["c", "a"]), bins: [2, 0, 255, 2, 0, 1] }
 }
+
+test "a limit is halfway even if the two numbers' sum overflows" {
+  huge = F64(2).powi(1022)
+  expect binned([2.0 * huge, 3.0 * huge], 2).scale == :limits([2.5 * huge])
+}

@@ -24,6 +24,14 @@ test "each loss's slopes are the derivatives of its value" {
   expect has_true_curvature(Poisson {}, target, prediction)
 }
 
+test "each loss has its textbook value" {
+  expect Squared {}.value(1.0, 4.0) == 4.5
+  expect Huber { width: 2.0 }.value(1.0, 2.0) == 0.5
+    and Huber { width: 2.0 }.value(1.0, -4.0) == 8.0
+  expect (Logistic {}.value(1.0, F64(3).ln()) + F64(0.75).ln()).abs() < 1e-15
+  expect Poisson {}.value(2.0, 0.0) == 1.0
+}
+
 test "a full step on Huber's slopes lands on the target" {
   prediction = each(-6.0, 1.0, 2.5, 10.0)
   slopes = Huber { width: 1.0 }.slopes(2.0, prediction)

@@ -21,3 +21,9 @@ test "with no curvature, a step needs a bound" {
   expect flat.best_step(Bounds { low: -3.0, high: 3.0 }, whole_steps) == -3.0
   expect Totals {}.best_step(anywhere, whole_steps) == 0.0
 }
+
+test "rounding can't leave the rest of a group with a negative curvature" {
+  whole = Totals { slope: 1.0, curvature: 0.3, row_count: 3 }
+  part = Totals { slope: 0.0, curvature: 0.1 + 0.2, row_count: 2 }
+  expect whole.minus(part) == Totals { slope: 1.0, curvature: 0.0, row_count: 1 }
+}

@@ -35,6 +35,15 @@ test "a category that's new is treated as a rare one, and not as missing" {
   expect (model.predict([cell]) - expected).abs() < 1e-12
 }
 
+test "a new category isn't treated as missing, even if missing values are the larger side" {
+  known = List.filled(2, Example { cells: [:category("known")], target: 0.0 })
+  gaps = List.filled(6, Example { cells: [:missing], target: 8.0 })
+  options = Options { learning_rate: 1.0, l2: 0.0, min_leaf_rows: 1 }
+  model =
+    fit_rounds([Column { name: "kind", kind: :categories }], known + gaps, Squared {}, 1, options)
+  expect model.predict([:category("new")]) == 0.0
+}
+
 test "a logistic model survives targets that are all the same, or perfectly separated" {
   (low, high) = each((0.0, 0.0), (1.0, 1.0), (0.0, 1.0))
   rows = [

@@ -1,5 +1,6 @@
 import boost {
-  Cell, Column, Example, Logistic, Loss, Options, Poisson, Slopes, Squared, fit_rounds,
+  Cell, Column, Example, Logistic, Loss, Options, Poisson, Positive, Slopes, Squared, Stopping,
+  fit_rounds,
 }
 
 const one_column: List<Column> = [Column { name: "x" }]
@@ -15,6 +16,19 @@ test "each tree corrects a part of the error that's left" {
   options = Options { ..exact, learning_rate: 0.5 }
   model = fit_rounds(one_column, series([0.0, 16.0]), Squared {}, rounds, options)
   expect model.trees.size == rounds and model.predict([:number(1.0)]) == expected
+}
+
+test "a column is only split between its `max_bins` even bins" {
+  rows = series(List.filled_by(13, x => F64(x)))
+  model = fit_rounds(one_column, rows, Squared {}, 1, Options { ..exact, max_bins: 4 })
+  steps = rows.map(row => model.predict(row.cells)).chunks_by(prediction => prediction)
+  expect steps.map(step => step.size).sorted() == [3, 3, 3, 4]
+}
+
+test "the default settings are those in the README" {
+  expect Options {}
+    == Options { learning_rate: 0.1, max_depth: 6, min_leaf_rows: 20, l2: 1.0, max_bins: 255 }
+  expect Stopping {} == Stopping { max_rounds: 1000, patience: 20 }
 }
 
 test "a logistic model learns each group's rate" {
@@ -83,7 +97,7 @@ test "a target has to be finite, and to suit the loss" {
   )
 }
 
-data Absolute {}
+data Absolute { furthest: Positive = F64.infinity() }
 
 Absolute is Loss {
   fn value(self, target: F64, prediction: F64) -> F64 { (prediction - target).abs() }
@@ -91,10 +105,49 @@ Absolute is Loss {
   fn slopes(self, target: F64, prediction: F64) -> Slopes {
     Slopes { slope: (prediction - target).sign(), curvature: 0.0 }
   }
+
+  fn max_step(self) -> Positive { @furthest }
 }
 
 test "a loss with no curvature at all is refused" {
   expect fit_rounds(one_column, series([1.0, 2.0, 9.0]), Absolute {}, 1, exact) fails :no_curvature
+}
+
+test "a loss with no curvature is accepted if it limits its steps, or has nothing to correct" {
+  model = fit_rounds(one_column, series([1.0, 2.0, 9.0]), Absolute { furthest: 0.5 }, 1, exact)
+  expect model.predict([:number(0.0)]) == 1.5 and model.predict([:number(2.0)]) == 2.5
+  expect fit_rounds(one_column, series([2.0, 2.0]), Absolute {}, 1, exact).start == 2.0
+}
+
+// This is the squared loss, except for predictions over 100, which have `slopes`.
+data Patched { slopes: Slopes }
+
+Patched is Loss {
+  fn value(self, target: F64, prediction: F64) -> F64 { Squared {}.value(target, prediction) }
+
+  fn slopes(self, target: F64, prediction: F64) -> Slopes {
+    if prediction > 100.0 { @slopes } else { Squared {}.slopes(target, prediction) }
+  }
+}
+
+test "a loss that only breaks in a later round is an error too" {
+  slopes = each(
+    Slopes { slope: F64.nan(), curvature: 1.0 },
+    Slopes { slope: 1.0, curvature: F64.infinity() },
+    Slopes { slope: 1.0, curvature: -1.0 },
+  )
+
+  rows = series([-200.0, 200.0])
+  expect fit_rounds(one_column, rows, Patched { slopes }, 1, exact) succeeds
+  expect fit_rounds(one_column, rows, Patched { slopes }, 2, exact) fails :bad_slopes(1, _)
+}
+
+test "a loss may be a straight line at some of the rows" {
+  loss = Patched { slopes: Slopes { slope: 1.0, curvature: 0.0 } }
+  model = fit_rounds(one_column, series([-400.0, 400.0]), loss, 2, Options { ..exact, l2: 1.0 })
+
+  // The first tree predicts -200 and 200. The second is one leaf, of -(200 + 1) / (1 + 0 + l2).
+  expect model.predict([:number(1.0)]) == 200.0 - 100.5
 }
 
 test "gains that are finite one by one, but not in total, don't make a share NaN" {
