@@ -59,11 +59,6 @@ fn bin_numbers(numbers: [F64?], max_bins: BinCount) -> BinnedColumn {
 
   var sorted = numbers.filter_map(number => number)
   sort_floats(edit sorted)
-  prove every number in sorted { number.is_finite() }
-  prove every later in 0..sorted.size {
-    every at in 0..=later { sorted[at] <= sorted[later] }
-  }
-
   limits = even_cuts(sorted, max_bins).map(cut => limit_between(sorted[cut - 1], sorted[cut]))
   prove every later in 0..limits.size {
     every at in 0..=later { limits[at] <= limits[later] }

@@ -79,6 +79,11 @@ pub fn Booster.add_tree(edit self, loss: any Loss) fails FitError {
   reach = loss.max_step() * @grower.options.learning_rate
   if not reach.is_finite() and is_straight(entries) { fail :no_curvature }
 
+  // The entries start as every training row, in order.
+  prove every row, entry in entries {
+    entry.row == row and identical(@grower.example(row), @grower.training[row])
+  }
+
   prove identical(@grower.examples_of(entries), @grower.training)
   spec in_row_order = entries
   tree = @grower.grow(edit entries, Bounds { low: -reach, high: reach })
@@ -124,27 +129,7 @@ fn add_leaves(tree: Tree, entries: [Entry], edit predictions: [F64]) -> Size {
 
   match tree {
     :leaf(leaf) => {
-      for done, entry in entries[..leaf.row_count] {
-        invariant every at, other in entries {
-          identical(
-            predictions[other.row],
-            if at < done {
-              (old predictions)[other.row] + leaf.value
-            } else {
-              (old predictions)[other.row]
-            },
-          )
-        }
-
-        invariant every row in 0..predictions.size {
-          if every other in entries { other.row != row } {
-            identical(predictions[row], (old predictions)[row])
-          }
-        }
-
-        predictions[entry.row] += leaf.value
-      }
-
+      for entry in entries[..leaf.row_count] { predictions[entry.row] += leaf.value }
       leaf.row_count
     }
     :split(split) => {

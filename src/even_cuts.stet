@@ -16,8 +16,6 @@ pub fn even_cuts(sorted: [F64], bin_count: Size) -> List<Int> {
 
   var allowed: Edges = [0]
   for at in 1..sorted.size {
-    invariant is_rising(allowed) and every edge in allowed { 0 <= edge < at }
-
     if sorted[at - 1] < sorted[at] { allowed.push(at) }
   }
 
@@ -38,8 +36,6 @@ fn most_even(allowed: [Int], count: Size) -> Edges {
   var few: Edges = [0, total], many: Edges = copy allowed
   var price = total * total / ((count - 1) * (count - 1))
   while few.size < count {
-    invariant few.size <= count and is_rising(few) and is_rising(many)
-
     found = cheapest(allowed, price)
     if found.size <= count { few = found } else { many = found }
 
@@ -76,12 +72,7 @@ fn cheapest(allowed: [Int], price: Int) -> Edges {
     invariant every at in 1..previous.size { 0 <= previous[at] < at }
 
     edge = allowed[index]
-    while starts.size > 1 and starts[1].best_after < edge {
-      invariant every start in starts { start.index < index }
-
-      starts.pop_front()
-    }
-
+    while starts.size > 1 and starts[1].best_after < edge { starts.pop_front() }
     best = starts[0]
     previous[index] = best.index
     cost_before = best.cost_before + price + (edge - allowed[best.index]).pow(2)
@@ -109,8 +100,6 @@ fn cheapest(allowed: [Int], price: Int) -> Edges {
       (if index >= 0 { allowed[index] <= edges[at] })
         and every later in at..edges.size { edges[later] <= edges[at] }
     }
-
-    invariant every edge in edges { edge >= 0 }
 
     edges.push(allowed[index])
     index = previous[index]

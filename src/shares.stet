@@ -12,9 +12,8 @@ pub fn shares_of_gain(trees: [Tree], column_count: Size) -> List<F64> fails FitE
   claim if succeeds { result.size == column_count and are_shares_of(result, trees) }
 
   var gains = List.filled(column_count, 0.0), total = 0.0
-  for at, tree in trees {
+  for tree in trees {
     invariant gains.size == column_count
-    invariant every column, gain in gains { identical(gain, gain_on(column, trees[..at])) }
 
     add_gains(tree, edit gains)
   }

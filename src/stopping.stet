@@ -69,10 +69,6 @@ pub fn mean_loss(loss: any Loss, held_out: [Example], predictions: [F64]) -> F64
   }
 
   if not total.is_finite() { fail :overflow }
-  prove identical(
-    values,
-    range_list(0, held_out.size).map(row => loss.value(held_out[row].target, predictions[row])),
-  )
   total / F64(held_out.size)
 }
 

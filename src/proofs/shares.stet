@@ -35,7 +35,6 @@ proof fn sum_is_at_least_each(numbers: [F64]) {
     earlier = numbers[..numbers.size - 1]
     sum_is_at_least_each(earlier)
     prove float_sum(earlier) <= float_sum(earlier) + last
-    prove last <= float_sum(earlier) + last
   }
 }
 
@@ -70,14 +69,12 @@ proof fn parts_add_up(shares: [F64], gains: [F64], total: F64) {
   if gains.last() is some(gain) {
     count = gains.size - 1
     (sum, before) = (float_sum(shares[..count]), float_sum(gains[..count]))
-    sum_is_at_least_each(gains[..count])
     sum_is_at_least_each(gains)
     prove before <= before + gain
     parts_add_up(shares[..count], gains[..count], total)
     room_for_rounding(count)
     one_more_part(sum, before, gain, total, tolerance(count))
     prove identical(float_sum(shares), sum + gain / total)
-    prove identical(float_sum(gains), before + gain)
   }
 }
 
