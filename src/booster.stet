@@ -157,6 +157,8 @@ pub spec fn Booster.grows(self, trees: [Tree], loss: any Loss) -> Bool {
 
 // Whether each of the losses is that of the held-out rows after that many rounds.
 pub spec fn Booster.scores(self, losses: [F64], held_out: [Example], loss: any Loss) -> Bool {
+  require held_out.size <= Int.max_value()
+
   every round, reported in losses {
     @after(round, loss) is some(later)
       and identical(reported, mean_loss_of(later.start, later.trees, held_out, loss))

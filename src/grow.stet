@@ -32,6 +32,7 @@ pub type Grower {
   claim are_bins_of(@binned, @columns, @training)
 
 pub spec fn are_bins_of(binned: [BinnedColumn], columns: [Column], training: [Example]) -> Bool {
+  opaque
   binned.size == columns.size and every at, column in columns {
     binned[at].scale.suits(column.kind) and binned[at].describes(training, at)
   }

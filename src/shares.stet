@@ -56,6 +56,7 @@ fn add_gains(tree: Tree, edit totals: [F64]) {
 
 // Whether each share is its column's part of the gain of these trees, and of no others.
 pub spec fn are_shares_of(shares: [F64], trees: [Tree]) -> Bool {
+  opaque
   total = total_gain(shares.size, trees)
   total.is_finite() and every column, share in shares {
     0.0 <= share <= 1.0

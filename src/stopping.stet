@@ -76,6 +76,8 @@ pub fn mean_loss(loss: any Loss, held_out: [Example], predictions: [F64]) -> F64
 
 // The held-out rows' mean loss, under what a model with this start and these trees predicts.
 pub spec fn mean_loss_of(start: F64, trees: [Tree], held_out: [Example], loss: any Loss) -> F64 {
+  require held_out.size <= Int.max_value()
+
   mean_loss_at(predictions_of(start, trees, held_out), held_out, loss)
 }
 
@@ -84,7 +86,9 @@ pub spec fn predictions_of(start: F64, trees: [Tree], examples: [Example]) -> [F
 }
 
 spec fn mean_loss_at(predictions: [F64], held_out: [Example], loss: any Loss) -> F64 {
-  require predictions.size == held_out.size
+  opaque
+
+  require predictions.size == held_out.size <= Int.max_value()
 
   values =
     range_list(0, held_out.size).map(row => loss.value(held_out[row].target, predictions[row]))

@@ -153,6 +153,7 @@ pub spec fn Tree.has_leaves_of(self, min_rows: Int) -> Bool {
 
 // Whether each leaf's `row_count` is the number of these examples that a prediction sends to it.
 pub spec fn Tree.counts(self, examples: [Example]) -> Bool {
+  opaque
   match self {
     :leaf(leaf) => leaf.row_count == examples.size
     :split(split) => split.left.counts(examples.filter(example => split.is_left(example.cells)))
