@@ -64,25 +64,43 @@ On four cores, bench/main.stet fits 100 trees to a million rows of 20 columns in
 900 MB, most of which is the rows themselves. A prediction from that model takes about 10 µs.
 
 ## What's proved
-These hold of every call that returns, float rounding included.
+These hold of every call that returns, float rounding included. That a fit does return, and doesn't
+fail on good rows, is only tested.
+
+Of every model, fitted or loaded:
 - Raising a number in an increasing column never lowers a prediction, and raising one in a
-  decreasing column never raises it. That's so of fitted and of loaded models.
-- `predict` answers exactly those rows that fit the model's columns.
-- `fit` keeps exactly as many trees as the first round with the lowest of its `held_out_losses`.
-  That those losses are worked out correctly is only tested.
+  decreasing column never raises it.
+- `predict` answers exactly those rows that fit the model's columns, with the start plus the leaf of
+  each tree that the row's cells lead to.
+- Its start, leaves, thresholds, gains and shares are finite, and each split's test is for its
+  column's kind. A prediction is a sum of these, and isn't proved to be finite.
+
+Of a fitted model:
+- Each leaf's `row_count` is the number of training rows that a prediction sends there, and the
+  running prediction that training keeps for a row is exactly what the trees so far give it.
+- Each of `held_out_losses` is the held-out rows' mean loss under that round's predictions, and
+  `fit` keeps exactly the trees up to the first round with the lowest.
 - Held-out rows never influence a split. With other held-out rows, a fit may keep more or fewer
   trees, but its start and each tree that both fits keep are identical.
-- A model's start and its leaves are finite.
+- Each share is its column's part of the gains that the kept trees record. It's from 0 to 1, and is
+  0 if no kept tree splits on that column. The shares add up to 1, within 1e-14 for each column, if
+  the total gain is from 1e-50 to 1e50 and there are at most a billion columns.
+- No leaf is further from 0 than the loss's `max_step` times the learning rate. That step is 3 for
+  `Logistic` and `Poisson`.
 
-The proofs about fitting are checked for `Squared` and for a stand-in for any other loss.
+The proofs about fitting are checked for `Squared`, for the demo's loss and for a stand-in for any
+other. They take a loss's value and slopes as given.
 
 ## What's checked at run time
 - Every leaf holds at least `min_leaf_rows` training rows. The search only picks such splits, and
   each node's rows are counted again as it's grown, so a slip would be a panic.
 
 ## What's only tested
-- A plain version sends the training rows down each fitted tree, and confirms each leaf's row count
-  and value, each split's gain, and the shares. Where each value has its own bin, it confirms that
-  no threshold would have gained more.
-- The bins, the starting value, the losses' slopes, when training stops, and the errors.
+- Each leaf's value and each split's gain. A plain version sends the training rows down each fitted
+  tree and works them out, under all four losses and with one-way columns. Where each value has its
+  own bin, it confirms that no threshold would have gained more.
+- That bins are as even as ties allow, which is compared with a plain search of all the cuts.
+- That the shares add up to 1 when the total gain is outside the range above.
+- Which of two equal splits wins, and where new categories and unseen missing values go.
+- The starting value, the losses' values and slopes, when training stops, and the errors.
 - A saved model reads back the same, and the number of cores doesn't change a fit's held-out loss.
