@@ -1,5 +1,5 @@
 import boost {
-  Cell, Column, Example, FitError, Logistic, Model, Options, Squared, Tree, fit, fit_rounds,
+  Cell, Column, Example, FitError, Huber, Logistic, Model, Options, Squared, Tree, fit, fit_rounds,
 }
 import json
 import random
@@ -53,6 +53,15 @@ test "a logistic model survives targets that are all the same, or perfectly sepa
   options = Options { learning_rate: 1.0, l2: 0.0, min_leaf_rows: 1 }
   model = fit(one_column, rows, rows, Logistic {}, options).model
   expect rows.all(row => (boost.probability(model.predict(row.cells)) - row.target).abs() < 1e-9)
+}
+
+test "huge outliers are split off from either end of a column" {
+  ordinary = List.filled_by(100, x => Example { cells: [:number(F64(x))], target: F64(x % 2) })
+  outliers = List.filled(20, Example { cells: [:number(each(-1.0, 100.0))], target: 1e17 })
+  options = Options { learning_rate: 1.0, l2: 0.0, max_depth: 1 }
+  model = fit_rounds(one_column, ordinary + outliers, Huber { width: 1.0 }, 1, options)
+  expect (model.predict(outliers[0].cells) / 1e17 - 1.0).abs() < 1e-12
+  expect (model.predict(ordinary[0].cells) - 0.5).abs() < 1e-12
 }
 
 const wild = [0.0, -0.0, 5e-324, 1e-160, 1.0, -1.0, 1e17, 1e154, -1e154, 1e308, -1e308]
