@@ -12,7 +12,14 @@ import ./tables { as_counts, as_yes_or_no, columns, random_examples, randomly_ma
 data Row { cells: List<Cell>, slopes: Slopes }
 
 // What a node has to keep to. Its leaves' values are from `low` to `high`.
-data Rules { columns: List<Column>, options: Options, levels_left: Int, low: F64, high: F64 }
+data Rules {
+  columns: List<Column>,
+  options: Options,
+  levels_left: Int,
+  low: F64,
+  high: F64,
+  relative_slack: F64,
+}
 
 fn goes_left(split: Split, cells: [Cell]) -> Bool {
   match (cells[split.column], split.test) {
@@ -89,14 +96,29 @@ fn best_gain(rows: [Row], rules: Rules) -> F64 {
   best
 }
 
-fn is_close(a: F64, b: F64) -> Bool { (a - b).abs() <= 1e-9 }
+fn is_close(a: F64, b: F64, slack: F64 = 0.0) -> Bool { (a - b).abs() <= 1e-9 + slack }
+
+// Returns how much further off a step and a gain may be, where the numbers are too large to be
+// right to 1e-9. That depends only on the node's own rows, however large those of other nodes are.
+fn slack_for(rows: [Row], rules: Rules) -> (F64, F64) {
+  if rules.relative_slack == 0.0 { return (0.0, 0.0) }
+  var pull = 0.0, curvature = 0.0, most_saved = 0.0
+  for row in rows {
+    pull += row.slopes.slope.abs()
+    curvature += row.slopes.curvature
+    most_saved += row.slopes.slope.powi(2) / row.slopes.curvature
+  }
+
+  (rules.relative_slack * pull / curvature, rules.relative_slack * most_saved)
+}
 
 // Sends the rows down the tree, checks each node against those that arrive, and totals the gains.
 fn audit_tree(tree: Tree, rows: [Row], rules: Rules, edit gains: [F64]) {
+  (step_slack, gain_slack) = slack_for(rows, rules)
   gain = match tree {
     :leaf(leaf) => {
       expect rows.size >= rules.options.min_leaf_rows and leaf.row_count == rows.size
-      expect is_close(leaf.value, newton(rows, rules).0)
+      expect is_close(leaf.value, newton(rows, rules).0, step_slack)
       0.0
     }
     :split(split) => {
@@ -106,14 +128,17 @@ fn audit_tree(tree: Tree, rows: [Row], rules: Rules, edit gains: [F64]) {
   }
 
   has_a_bin_per_value = rules.options.max_bins == 255
-  if rules.levels_left > 0 and has_a_bin_per_value { expect best_gain(rows, rules) <= gain + 1e-9 }
+  if rules.levels_left > 0 and has_a_bin_per_value {
+    expect best_gain(rows, rules) <= gain + 1e-9 + gain_slack
+  }
 }
 
 fn audit_split(split: Split, rows: [Row], rules: Rules, edit gains: [F64]) {
   // Only a threshold puts a one-way column's numbers on both sides.
   kind = if split.test is :at_most(_) { rules.columns[split.column].kind } else { Kind.numbers }
   expect rules.levels_left > 0 and split.gain > 0.0
-  expect is_close(split.gain, gain_of(rows, rules, kind, row => goes_left(split, row.cells)))
+  true_gain = gain_of(rows, rules, kind, row => goes_left(split, row.cells))
+  expect is_close(split.gain, true_gain, slack_for(rows, rules).1)
   gains[split.column] += split.gain
 
   left = rows.filter(row => goes_left(split, row.cells))
@@ -142,6 +167,7 @@ fn fit_and_audit(
   rounds: Size,
   options: Options,
   max_step: F64 = F64.infinity(),
+  relative_slack: F64 = 0.0,
 ) {
   model = boost.fit_rounds(marked, training, loss, rounds, options)
   reach = max_step * options.learning_rate
@@ -151,6 +177,7 @@ fn fit_and_audit(
     levels_left: options.max_depth,
     low: -reach,
     high: reach,
+    relative_slack,
   }
 
   var predictions = List.filled(training.size, model.start), gains = List.filled(marked.size, 0.0)
@@ -219,6 +246,41 @@ test "the same holds under Poisson" (seed: u32) {
   (marked, options) = (randomly_marked_columns(edit rng), random_options(edit rng))
   training = as_counts(random_examples(edit rng, 8 + rng.below(33)))
   fit_and_audit(marked, training, Poisson {}, 3, options, max_step: 3.0)
+}
+
+test "the same holds with outliers of any size" (seed: u32) {
+  var rng = random.new(seed)
+  options = random_options(edit rng)
+  var training = random_examples(edit rng, 8 + rng.below(33))
+  for edit example in training {
+    if rng.chance(0.2) { example.target *= F64(10).powi(rng.below(40)) }
+  }
+
+  fit_and_audit(columns, training, Huber { width: 1.0 }, 3, options, relative_slack: 1e-6)
+}
+
+// A squared loss under which the rows with targets over 3 count `weight` times.
+data Lopsided { weight: F64 }
+
+fn Lopsided.weight_of(self, target: F64) -> F64 {
+  if target > 3.0 { @weight } else { 1.0 }
+}
+
+Lopsided is Loss {
+  fn value(self, target: F64, prediction: F64) -> F64 {
+    @weight_of(target) * Squared {}.value(target, prediction)
+  }
+
+  fn slopes(self, target: F64, prediction: F64) -> Slopes {
+    Slopes { slope: @weight_of(target) * (prediction - target), curvature: @weight_of(target) }
+  }
+}
+
+test "the same holds when some rows weigh far more than the others" (seed: u32) {
+  var rng = random.new(seed)
+  (options, loss) = (random_options(edit rng), Lopsided { weight: F64(10).powi(rng.below(30)) })
+  training = random_examples(edit rng, 8 + rng.below(33))
+  fit_and_audit(columns, training, loss, 3, options, relative_slack: 1e-6)
 }
 
 test "the same holds of deep trees on rows that are counted in several parts" {
