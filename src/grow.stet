@@ -20,6 +20,9 @@ pub data Entry { row: Size, slopes: Slopes }
 const min_part_size = 4096
 const prefetch_distance = 16
 
+// A float has about 16 digits, so a part that's a billionth of a sum can be got back to about 7.
+const max_curvature_spread = 1e9
+
 // `bins_by_row` has the same bins as `binned`, a row at a time. Counting reads all of a row's bins,
 // and partitioning reads one column's.
 pub type Grower {
@@ -56,7 +59,7 @@ pub fn Grower.new(
 }
 
 // A node that has yet to be grown. It has a histogram for each column, unless no levels are left.
-data Bud { histograms: List<Histogram>, bounds: Bounds, levels_left: Size }
+data Bud { histograms: List<Histogram>, can_subtract: Bool, bounds: Bounds, levels_left: Size }
 
 // Leaves the entries grouped by leaf, from left to right.
 pub fn Grower.grow(self, edit entries: [Entry], bounds: Bounds) -> Tree fails FitError {
@@ -69,7 +72,13 @@ pub fn Grower.grow(self, edit entries: [Entry], bounds: Bounds) -> Tree fails Fi
   }
 
   var spare = copy entries
-  root = Bud { histograms: @histograms_of(entries), bounds, levels_left: @options.max_depth }
+  root = Bud {
+    histograms: @histograms_of(entries),
+    can_subtract: @can_subtract(entries),
+    bounds,
+    levels_left: @options.max_depth,
+  }
+
   @grow_node(root, edit entries, edit spare)
 }
 
@@ -101,20 +110,22 @@ fn Grower.grow_node(self, bud: Bud, edit entries: [Entry], edit spare: [Entry]) 
   (column, choice) = @best_split(bud.histograms, bud.bounds) else return @leaf(entries, bud.bounds)
   middle = partition(edit entries, edit spare, @binned[column].bins, choice.goes_left)
 
-  levels_left = bud.levels_left - 1
+  (can_subtract, levels_left) = (bud.can_subtract, bud.levels_left - 1)
   (left_bounds, right_bounds) = side_bounds(@columns[column].kind, choice, bud.bounds)
   (left_histograms, right_histograms) = if levels_left == 0 {
     (List<Histogram>(), List<Histogram>())
-  } else {
+  } else if can_subtract {
     @divide(bud.histograms, entries[..middle], entries[middle..])
+  } else {
+    (@histograms_of(entries[..middle]), @histograms_of(entries[middle..]))
   }
 
   // allow(deep-input): each level lowers `levels_left`, which starts at `max_depth`.
   (left, right) = @grow_both(
-    Bud { histograms: left_histograms, bounds: left_bounds, levels_left },
+    Bud { histograms: left_histograms, can_subtract, bounds: left_bounds, levels_left },
     edit entries[..middle],
     edit spare[..middle],
-    Bud { histograms: right_histograms, bounds: right_bounds, levels_left },
+    Bud { histograms: right_histograms, can_subtract, bounds: right_bounds, levels_left },
     edit entries[middle..],
     edit spare[middle..],
   )
@@ -209,6 +220,18 @@ fn Grower.best_split(self, histograms: [Histogram], bounds: Bounds) -> (Size, Ch
 
   column = try choices.find_max_by(choice => choice?.gain else 0.0)
   (column, try choices[column])
+}
+
+// Whether the totals of any of these rows can be found by taking the others' from the whole. A row
+// with very little curvature is lost in the whole's rounding, which matters unless l2 outweighs it.
+fn Grower.can_subtract(self, entries: [Entry]) -> Bool {
+  var total = 0.0, least = F64.infinity()
+  for entry in entries {
+    total += entry.slopes.curvature
+    if entry.slopes.curvature < least { least = entry.slopes.curvature }
+  }
+
+  total <= max_curvature_spread * (least + @options.l2)
 }
 
 // Returns the two sides' histograms. Only the smaller side is counted, and the other is the rest.

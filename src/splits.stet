@@ -76,13 +76,18 @@ fn best_cut(
   for bin in order { all = all.plus(histogram[bin]) }
   unsplit_saving = all.saving(all.best_step(bounds, options), options)
 
+  // What's beyond each place is added up too. Taking the rest from `all` would leave only rounding
+  // error, if those rows have far less curvature than the others.
+  var beyond = [Totals {}; 256]
+  for at in reverse 1..order.size { beyond[at - 1] = beyond[at].plus(histogram[order[at]]) }
+
   var best: Cut? = none, passed = Totals {}
   for at, bin in order {
     passed = passed.plus(histogram[bin])
     for missing_goes_left in [false, true] {
       if missing_goes_left and missing.row_count == 0 { continue }
       left = if missing_goes_left { passed.plus(missing) } else { passed }
-      right = all.minus(left)
+      right = if missing_goes_left { beyond[at] } else { beyond[at].plus(missing) }
       if min(left.row_count, right.row_count) < options.min_leaf_rows { continue }
 
       left_step = left.best_step(bounds, options)
