@@ -156,3 +156,23 @@ test "gains that are finite one by one, but not in total, don't make a share NaN
   expect fit_rounds(one_column, rows, Squared {}, 1, options).shares == [1.0]
   expect fit_rounds(one_column, rows, Squared {}, 2, options) fails :overflow
 }
+
+// The linear-exponential loss, under which too high a prediction costs far more than too low a one.
+data Linex {}
+
+Linex is Loss {
+  fn value(self, target: F64, prediction: F64) -> F64 {
+    (prediction - target).exp() - (prediction - target) - 1.0
+  }
+
+  fn slopes(self, target: F64, prediction: F64) -> Slopes {
+    growth = (prediction - target).exp()
+    Slopes { slope: growth - 1.0, curvature: growth }
+  }
+}
+
+test "a loss that only overflows far from the targets is fitted" {
+  level = each(1000.0, 1100.0, -800.0)
+  model = fit_rounds(one_column, series([level, level + 1.0]), Linex {}, 10, exact)
+  expect (model.predict([:number(1.0)]) - (level + 1.0)).abs() < 1e-9
+}
