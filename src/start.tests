@@ -1,3 +1,4 @@
+import random
 import ./loss { Huber, Logistic, Poisson, Squared }
 
 test "the squared loss starts at the mean, at any scale" {
@@ -20,6 +21,41 @@ test "the other losses start at their own best constants" {
 test "targets that are all no or all yes still have a finite start" {
   expect -1000.0 < best_constant(Logistic {}, [0.0, 0.0]) < -30.0
   expect 30.0 < best_constant(Logistic {}, [1.0, 1.0]) < 1000.0
+}
+
+// A loss that grows exponentially for predictions that are over the target, under it, or both. It
+// overflows once such an error is more than about 700 / rate.
+data Steep { rate: F64, over: Bool, under: Bool }
+
+Steep is Loss {
+  fn value(self, _target: F64, _prediction: F64) -> F64 { panic("the start needs only slopes") }
+
+  fn slopes(self, target: F64, prediction: F64) -> Slopes {
+    var slope = 0.0, curvature = 0.0
+    for (is_used, rate) in [(@over, @rate), (@under, -@rate)] {
+      if not is_used { continue }
+      growth = (rate * (prediction - target)).exp()
+      slope += rate * (growth - 1.0)
+      curvature += rate * rate * growth
+    }
+
+    Slopes { slope, curvature }
+  }
+}
+
+test "the slopes cancel out at the start, however steep the loss or far off the targets" (
+  seed: u32,
+) {
+  var rng = random.new(seed)
+  (over, under) = each((true, false), (false, true), (true, true))
+  loss = Steep { rate: F64(10).pow(6.0 * rng.float() - 3.0), over, under }
+  level = rng.normal() * F64(10).pow(7.0 * rng.float()) / loss.rate
+  targets = List.filled_by(rng.between(1, 40), _ => level + rng.normal() / loss.rate)
+
+  start = best_constant(loss, targets)
+  var total = 0.0
+  for target in targets { total += loss.slopes(target, start).slope }
+  expect (total / loss.rate).abs() < 1e-5
 }
 
 data Fixed { slopes: Slopes }
