@@ -11,6 +11,9 @@ pub trait Loss {
 
   // Both have to be finite, and the curvature can't be negative. Where the loss is a straight line,
   // give `slope / (prediction - target)` as its curvature, as Huber does.
+  //
+  // The search for a starting value also tries predictions far from the targets, beginning with 0.
+  // There the slope may be infinite, as long as it has the right sign.
   pure slopes(self, target: F64, prediction: F64) -> Slopes
 
   // Whether the loss makes sense for a target, which is already known to be finite.

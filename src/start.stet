@@ -9,17 +9,27 @@ pub const parts_in_a_sum = 16
 
 // Returns the prediction at which the rows' slopes cancel out. It bisects, since Newton's method
 // can run away on a loss whose curvature fades.
+//
+// The search tries predictions that are far from the targets, where a sound loss may overflow. So
+// it goes only by the sign of the total slope, and the slopes are checked where it ends.
 pub fn best_constant(loss: any Loss, targets: [F64]) -> F64 fails FitError {
   claim if succeeds { result.is_finite() }
 
   slope_at_zero = total_slope(loss, targets, 0.0)
-  if slope_at_zero == 0.0 { return 0.0 }
+  if slope_at_zero == 0.0 or slope_at_zero.is_nan() {
+    check_slopes_at(loss, targets, 0.0)
+    return 0.0
+  }
 
   // The minimum is in this direction from 0, at a distance of over `near` and at most `far`.
   downhill = if slope_at_zero < 0.0 { 1.0 } else { -1.0 }
   var near = 0.0, far = 1.0
   while downhill * total_slope(loss, targets, downhill * far) < 0.0 {
-    if far == F64.max_value() { fail :no_minimum }
+    if far == F64.max_value() {
+      check_slopes_at(loss, targets, downhill * far)
+      fail :no_minimum
+    }
+
     (near, far) = (far, min(2.0 * far, F64.max_value()))
   }
 
@@ -28,25 +38,29 @@ pub fn best_constant(loss: any Loss, targets: [F64]) -> F64 fails FitError {
     invariant near.is_finite() and far.is_finite()
 
     middle = F64.from_bits(near.bits() + (far.bits() - near.bits()) / 2)
-    if not (near < middle < far) { return downhill * far }
+    if not (near < middle < far) { break }
     is_short = downhill * total_slope(loss, targets, downhill * middle) < 0.0
     if is_short { near = middle } else { far = middle }
   }
+
+  check_slopes_at(loss, targets, downhill * far)
+  check_slopes_at(loss, targets, downhill * near)
+  downhill * far
 }
 
-fn total_slope(loss: any Loss, targets: [F64], prediction: F64) -> F64 fails FitError {
-  total = parallel.fold(
+fn total_slope(loss: any Loss, targets: [F64], prediction: F64) -> F64 {
+  parallel.fold(
     targets.size,
     parts_in_a_sum,
     0.0,
-    (edit sum, row) => {
-      sum += checked_slopes(loss, row, targets[row], prediction).slope
-    },
+    (edit sum, row) => { sum += loss.slopes(targets[row], prediction).slope },
     (edit sum, take later) => { sum += later },
   )
+}
 
-  if not total.is_finite() { fail :overflow }
-  total
+fn check_slopes_at(loss: any Loss, targets: [F64], prediction: F64) fails FitError {
+  for row, target in targets { _ = checked_slopes(loss, row, target, prediction) }
+  if not total_slope(loss, targets, prediction).is_finite() { fail :overflow }
 }
 
 pub fn checked_slopes(loss: any Loss, row: Size, target: F64, prediction: F64) -> Slopes

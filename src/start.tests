@@ -80,6 +80,7 @@ test "slopes that aren't finite, or that curve down, are refused" {
   expect best_constant(Fixed { slopes }, [0.0]) fails :bad_slopes(0, _)
 }
 
-test "a total that overflows is refused" {
-  expect best_constant(Squared {}, [1e308, 1e308]) fails :overflow
+test "a total that overflows is refused, unless that's only on the way to the start" {
+  expect best_constant(Squared {}, [1e308, 1e308, -1e308, -1e308]) fails :overflow
+  expect best_constant(Squared {}, [1e308, 1e308]) == 1e308
 }
