@@ -1,6 +1,7 @@
 // Fits under a loss that's made of straight lines, and is written as src/loss.stet says to.
 
-import boost { Column, Example, Loss, Slopes, fit_rounds }
+import boost { Column, Example, Loss, Options, Slopes, fit_rounds }
+import random
 
 const one_column: List<Column> = [Column { name: "x" }]
 
@@ -26,4 +27,36 @@ test "a prediction may be exactly on a target" {
   rows = List.filled_by(41, x => Example { cells: [:number(F64(x))], target: -F64(x) })
   model = fit_rounds(one_column, rows, Quantile { part: 0.5 }, 1)
   expect model.start == -20.0 and model.shares == [1.0]
+}
+
+fn total_loss(loss: Quantile, targets: [F64], prediction: F64) -> F64 {
+  var total = 0.0
+  for target in targets { total += loss.value(target, prediction) }
+  total
+}
+
+test "each group gets its own quantile, at any scale and with any ties" (seed: u32) {
+  var rng = random.new(seed)
+  (scale, has_ties) = (F64(10).powi(rng.between(-9, 9)), rng.chance(0.5))
+  loss = Quantile { part: 0.1 + 0.8 * rng.float() }
+  groups = List.filled_by(2, _ => {
+    level = F64(rng.below(30))
+    List.filled_by(30, _ => {
+      target = level + 10.0 * rng.float()
+      scale * if has_ties { target.floor() } else { target }
+    })
+  })
+
+  var rows = List<Example>()
+  for x, targets in groups {
+    for target in targets { rows.push(Example { cells: [:number(F64(x))], target }) }
+  }
+
+  model = fit_rounds(one_column, rows, loss, 150, Options { learning_rate: 1.0, l2: 0.0 })
+
+  // The best constant for a group is one of its targets.
+  for x, targets in groups {
+    found = total_loss(loss, targets, model.predict([:number(F64(x))]))
+    expect targets.all(rival => found <= 1.02 * total_loss(loss, targets, rival))
+  }
 }
