@@ -10,7 +10,9 @@ pub trait Loss {
   pure value(self, target: F64, prediction: F64) -> F64
 
   // Both have to be finite, and the curvature can't be negative. Where the loss is a straight line,
-  // give `slope / (prediction - target)` as its curvature, as Huber does.
+  // give `slope.abs() / max((prediction - target).abs(), width)` as its curvature, as Huber does.
+  // `width` is an error too small to matter, and over 0, since a prediction may equal a target.
+  // That curvature is tiny when errors are large, so set `l2` to 0, or it will stunt each step.
   //
   // The search for a starting value also tries predictions far from the targets, beginning with 0.
   // There the slope may be infinite, as long as it has the right sign.

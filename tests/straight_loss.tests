@@ -6,7 +6,7 @@ import random
 const one_column: List<Column> = [Column { name: "x" }]
 
 // The model predicts the value that this part of the targets are under.
-data Quantile { part: F64 }
+data Quantile { part: F64, width: F64 }
 
 fn Quantile.slope(self, error: F64) -> F64 {
   if error > 0.0 { 1.0 - @part } else { -@part }
@@ -19,13 +19,13 @@ Quantile is Loss {
 
   fn slopes(self, target: F64, prediction: F64) -> Slopes {
     slope = @slope(prediction - target)
-    Slopes { slope, curvature: slope / (prediction - target) }
+    Slopes { slope, curvature: slope.abs() / max((prediction - target).abs(), @width) }
   }
 }
 
 test "a prediction may be exactly on a target" {
   rows = List.filled_by(41, x => Example { cells: [:number(F64(x))], target: -F64(x) })
-  model = fit_rounds(one_column, rows, Quantile { part: 0.5 }, 1)
+  model = fit_rounds(one_column, rows, Quantile { part: 0.5, width: 0.1 }, 1)
   expect model.start == -20.0 and model.shares == [1.0]
 }
 
@@ -38,7 +38,7 @@ fn total_loss(loss: Quantile, targets: [F64], prediction: F64) -> F64 {
 test "each group gets its own quantile, at any scale and with any ties" (seed: u32) {
   var rng = random.new(seed)
   (scale, has_ties) = (F64(10).powi(rng.between(-9, 9)), rng.chance(0.5))
-  loss = Quantile { part: 0.1 + 0.8 * rng.float() }
+  loss = Quantile { part: 0.1 + 0.8 * rng.float(), width: 0.01 * scale }
   groups = List.filled_by(2, _ => {
     level = F64(rng.below(30))
     List.filled_by(30, _ => {
