@@ -84,3 +84,11 @@ test "a saved model with a test for the wrong kind of column is refused" {
   damaged = json.encode_deep(sample()).replace(kind, wrong_kind)
   expect json.decode<Model>(damaged) fails json.Error { .. }
 }
+
+test "a saved model whose leaves could add up to an infinity is refused" {
+  huge = each("1e308", "-1e308")
+  saved = json.encode_deep(sample()).replace(`"start":1000`, `"start":` + huge)
+  expect json.decode<Model>(saved) succeeds
+  damaged = saved.replace(`"value":100,`, `"value":` + huge + ",")
+  expect json.decode<Model>(damaged) fails json.Error { .. }
+}

@@ -85,6 +85,20 @@ test "extreme numbers give a model that can be saved, or else an overflow" (seed
   expect rows.all(row => model.predict(row.cells).is_finite())
 }
 
+test "leaves that are finite one by one, but not in total, don't make a prediction infinite" {
+  // Each column adds 1e308, and no training row has both.
+  columns = [Column { name: "a" }, Column { name: "b" }]
+  rows = [(0.0, 0.0), (0.0, 0.0), (0.0, 0.0), (1.0, 0.0), (0.0, 1.0)].map(((a, b)) => Example {
+    cells: [:number(a), :number(b)],
+    target: 1e308 * (a + b),
+  })
+
+  options = Options { learning_rate: 1.0, l2: 0.0, min_leaf_rows: 1, max_depth: 1 }
+  loss = Huber { width: 0.1 }
+  expect fit_rounds(columns, rows, loss, 1, options) succeeds
+  expect fit_rounds(columns, rows, loss, 2, options) fails :overflow
+}
+
 // The proof that they do covers total gains from 1e-50 to 1e50.
 test "shares add up to 1, however large or small the gains are" {
   var rng = random.new(1)
