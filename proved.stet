@@ -77,6 +77,11 @@ pub proof fn shares_add_up_to_one(model: Model) {
   shares_add_up(model.shares, model.trees)
 }
 
+// This holds of every Model, whether it was fitted or loaded.
+pub proof fn predictions_are_finite(model: Model, cells: [Cell]) {
+  claim if model.predict(cells) returns prediction { prediction.is_finite() }
+}
+
 // Whether two rows are the same, except that the second's number in `column` is at least as high.
 spec fn is_raised(before: [Cell], after: [Cell], column: Int) -> Bool {
   before.size == after.size
