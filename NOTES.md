@@ -17,7 +17,8 @@
 5. A prediction sends a row to the leaves that training sent it to, before and after the model is
    saved.
 6. The columns' shares of the improvement add up to 1, and count only the trees that were kept.
-7. Bad rows or a broken loss get an error, and never a model that has a NaN or an infinity in it.
+7. Bad rows or a broken loss get an error, and never a model that has a NaN or an infinity in it,
+   or that can predict one.
 
 ## Other rules
 - The model starts from the constant at which the training rows' slopes cancel out.
@@ -39,6 +40,8 @@
 - Under `Logistic` and `Poisson`, one tree moves a prediction by at most 3 times the learning rate.
 - Fitting fails with fewer training rows than `min_leaf_rows`, and `fit` fails with no held-out rows.
 - Fitting fails if a loss is a straight line at every training row, unless it gives a `max_step`.
+- A model is refused, fitted or loaded, if its start and its trees' highest leaves add up to an
+  infinity, or their lowest do, even if no row could reach all of those leaves.
 - A setting outside its range is the caller's bug, and panics where the setting is made.
 - A saved model is refused if it has a NaN or an infinity, or a split that's on a column that it
   lacks, has a test for the wrong kind of column, or goes against a one-way column. Otherwise its

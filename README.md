@@ -72,8 +72,8 @@ Of every model, fitted or loaded:
   decreasing column never raises it.
 - `predict` answers exactly those rows that fit the model's columns, with the start plus the leaf of
   each tree that the row's cells lead to.
-- Its start, leaves, thresholds, gains and shares are finite, and each split's test is for its
-  column's kind. A prediction is a sum of these, and isn't proved to be finite.
+- Its predictions, start, leaves, thresholds, gains and shares are finite, and each split's test is
+  for its column's kind.
 
 Of a fitted model:
 - Each leaf's `row_count` is the number of training rows that a prediction sends there, and the

@@ -3,13 +3,13 @@
 
 import ./boost { Stopping, fit, fit_rounds }
 import ./src/loss { Logistic, Loss, Poisson }
-import ./src/model { Model, sum_of_leaves }
+import ./src/model { Model, highest_sum, lowest_sum, sum_of_leaves }
 import ./src/options { Options }
 import ./src/rows { Cell, Column, Example }
 import ./src/shares { gain_is_positive, shares_add_up, total_gain }
 import ./src/stopping { mean_loss_of }
 import ./src/sums { float_sum }
-import ./src/tree { Tree }
+import ./src/tree { Tree, range_is_finite }
 
 // With other held-out rows, a fit may keep more or fewer trees, but never different ones.
 pub proof fn held_out_rows_change_no_tree(
@@ -80,6 +80,24 @@ pub proof fn shares_add_up_to_one(model: Model) {
 // This holds of every Model, whether it was fitted or loaded.
 pub proof fn predictions_are_finite(model: Model, cells: [Cell]) {
   claim if model.predict(cells) returns prediction { prediction.is_finite() }
+
+  sum_is_in_range(model.start, model.trees, model.columns, cells)
+}
+
+proof fn sum_is_in_range(start: F64, trees: [Tree], columns: [Column], cells: [Cell]) {
+  require start.is_finite(), every tree in trees { tree.suits(columns) }
+
+  claim lowest_sum(start, trees) <= sum_of_leaves(start, trees, cells) <= highest_sum(start, trees)
+
+  if trees.last() is some(last) {
+    earlier = trees[..trees.size - 1]
+    sum_is_in_range(start, earlier, columns, cells)
+    leaf_is_in_range(last, columns, cells)
+    range_is_finite(last, columns)
+    (sum, leaf) = (sum_of_leaves(start, earlier, cells), last.leaf_value(cells))
+    adding_keeps_order(lowest_sum(start, earlier), sum, last.lowest(), leaf)
+    adding_keeps_order(sum, highest_sum(start, earlier), leaf, last.highest())
+  }
 }
 
 // Whether two rows are the same, except that the second's number in `column` is at least as high.

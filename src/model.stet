@@ -4,7 +4,7 @@ import json { Json }
 import ./fit_error { FitError }
 import ./rows { Cell, Column, RowError, check_row, row_fits }
 import ./shares { are_shares_of, shares_of_gain }
-import ./tree { Tree }
+import ./tree { Tree, range_is_finite }
 
 // `shares` has each column's part of the trees' total gain. They add up to 1, or are all 0 if no
 // tree has a split.
@@ -17,6 +17,7 @@ pub type Model {
   claim @start.is_finite() and @shares.size == @columns.size
   claim every share in @shares { share.is_finite() }
   claim every tree in @trees { tree.suits(@columns) }
+  claim lowest_sum(@start, @trees).is_finite() and highest_sum(@start, @trees).is_finite()
 
 // A model as it's written in JSON or any other format, before it has been checked.
 pub data Saved { columns: List<Column>, start: F64, trees: List<Tree>, shares: List<F64> }
@@ -28,13 +29,13 @@ pub Model is StandIn {
     Saved { columns: @columns, start: @start, trees: @trees, shares: @shares }
   }
 
-  rejection = "must have only finite numbers, and trees and shares that suit its columns"
+  rejection = "must have only finite numbers and sums, and trees and shares that suit its columns"
 
   fn from_stand_in(take saved: Saved) -> Model? {
     Saved { columns, start, trees, shares } = take saved
     if not start.is_finite() or shares.size != columns.size { return none }
     if not shares.all(share => share.is_finite()) { return none }
-    if not trees.all(tree => tree.checked_range(columns) is not none) { return none }
+    if not can_predict(columns, start, trees) { return none }
     Model { columns, start, trees, shares }
   }
 }
@@ -44,8 +45,31 @@ pub fn assemble(take columns: List<Column>, start: F64, take trees: List<Tree>) 
   proved require start.is_finite()
   proved require every tree in trees { tree.suits(columns) and tree.has_positive_gains() }
 
+  if not can_predict(columns, start, trees) { fail :overflow }
   shares = shares_of_gain(trees, columns.size)
   Model { columns, start, trees, shares }
+}
+
+// Whether the trees suit the columns, and no choice of a leaf from each adds up to an infinity.
+fn can_predict(columns: [Column], start: F64, trees: [Tree]) -> Bool {
+  proved require start.is_finite()
+
+  claim result
+    == ((every tree in trees { tree.suits(columns) })
+      and lowest_sum(start, trees).is_finite()
+      and highest_sum(start, trees).is_finite())
+
+  var low = start, high = start
+  for at, tree in trees {
+    invariant low == lowest_sum(start, trees[..at]) and high == highest_sum(start, trees[..at])
+
+    (lowest, highest) = tree.checked_range(columns) else return false
+    proof range_is_finite(tree, columns)
+    low += lowest
+    high += highest
+  }
+
+  low.is_finite() and high.is_finite()
 }
 
 // Takes a cell for each of the model's columns, in their order.
@@ -67,6 +91,16 @@ pub fn Model.predict(self, cells: [Cell]) -> F64 fails RowError {
 pub spec fn sum_of_leaves(start: F64, trees: [Tree], cells: [Cell]) -> F64 {
   last = trees.last() else return start
   sum_of_leaves(start, trees[..trees.size - 1], cells) + last.leaf_value(cells)
+}
+
+pub spec fn lowest_sum(start: F64, trees: [Tree]) -> F64 {
+  last = trees.last() else return start
+  lowest_sum(start, trees[..trees.size - 1]) + last.lowest()
+}
+
+pub spec fn highest_sum(start: F64, trees: [Tree]) -> F64 {
+  last = trees.last() else return start
+  highest_sum(start, trees[..trees.size - 1]) + last.highest()
 }
 
 // This holds of a fitted model. A loaded one has the gains and the shares that were written.

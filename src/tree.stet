@@ -144,6 +144,12 @@ pub spec fn Tree.highest(self) -> F64 {
   }
 }
 
+pub proof fn range_is_finite(tree: Tree, columns: [Column]) {
+  require tree.suits(columns)
+
+  claim tree.lowest().is_finite() and tree.highest().is_finite()
+}
+
 pub spec fn Tree.has_leaves_of(self, min_rows: Int) -> Bool {
   match self {
     :leaf(leaf) => leaf.row_count >= min_rows
