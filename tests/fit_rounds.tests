@@ -176,3 +176,9 @@ test "a loss that only overflows far from the targets is fitted" {
   model = fit_rounds(one_column, series([level, level + 1.0]), Linex {}, 10, exact)
   expect (model.predict([:number(1.0)]) - (level + 1.0)).abs() < 1e-9
 }
+
+test "the largest l2 leaves the model at its start" {
+  options = Options { l2: F64.max_value(), min_leaf_rows: 1 }
+  model = fit_rounds(one_column, series([0.0, 16.0]), Squared {}, 2, options)
+  expect model.predict([:number(1.0)]) == 8.0
+}
