@@ -1,9 +1,10 @@
 import boost {
-  Cell, Column, Example, FitError, Huber, Logistic, Model, Options, Squared, Tree, fit, fit_rounds,
+  Cell, Column, Example, FitError, Huber, Logistic, Model, Options, Poisson, Squared, Tree, fit,
+  fit_rounds,
 }
 import json
 import random
-import ./tables { random_examples }
+import ./tables { as_counts, as_yes_or_no, random_examples, randomly_marked_columns }
 
 const one_column: List<Column> = [Column { name: "x" }]
 
@@ -62,6 +63,18 @@ test "huge outliers are split off from either end of a column" {
   model = fit_rounds(one_column, ordinary + outliers, Huber { width: 1.0 }, 1, options)
   expect (model.predict(outliers[0].cells) / 1e17 - 1.0).abs() < 1e-12
   expect (model.predict(ordinary[0].cells) - 0.5).abs() < 1e-12
+}
+
+test "ordinary rows are fitted under any settings that are allowed" (options: Options, seed: u32) {
+  var rng = random.new(seed)
+  (columns, rows) = (randomly_marked_columns(edit rng), random_examples(edit rng, 20))
+
+  // Too few rows for one leaf are an error of their own.
+  settings = Options { ..options, min_leaf_rows: min(options.min_leaf_rows, rows.size) }
+  expect fit_rounds(columns, rows, Squared {}, 2, settings) succeeds
+  expect fit_rounds(columns, rows, Huber { width: 1.0 }, 2, settings) succeeds
+  expect fit_rounds(columns, as_yes_or_no(rows), Logistic {}, 2, settings) succeeds
+  expect fit_rounds(columns, as_counts(rows), Poisson {}, 2, settings) succeeds
 }
 
 const wild = [0.0, -0.0, 5e-324, 1e-160, 1.0, -1.0, 1e17, 1e154, -1e154, 1e308, -1e308]
