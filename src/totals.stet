@@ -32,13 +32,10 @@ pub fn Totals.minus(self, part: Totals) -> Totals {
 }
 
 // Moving these rows by `step` is taken to change the loss by slope * step + stiffness * step^2 / 2.
-// Dividing by the learning rate is what shortens the best step.
-fn Totals.stiffness(self, options: Options) -> F64 {
-  (@curvature + options.l2) / options.learning_rate
-}
+fn Totals.stiffness(self, options: Options) -> F64 { @curvature + options.l2 }
 
 pub fn Totals.unbounded_step(self, options: Options) -> F64 {
-  if @slope == 0.0 { 0.0 } else { -@slope / @stiffness(options) }
+  if @slope == 0.0 { 0.0 } else { -@slope * options.learning_rate / @stiffness(options) }
 }
 
 pub fn Totals.best_step(self, bounds: Bounds, options: Options) -> F64 fails FitError {
@@ -49,7 +46,9 @@ pub fn Totals.best_step(self, bounds: Bounds, options: Options) -> F64 fails Fit
   step
 }
 
-// How much a step is estimated to lower these rows' loss.
+// How much the whole step, before the learning rate shortened it, is estimated to lower these rows'
+// loss, times that rate.
 pub fn Totals.saving(self, step: F64, options: Options) -> F64 {
-  -step * (@slope + 0.5 * @stiffness(options) * step)
+  whole_step = step / options.learning_rate
+  -step * (@slope + 0.5 * @stiffness(options) * whole_step)
 }

@@ -8,7 +8,7 @@ pub type Tree = leaf(Leaf) | split(Split)
 pub data Leaf { value: F64, row_count: Size }
 
 // A row goes left if its cell in `column` passes the test. `gain` is how much the split was
-// estimated to lower the training loss.
+// estimated to lower the training loss with whole steps, times the learning rate.
 pub data Split {
   column: Size,
   test: Test,
