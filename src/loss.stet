@@ -19,11 +19,11 @@ pub trait Loss {
   pure slopes(self, target: F64, prediction: F64) -> Slopes
 
   // Whether the loss makes sense for a target, which is already known to be finite.
-  accepts(self, _target: F64) -> Bool { true }
+  pure accepts(self, _target: F64) -> Bool { true }
 
   // The furthest that one tree may move a prediction, before the learning rate is applied. A loss
   // whose curvature fades away needs one, since a step is the slope divided by the curvature.
-  max_step(self) -> Positive { F64.infinity() }
+  pure max_step(self) -> Positive { F64.infinity() }
 }
 
 // Half the squared error. The model predicts the mean.
