@@ -32,8 +32,9 @@
 - A category that a split didn't see in training goes with the rare ones, or with the larger side
   if the split saw no rare ones. It isn't treated as missing, so a split that only parts missing
   values from the rest sends it with the rest.
-- If a split saw no missing values in training, they go to its larger side. They go right if the
-  sides are the same size, or suit the missing values equally well.
+- If a split saw no missing values in training, they go to its larger side. If the sides are the
+  same size, or suit the missing values equally well, they go with the higher numbers, or with the
+  categories that need the lower correction.
 - Of two splits whose gains come out equal, the earlier column wins, and then the lower threshold.
   Of several thresholds that divide a node's rows in the same way, the middle one is used.
 - A round that finds no split still adds a tree, which is a single leaf.

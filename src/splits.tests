@@ -100,3 +100,11 @@ test "missing values go right if the two sides suit them equally" {
   expect missing_goes_left(choose([(0, -1.0), (1, 1.0), (missing_bin, 0.0)], five_bins)) == false
   expect missing_goes_left(choose([(0, -1.0), (1, 1.0)], five_bins)) == false
 }
+
+test "if two sides of categories suit missing values equally, they take the lower correction" {
+  // The rare categories are never named, so the named side is the lower one in only one case.
+  slope = each(-1.0, 1.0)
+  rows = [(0, slope), (3, -slope)]
+  choice = choose(each(rows, rows + [(missing_bin, 0.0)]), colors)
+  expect choice?.test == one_of(["red"]) and missing_goes_left(choice) == (slope > 0.0)
+}
