@@ -7,6 +7,18 @@
 - **What is raising a missing value?** A missing value has no place in the order, so the rule about
   increasing columns only compares two numbers. Filling in a gap may move a prediction either way.
 - **Which round is best in a tie?** The earliest. Round 0, which has no trees, counts as a round.
+- **Should `l2` follow the targets' scale?** It's a fixed amount of curvature, so the default can
+  swamp a loss whose curvature is tiny, with no error. With 1000 targets spread over a million,
+  `Huber { width: 1.0 }` uses all 1000 rounds and ends 12 times worse than with `l2: 0.0`. `Poisson`
+  on rates near 1e-5 is as slow. The README warns of it. Scaling `l2` by the rows' mean curvature
+  would cure it, but change every fit that isn't under `Squared`.
+- **Should a split try more groupings of categories?** It puts them in order of the correction that
+  they need, and cuts that order once. So if the categories at both ends are too small for a leaf,
+  it can miss a grouping that joins them. With 15 rows at 100, 1000 at 0 and 15 at -1, the defaults
+  find no split. Trying more would be slower, and would put unlike categories in one leaf.
+- **Should loading check a model's shares?** A file that was edited can have a share of -7, or the
+  shares of trees that were removed. No prediction depends on them. Working them out again from the
+  gains would catch that, but refuse a file whose numbers another tool has rounded.
 
 ## Rules that must always hold
 1. Every leaf holds at least the minimum number of training rows.
@@ -16,12 +28,13 @@
 4. Held-out rows never influence a split, or anything else in a tree.
 5. A prediction sends a row to the leaves that training sent it to, before and after the model is
    saved.
-6. The columns' shares of the improvement add up to 1, and count only the trees that were kept.
+6. A fitted model's shares of the improvement add up to 1, and count only the trees that were kept.
 7. Bad rows or a broken loss get an error, and never a model that has a NaN or an infinity in it,
    or that can predict one.
 
 ## Other rules
-- The model starts from the constant at which the training rows' slopes cancel out.
+- The model starts from the constant at which the training rows' slopes cancel out. A loss may
+  overflow at other constants, but its slopes at 0 can't add up to a NaN.
 - A threshold is halfway between two neighboring training values, and a number equal to it goes
   left.
 - If a column has more distinct values than bins, every bin is used, and they're as even as its ties

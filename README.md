@@ -60,6 +60,10 @@ derivatives) at a target and a prediction. src/loss.stet says what to do if it h
 | `Stopping.max_rounds` | 1000 | The most trees to try |
 | `Stopping.patience` | 20 | How many rounds in a row may fail to beat the best |
 
+Set `l2` to 0 if the loss has very little curvature, as `Huber` does when most errors are thousands
+of times its `width`, and `Poisson` does on tiny rates. Otherwise each tree barely moves, and the
+only sign is a poor fit that uses all of `max_rounds`.
+
 On four cores, bench/main.stet fits 100 trees to a million rows of 20 columns in about 7 seconds and
 900 MB, most of which is the rows themselves. A prediction from that model takes about 10 µs.
 
@@ -73,7 +77,8 @@ Of every model, fitted or loaded:
 - `predict` answers exactly those rows that fit the model's columns, with the start plus the leaf of
   each tree that the row's cells lead to.
 - Its predictions, start, leaves, thresholds, gains and shares are finite, and each split's test is
-  for its column's kind.
+  for its column's kind. For predictions, that's because each model is checked as it's made, and
+  refused if its leaves could add up to an infinity.
 
 Of a fitted model:
 - Each leaf's `row_count` is the number of training rows that a prediction sends there, and the
@@ -97,8 +102,10 @@ other. They take a loss's value and slopes as given.
 
 ## What's only tested
 - Each leaf's value and each split's gain. A plain version sends the training rows down each fitted
-  tree and works them out, under all four losses and with one-way columns. Where each value has its
-  own bin, it confirms that no threshold would have gained more.
+  tree and works them out, under all four losses, with one-way columns and with huge outliers. Where
+  each value has its own bin, it confirms that no threshold would have gained more. It confirms the
+  same of each grouping of categories only for `l2` of 0 and `min_leaf_rows` of 1. With other
+  settings, the search can miss the best grouping.
 - That bins are as even as ties allow, which is compared with a plain search of all the cuts.
 - That the shares add up to 1 when the total gain is outside the range above.
 - Which of two equal splits wins, and where new categories and unseen missing values go.
