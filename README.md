@@ -111,3 +111,5 @@ other. They take a loss's value and slopes as given.
 - Which of two equal splits wins, and where new categories and unseen missing values go.
 - The starting value, the losses' values and slopes, when training stops, and the errors.
 - A saved model reads back the same, and the number of cores doesn't change a fit's held-out loss.
+- A program that adds the package can be released. test/importer.sh tries the example above, and
+  slow/importer.sh tries every function under every loss.

@@ -206,9 +206,8 @@ fn Grower.best_split(self, histograms: [Histogram], bounds: Bounds) -> (Size, Ch
       and choice.routes_like_its_test(@binned[column].scale)
   }
 
-  choices = parallel.filled_by(@columns.size, column => {
-    best_choice(histograms[column], @columns[column].kind, @binned[column].scale, bounds, @options)
-  })
+  choices =
+    parallel.filled_by(@columns.size, column => @best_choice_on(column, histograms[column], bounds))
 
   prove every at, found in choices {
     if found is some(choice) {
@@ -220,6 +219,13 @@ fn Grower.best_split(self, histograms: [Histogram], bounds: Bounds) -> (Size, Ch
 
   column = try choices.find_max_by(choice => choice?.gain else 0.0)
   (column, try choices[column])
+}
+
+// This can't go in the closure above. The release of a program that imports this package doesn't
+// find the proof of best_choice's `proved require` there (test/importer.sh).
+fn Grower.best_choice_on(self, column: Size, histogram: Histogram, bounds: Bounds) -> Choice?
+    fails FitError {
+  best_choice(histogram, @columns[column].kind, @binned[column].scale, bounds, @options)
 }
 
 // Whether the totals of any of these rows can be found by taking the others' from the whole. A row
