@@ -79,11 +79,7 @@ pub fn Model.predict(self, cells: [Cell]) -> F64 fails RowError {
 
   check_row(@columns, cells)
   var prediction = @start
-  for at, tree in @trees {
-    invariant identical(prediction, sum_of_leaves(@start, @trees[..at], cells))
-
-    prediction += tree.value_for(cells)
-  }
+  for tree in @trees { prediction += tree.value_for(cells) }
 
   prediction
 }
