@@ -1,40 +1,37 @@
 # Notes
 
 ## Open questions
-- **Is a loss only its slopes?** SPEC.md has the user supply "the slopes of a loss function", but
-  slopes can't say which held-out round is best. So a loss gives its value too, and "slopes" is read
-  as the first and second derivatives.
-- **What is raising a missing value?** A missing value has no place in the order, so the rule about
-  increasing columns only compares two numbers. Filling in a gap may move a prediction either way.
-- **Which round is best in a tie?** The earliest. Round 0, which has no trees, counts as a round.
-- **Should `l2` follow the targets' scale?** It's a fixed amount of curvature, so the default can
-  swamp a loss whose curvature is tiny, with no error. With 1000 targets spread over a million,
-  `Huber { width: 1.0 }` uses all 1000 rounds and ends 12 times worse than with `l2: 0.0`. `Poisson`
-  on rates near 1e-5 is as slow. The README warns of it. Scaling `l2` by the rows' mean curvature
-  would cure it, but change every fit that isn't under `Squared`.
-- **Should a split try more groupings of categories?** It puts them in order of the correction that
-  they need, and cuts that order once. So if the categories at both ends are too small for a leaf,
-  it can miss a grouping that joins them. With 15 rows at 100, 1000 at 0 and 15 at -1, the defaults
-  find no split. Trying more would be slower, and would put unlike categories in one leaf.
-- **Should loading check a model's shares?** A file that was edited can have a share of -7, or the
-  shares of trees that were removed. No prediction depends on them. Working them out again from the
-  gains would catch that, but refuse a file whose numbers another tool has rounded.
+None.
 
 ## Rules that must always hold
 1. Every leaf holds at least the minimum number of training rows.
 2. Raising a column marked as increasing never lowers a prediction, not even by a rounding error.
-   Raising one marked as decreasing never raises it.
-3. The model keeps exactly the trees up to its best held-out round.
+   Raising one marked as decreasing never raises it. A missing value is outside that order, so
+   filling in a gap may move a prediction either way.
+3. The model keeps exactly the trees up to its best held-out round. The earliest wins a tie, and
+   round 0, which has no trees, counts as a round.
 4. Held-out rows never influence a split, or anything else in a tree.
 5. A prediction sends a row to the leaves that training sent it to, before and after the model is
    saved.
 6. A fitted model's shares of the improvement add up to 1, and count only the trees that were kept.
 7. Bad rows or a broken loss get an error, and never a model that has a NaN or an infinity in it,
-   or that can predict one.
+   or that can predict one. Predicting fails if the offset, or the sum with it, isn't finite.
+8. Adding rows of weight 0, anywhere among the training or held-out rows, changes nothing in the
+   model or the held-out losses, to the last bit.
+9. Every leaf holds at least the least weight, but for rounding in adding up its own rows.
+10. With every weight 1 and every offset 0, the model and the held-out losses are those from before
+    rows had weights and offsets, to the last bit.
 
 ## Other rules
-- The model starts from the constant at which the training rows' slopes cancel out. A loss may
-  overflow at other constants, but its slopes at 0 can't add up to a NaN.
+- A row's weight multiplies its loss, slope and curvature. Neither the weights nor `l2` are rescaled.
+- A held-out loss is the sum of weight times loss, divided by the sum of the weights.
+- A row of weight 0 is checked for bad cells, target and offset, and is otherwise as if it weren't
+  there. Errors still number the rows as the caller gave them.
+- `min_leaf_rows`, leaves' row counts, bins and rare categories go by number of rows, not by weight.
+- Wherever fitting uses a row's prediction, that's the model's, with the row's offset added last.
+  The model keeps no offsets.
+- The model starts from the constant at which the training rows' weighted slopes cancel out, given
+  their offsets. A loss may overflow at other constants, but its slopes at 0 can't add up to a NaN.
 - A threshold is halfway between two neighboring training values, and a number equal to it goes
   left.
 - If a column has more distinct values than bins, every bin is used, and they're as even as its ties
@@ -42,17 +39,24 @@
   differ by at most 1.
 - Only a column's `max_bins - 1` commonest categories are told apart, with ties going by name. The
   rest are one group of rare ones. Names are compared byte for byte.
+- A split puts categories in order of the correction that they need, and cuts that order once. So it
+  can miss a grouping that joins the two ends, if each is too small for a leaf.
+- A split's larger side is the one with more weight.
 - A category that a split didn't see in training goes with the rare ones, or with the larger side
   if the split saw no rare ones. It isn't treated as missing, so a split that only parts missing
   values from the rest sends it with the rest.
-- If a split saw no missing values in training, they go to its larger side. If the sides are the
-  same size, or suit the missing values equally well, they go with the higher numbers, or with the
+- If a split saw no missing values in training, they go to its larger side. If the sides weigh the
+  same, or suit the missing values equally well, they go with the higher numbers, or with the
   categories that need the lower correction.
+- No split leaves a side with less than `min_leaf_weight`, and exactly that much is enough.
 - Of two splits whose gains come out equal, the earlier column wins, and then the lower threshold.
   Of several thresholds that divide a node's rows in the same way, the middle one is used.
 - A round that finds no split still adds a tree, which is a single leaf.
 - Under `Logistic` and `Poisson`, one tree moves a prediction by at most 3 times the learning rate.
-- Fitting fails with fewer training rows than `min_leaf_rows`, and `fit` fails with no held-out rows.
+- Fitting fails with fewer training rows than `min_leaf_rows`, or less training weight than
+  `min_leaf_weight`. `fit` fails with no held-out rows, or if they all weigh 0.
+- A weight that's negative or isn't finite, or an offset that isn't finite, is an error that names
+  its set and its row.
 - Fitting fails if a loss is a straight line at every training row, unless it gives a `max_step`.
 - A model is refused, fitted or loaded, if its start and its trees' highest leaves add up to an
   infinity, or their lowest do, even if no row could reach all of those leaves.
