@@ -3,7 +3,9 @@
 set -e
 
 stet build bench/main.stet -o tmp/bench
-tmp/bench 1000000
+million=$(tmp/bench 1000000)
+echo "$million"
+test "${million##*loss: }" = 0.5920861735382486
 
 one_core=$(STET_CORES=1 tmp/bench 50000)
 four_cores=$(STET_CORES=4 tmp/bench 50000)

@@ -1,0 +1,45 @@
+// The answers here came from the package as it was before rows had weights and offsets.
+
+import boost { Example, Huber, Logistic, Loss, Model, Options, Poisson, Squared, Stopping, fit }
+import codec
+import json
+import random
+import sha256
+import ./tables { as_counts, as_yes_or_no, random_examples, randomly_marked_columns }
+
+// A hash of every bit of the model and the held-out losses.
+fn fingerprint(edit rng: random.Rng, examples: [Example], loss: any Loss) -> Text {
+  (training, held_out) = (examples[100..], examples[..100])
+  options = Options { learning_rate: 0.3, min_leaf_rows: 2, l2: F64(rng.below(2)) }
+  stopping = Stopping { max_rounds: 5 }
+  fitted = fit(randomly_marked_columns(edit rng), training, held_out, loss, options, stopping)
+  codec.hex(sha256.sha256("{json.encode_deep(fitted.model)} {fitted.held_out_losses}")[..6])
+}
+
+test "rows with no weight or offset are fitted as they always were, to the last bit" {
+  (row_count, expected) = each(
+    (200, "7c984652882e 7e4a1c9464eb be9e49c1dbc3 4fc3da654dbc"),
+    (9000, "5d82e03c4c71 f09ba7278362 39408d1d7231 b0a100662858"),
+  )
+
+  var rng = random.new(1)
+  examples = random_examples(edit rng, row_count)
+  found = [
+    fingerprint(edit rng, examples, Squared {}),
+    fingerprint(edit rng, examples, Huber { width: 1.0 }),
+    fingerprint(edit rng, as_yes_or_no(examples), Logistic {}),
+    fingerprint(edit rng, as_counts(examples), Poisson {}),
+  ]
+
+  expect found.join(" ") == expected
+}
+
+test "a model that was saved then loads, predicts the same, and is saved in the same form" {
+  saved = `{"columns":[{"name":"x","kind":"numbers"}],"start":8,"trees":[{"split":{"column":0,`
+    + `"test":{"at_most":0.5},"missing_goes_left":false,"gain":3.2,`
+    + `"left":{"leaf":{"value":-0.4,"row_count":1}},"right":{"leaf":{"value":0.4,"row_count":1}}}}],`
+    + `"shares":[1]}`
+  model = json.decode<Model>(saved)
+  expect model.predict([:number(0.0)]) == 7.6 and model.predict([:missing]) == 8.4
+  expect json.encode_deep(model) == saved
+}
