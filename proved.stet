@@ -5,7 +5,7 @@ import ./boost { Stopping, fit, fit_rounds }
 import ./src/loss { Logistic, Loss, Poisson }
 import ./src/model { Model, highest_sum, lowest_sum, sum_of_leaves }
 import ./src/options { Options }
-import ./src/rows { Cell, Column, Example }
+import ./src/rows { Cell, Column, Example, row_fits }
 import ./src/shares { gain_is_positive, shares_add_up, total_gain }
 import ./src/stopping { mean_loss_of }
 import ./src/sums { float_sum }
@@ -78,8 +78,11 @@ pub proof fn shares_add_up_to_one(model: Model) {
 }
 
 // This holds of every Model, whether it was fitted or loaded.
-pub proof fn predictions_are_finite(model: Model, cells: [Cell]) {
-  claim if model.predict(cells) returns prediction { prediction.is_finite() }
+pub proof fn predictions_are_finite(model: Model, cells: [Cell], offset: F64) {
+  claim if model.predict(cells, offset) returns prediction { prediction.is_finite() }
+
+  // Only an offset can make a prediction overflow.
+  claim if row_fits(model.columns, cells) { model.predict(cells) returns _ }
 
   sum_is_in_range(model.start, model.trees, model.columns, cells)
 }
@@ -112,10 +115,16 @@ spec fn is_raised(before: [Cell], after: [Cell], column: Int) -> Bool {
 
 // Raising a column marked as increasing never lowers a prediction, and raising one marked as
 // decreasing never raises it. This holds of every Model, whether it was fitted or loaded.
-pub proof fn predictions_go_one_way(model: Model, before: [Cell], after: [Cell], column: Size) {
+pub proof fn predictions_go_one_way(
+  model: Model,
+  before: [Cell],
+  after: [Cell],
+  column: Size,
+  offset: F64,
+) {
   require column < model.columns.size, is_raised(before, after, column)
 
-  claim if model.predict(before) returns was and model.predict(after) returns now {
+  claim if model.predict(before, offset) returns was and model.predict(after, offset) returns now {
     (if model.columns[column].kind is :increasing { was <= now })
       and if model.columns[column].kind is :decreasing { now <= was }
   }

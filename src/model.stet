@@ -72,14 +72,20 @@ fn can_predict(columns: [Column], start: F64, trees: [Tree]) -> Bool {
   low.is_finite() and high.is_finite()
 }
 
-// Takes a cell for each of the model's columns, in their order.
-pub fn Model.predict(self, cells: [Cell]) -> F64 fails RowError {
-  claim succeeds == row_fits(@columns, cells)
-  claim if succeeds { identical(result, sum_of_leaves(@start, @trees, cells)) }
+// Takes a cell for each of the model's columns, in their order. The offset is added last.
+pub fn Model.predict(self, cells: [Cell], offset: F64 = 0.0) -> F64 fails RowError {
+  spec sum = sum_of_leaves(@start, @trees, cells) + offset
+
+  claim succeeds == (row_fits(@columns, cells) and offset.is_finite() and sum.is_finite())
+  claim if succeeds { identical(result, sum) }
 
   check_row(@columns, cells)
+  if not offset.is_finite() { fail :bad_offset }
+
   var prediction = @start
   for tree in @trees { prediction += tree.value_for(cells) }
+  prediction += offset
+  if not prediction.is_finite() { fail :overflow }
 
   prediction
 }

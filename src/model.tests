@@ -27,6 +27,22 @@ test "a row that doesn't fit the columns is refused" {
   expect sample().predict([:missing]) fails :wrong_size(2, 1)
 }
 
+test "an offset is added last" {
+  expect sample().predict([:missing, :missing], offset: -11.5) == 899.5
+
+  // If it were added first, the leaf would survive.
+  expect assemble([], 1e17, [leaf(1.0)]).predict([], offset: -1e17) == 0.0
+}
+
+test "an offset has to be finite, and so does the prediction with it" {
+  offset = each(F64.nan(), F64.infinity(), -F64.infinity())
+  expect sample().predict([:missing, :missing], offset) fails :bad_offset
+
+  huge = each(1e308, -1e308)
+  expect assemble([], huge, []).predict([], offset: huge) fails :overflow
+  expect assemble([], huge, []).predict([], offset: -huge) == 0.0
+}
+
 test "shares are in proportion to the gains" {
   expect sample().shares == [0.75, 0.25]
   expect assemble([Column { name: "area" }], 0.0, [leaf(1.0)]).shares == [0.0]

@@ -11,10 +11,13 @@ pub type Cell = number(F64) | category(Text) | missing
 // A row, and the value that should be predicted for it.
 pub data Example { cells: List<Cell>, target: F64 }
 
+// Only predicting fails with the last two.
 pub type RowError =
   | wrong_size(expected: Size, found: Size)
   | wrong_kind(column: Text)
   | not_finite(column: Text)
+  | bad_offset
+  | overflow
 
 RowError is Shown {
   fn text(self) -> Text {
@@ -22,6 +25,8 @@ RowError is Shown {
       :wrong_size(expected, found) => "expected {expected.with_noun("cell", "cells")}, not {found}"
       :wrong_kind(column) => "the column \"{column}\" has the wrong kind of value"
       :not_finite(column) => "the column \"{column}\" has a NaN or an infinity"
+      :bad_offset => "the offset is a NaN or an infinity"
+      :overflow => "the prediction is too large for a float once the offset is added"
     }
   }
 }
