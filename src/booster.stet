@@ -10,20 +10,21 @@ import ./loss { Loss, Slopes }
 import ./model { Model, assemble }
 import ./options { Options }
 import ./rows { Column, Example, check_row, row_fits }
-import ./start { best_constant, checked_slopes }
+import ./start { Goal, best_constant, checked_slopes }
 import ./stopping { mean_loss_of, predictions_of }
 import ./totals { Bounds }
 import ./tree { Tree }
 
-// `predictions` has what `start` and the trees so far predict for each training row.
+// `predictions` has what `start` and the trees so far predict for each training row, before its
+// offset.
 pub type Booster {
   pub readonly grower: Grower,
-  targets: List<F64>,
+  goals: List<Goal>,
   predictions: List<F64>,
   pub readonly start: F64,
   pub readonly trees: List<Tree>,
 }
-  claim @start.is_finite() and @targets.size == @grower.training.size
+  claim @start.is_finite() and @goals.size == @grower.training.size
   claim identical(@predictions, predictions_of(@start, @trees, @grower.training))
   claim every tree in @trees { tree.counts(@grower.training) }
   claim every tree in @trees { tree.suits(@grower.columns) and tree.has_positive_gains() }
@@ -40,6 +41,8 @@ pub fn check_examples(columns: [Column], examples: [Example], source: Source, lo
     if not example.target.is_finite() or not loss.accepts(example.target) {
       fail :bad_target(source, row)
     }
+
+    if not example.offset.is_finite() { fail :bad_offset(source, row, example.offset) }
   }
 }
 
@@ -56,15 +59,15 @@ pub fn Booster.new(
 
   check_examples(columns, training, :training, loss)
 
-  targets = training.map(example => example.target)
-  start = best_constant(loss, targets)
+  goals = training.map(example => Goal { target: example.target, offset: example.offset })
+  start = best_constant(loss, goals)
   binned = parallel.filled_by(
     columns.size,
     at => bin_column(training, at, columns[at].kind, options.max_bins),
   )
   Booster {
     grower: Grower.new(columns, binned, training.size, options, proof_only(training)),
-    targets,
+    goals,
     predictions: List.filled(training.size, start),
     start,
     trees: [],
@@ -72,8 +75,8 @@ pub fn Booster.new(
 }
 
 pub fn Booster.add_tree(edit self, loss: any Loss) fails FitError {
-  var entries = parallel.filled_by(@targets.size, row => {
-    Entry { row, slopes: checked_slopes(loss, row, @targets[row], @predictions[row]) }
+  var entries = parallel.filled_by(@goals.size, row => {
+    Entry { row, slopes: checked_slopes(loss, row, @goals[row], @predictions[row]) }
   })
 
   reach = loss.max_step() * @grower.options.learning_rate

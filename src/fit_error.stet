@@ -8,6 +8,7 @@ pub type Source = training | held_out
 pub type FitError =
   | bad_row(source: Source, row: Size, reason: RowError)
   | bad_target(source: Source, row: Size)
+  | bad_offset(source: Source, row: Size, offset: F64)
   | too_few_rows(needed: Size, found: Size)
   | no_held_out_rows
   | bad_slopes(row: Size, prediction: F64)
@@ -30,6 +31,8 @@ FitError is Shown {
     match self {
       :bad_row(source, row, reason) => "{source} row {row}: {reason}"
       :bad_target(source, row) => "{source} row {row}: the loss can't take its target"
+      :bad_offset(source, row, offset) =>
+        "{source} row {row}: its offset is {offset}, but has to be finite"
       :too_few_rows(needed, found) => "min_leaf_rows is {needed}, but training has only {found}"
       :no_held_out_rows => "there are no held-out rows to pick the best round by"
       :bad_slopes(row, prediction) => "training row {row}: the loss's slopes at {prediction} "

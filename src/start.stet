@@ -7,26 +7,29 @@ import ./loss { Loss, Slopes }
 // A sum of floats depends on how it's divided, so this doesn't follow the number of cores.
 pub const parts_in_a_sum = 16
 
+// What a training row asks of the model: its Example, without the cells.
+pub data Goal { target: F64, offset: F64 }
+
 // Returns the prediction at which the rows' slopes cancel out. It bisects, since Newton's method
 // can run away on a loss whose curvature fades.
 //
 // The search tries predictions that are far from the targets, where a sound loss may overflow. So
 // it goes only by the sign of the total slope, and the slopes are checked where it ends.
-pub fn best_constant(loss: any Loss, targets: [F64]) -> F64 fails FitError {
+pub fn best_constant(loss: any Loss, goals: [Goal]) -> F64 fails FitError {
   claim if succeeds { result.is_finite() }
 
-  slope_at_zero = total_slope(loss, targets, 0.0)
+  slope_at_zero = total_slope(loss, goals, 0.0)
   if slope_at_zero == 0.0 or slope_at_zero.is_nan() {
-    check_slopes_at(loss, targets, 0.0)
+    check_slopes_at(loss, goals, 0.0)
     return 0.0
   }
 
   // The minimum is in this direction from 0, at a distance of over `near` and at most `far`.
   downhill = if slope_at_zero < 0.0 { 1.0 } else { -1.0 }
   var near = 0.0, far = 1.0
-  while downhill * total_slope(loss, targets, downhill * far) < 0.0 {
+  while downhill * total_slope(loss, goals, downhill * far) < 0.0 {
     if far == F64.max_value() {
-      check_slopes_at(loss, targets, downhill * far)
+      check_slopes_at(loss, goals, downhill * far)
       fail :no_minimum
     }
 
@@ -39,33 +42,37 @@ pub fn best_constant(loss: any Loss, targets: [F64]) -> F64 fails FitError {
 
     middle = F64.from_bits(near.bits() + (far.bits() - near.bits()) / 2)
     if not (near < middle < far) { break }
-    is_short = downhill * total_slope(loss, targets, downhill * middle) < 0.0
+    is_short = downhill * total_slope(loss, goals, downhill * middle) < 0.0
     if is_short { near = middle } else { far = middle }
   }
 
-  check_slopes_at(loss, targets, downhill * far)
-  check_slopes_at(loss, targets, downhill * near)
+  check_slopes_at(loss, goals, downhill * far)
+  check_slopes_at(loss, goals, downhill * near)
   downhill * far
 }
 
-fn total_slope(loss: any Loss, targets: [F64], prediction: F64) -> F64 {
+fn total_slope(loss: any Loss, goals: [Goal], prediction: F64) -> F64 {
   parallel.fold(
-    targets.size,
+    goals.size,
     parts_in_a_sum,
     0.0,
-    (edit sum, row) => { sum += loss.slopes(targets[row], prediction).slope },
+    (edit sum, row) => {
+      goal = goals[row]
+      sum += loss.slopes(goal.target, prediction + goal.offset).slope
+    },
     (edit sum, take later) => { sum += later },
   )
 }
 
-fn check_slopes_at(loss: any Loss, targets: [F64], prediction: F64) fails FitError {
-  for row, target in targets { _ = checked_slopes(loss, row, target, prediction) }
-  if not total_slope(loss, targets, prediction).is_finite() { fail :overflow }
+fn check_slopes_at(loss: any Loss, goals: [Goal], prediction: F64) fails FitError {
+  for row, goal in goals { _ = checked_slopes(loss, row, goal, prediction) }
+  if not total_slope(loss, goals, prediction).is_finite() { fail :overflow }
 }
 
-pub fn checked_slopes(loss: any Loss, row: Size, target: F64, prediction: F64) -> Slopes
+pub fn checked_slopes(loss: any Loss, row: Size, goal: Goal, before_offset: F64) -> Slopes
     fails FitError {
-  slopes = loss.slopes(target, prediction)
+  prediction = before_offset + goal.offset
+  slopes = loss.slopes(goal.target, prediction)
   if not (slopes.slope.is_finite() and slopes.curvature.is_finite() and slopes.curvature >= 0.0) {
     fail :bad_slopes(row, prediction)
   }

@@ -1,26 +1,30 @@
 import random
 import ./loss { Huber, Logistic, Poisson, Squared }
 
+fn start_of(loss: any Loss, targets: [F64]) -> F64 {
+  best_constant(loss, targets.map(target => Goal { target, offset: 0.0 }))
+}
+
 test "the squared loss starts at the mean, at any scale" {
   mean = each(0.0, 3.0, -3.0, 1e-200, -1e200)
-  start = best_constant(Squared {}, [0.0, 0.5 * mean, 2.5 * mean])
+  start = start_of(Squared {}, [0.0, 0.5 * mean, 2.5 * mean])
   expect (start - mean).abs() <= 1e-15 * mean.abs()
 }
 
 test "a minimum beyond the largest power of two is found" {
   target = each(1e308, F64.min_value())
-  expect best_constant(Squared {}, [target]) == target
+  expect start_of(Squared {}, [target]) == target
 }
 
 test "the other losses start at their own best constants" {
-  expect (best_constant(Logistic {}, [1.0, 0.0, 0.0, 0.0]) - F64(1.0 / 3.0).ln()).abs() < 1e-12
-  expect (best_constant(Poisson {}, [0.0, 2000.0]) - F64(1000).ln()).abs() < 1e-12
-  expect (best_constant(Huber { width: 1.0 }, [1.0, 2.0, 1e9]) - 2.0).abs() < 1e-12
+  expect (start_of(Logistic {}, [1.0, 0.0, 0.0, 0.0]) - F64(1.0 / 3.0).ln()).abs() < 1e-12
+  expect (start_of(Poisson {}, [0.0, 2000.0]) - F64(1000).ln()).abs() < 1e-12
+  expect (start_of(Huber { width: 1.0 }, [1.0, 2.0, 1e9]) - 2.0).abs() < 1e-12
 }
 
 test "targets that are all no or all yes still have a finite start" {
-  expect -1000.0 < best_constant(Logistic {}, [0.0, 0.0]) < -30.0
-  expect 30.0 < best_constant(Logistic {}, [1.0, 1.0]) < 1000.0
+  expect -1000.0 < start_of(Logistic {}, [0.0, 0.0]) < -30.0
+  expect 30.0 < start_of(Logistic {}, [1.0, 1.0]) < 1000.0
 }
 
 // A loss that grows exponentially for predictions that are over the target, under it, or both. It
@@ -52,7 +56,7 @@ test "the slopes cancel out at the start, however steep the loss or far off the 
   level = rng.normal() * F64(10).pow(7.0 * rng.float()) / loss.rate
   targets = List.filled_by(rng.between(1, 40), _ => level + rng.normal() / loss.rate)
 
-  start = best_constant(loss, targets)
+  start = start_of(loss, targets)
   var total = 0.0
   for target in targets { total += loss.slopes(target, start).slope }
   expect (total / loss.rate).abs() < 1e-5
@@ -67,7 +71,7 @@ Fixed is Loss {
 
 test "a loss with no minimum is refused" {
   loss = Fixed { slopes: Slopes { slope: each(-1.0, 1.0), curvature: 1.0 } }
-  expect best_constant(loss, [0.0]) fails :no_minimum
+  expect start_of(loss, [0.0]) fails :no_minimum
 }
 
 test "slopes that aren't finite, or that curve down, are refused" {
@@ -77,10 +81,10 @@ test "slopes that aren't finite, or that curve down, are refused" {
     Slopes { slope: 1.0, curvature: -1.0 },
   )
 
-  expect best_constant(Fixed { slopes }, [0.0]) fails :bad_slopes(0, _)
+  expect start_of(Fixed { slopes }, [0.0]) fails :bad_slopes(0, _)
 }
 
 test "a total that overflows is refused, unless that's only on the way to the start" {
-  expect best_constant(Squared {}, [1e308, 1e308, -1e308, -1e308]) fails :overflow
-  expect best_constant(Squared {}, [1e308, 1e308]) == 1e308
+  expect start_of(Squared {}, [1e308, 1e308, -1e308, -1e308]) fails :overflow
+  expect start_of(Squared {}, [1e308, 1e308]) == 1e308
 }

@@ -53,18 +53,24 @@ pub fn apply_tree(tree: Tree, held_out: [Example], edit predictions: [F64]) {
   })
 }
 
+// `predictions` are the model's, without the rows' offsets.
 pub fn mean_loss(loss: any Loss, held_out: [Example], predictions: [F64]) -> F64 fails FitError {
   proved require predictions.size == held_out.size
 
   claim if succeeds { identical(result, mean_loss_at(predictions, held_out, loss)) }
 
-  values =
-    parallel.filled_by(held_out.size, row => loss.value(held_out[row].target, predictions[row]))
+  values = parallel.filled_by(held_out.size, row => {
+    loss.value(held_out[row].target, predictions[row] + held_out[row].offset)
+  })
+
   var total = 0.0
   for row, value in values {
     invariant identical(total, float_sum(values[..row]))
 
-    if not value.is_finite() { fail :bad_loss_value(row, predictions[row]) }
+    if not value.is_finite() {
+      fail :bad_loss_value(row, predictions[row] + held_out[row].offset)
+    }
+
     total += value
   }
 
@@ -90,7 +96,9 @@ spec fn mean_loss_at(predictions: [F64], held_out: [Example], loss: any Loss) ->
 
   require predictions.size == held_out.size <= Int.max_value()
 
-  values =
-    range_list(0, held_out.size).map(row => loss.value(held_out[row].target, predictions[row]))
+  values = range_list(0, held_out.size).map(row => {
+    loss.value(held_out[row].target, predictions[row] + held_out[row].offset)
+  })
+
   float_sum(values) / F64(held_out.size)
 }

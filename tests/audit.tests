@@ -6,8 +6,11 @@ import boost {
   Squared, Tree,
 }
 import json
+import math
 import random
-import ./tables { as_counts, as_yes_or_no, columns, random_examples, randomly_marked_columns }
+import ./tables {
+  as_counts, as_yes_or_no, columns, maybe_adjusted, random_examples, randomly_marked_columns,
+}
 
 data Row { cells: List<Cell>, slopes: Slopes }
 
@@ -160,6 +163,19 @@ fn audit_split(split: Split, rows: [Row], rules: Rules, edit gains: [F64]) {
   audit_tree(split.right, right, right_rules, edit gains)
 }
 
+fn row_of(example: Example, prediction: F64, loss: any Loss) -> Row {
+  Row { cells: example.cells, slopes: loss.slopes(example.target, prediction + example.offset) }
+}
+
+// The total slope changes sign at the start.
+fn audit_start(start: F64, training: [Example], loss: any Loss) {
+  for side in [-1.0, 1.0] {
+    nearby = start + side * 1e-9 * (1.0 + start.abs())
+    slopes = training.map(example => row_of(example, nearby, loss).slopes.slope)
+    expect side * math.exact_sum(slopes) >= 0.0
+  }
+}
+
 fn fit_and_audit(
   marked: [Column],
   training: [Example],
@@ -170,6 +186,8 @@ fn fit_and_audit(
   relative_slack: F64 = 0.0,
 ) {
   model = boost.fit_rounds(marked, training, loss, rounds, options)
+  audit_start(model.start, training, loss)
+
   reach = max_step * options.learning_rate
   rules = Rules {
     columns: marked,
@@ -182,10 +200,7 @@ fn fit_and_audit(
 
   var predictions = List.filled(training.size, model.start), gains = List.filled(marked.size, 0.0)
   for tree in model.trees {
-    rows = List.filled_by(training.size, at => {
-      Row { cells: training[at].cells, slopes: loss.slopes(training[at].target, predictions[at]) }
-    })
-
+    rows = List.filled_by(training.size, at => row_of(training[at], predictions[at], loss))
     audit_tree(tree, rows, rules, edit gains)
     for at, example in training { predictions[at] += leaf_value(tree, example.cells) }
   }
@@ -202,6 +217,11 @@ fn fit_and_audit(
   }
 }
 
+fn small_table(edit rng: random.Rng) -> List<Example> {
+  examples = random_examples(edit rng, 8 + rng.below(33))
+  maybe_adjusted(edit rng, examples)
+}
+
 fn random_options(edit rng: random.Rng) -> Options {
   Options {
     learning_rate: [0.3, 1.0][rng.below(2)],
@@ -215,7 +235,7 @@ fn random_options(edit rng: random.Rng) -> Options {
 test "each leaf has enough rows and the right value, and each split is the best" (seed: u32) {
   var rng = random.new(seed)
   options = random_options(edit rng)
-  training = random_examples(edit rng, 8 + rng.below(33))
+  training = small_table(edit rng)
   if rng.chance(0.5) {
     fit_and_audit(columns, training, Squared {}, 3, options)
   } else {
@@ -226,7 +246,7 @@ test "each leaf has enough rows and the right value, and each split is the best"
 test "the same holds with one-way columns" (seed: u32) {
   var rng = random.new(seed)
   (marked, options) = (randomly_marked_columns(edit rng), random_options(edit rng))
-  training = random_examples(edit rng, 8 + rng.below(33))
+  training = small_table(edit rng)
   if rng.chance(0.5) {
     fit_and_audit(marked, training, Squared {}, 3, options)
   } else {
@@ -237,21 +257,21 @@ test "the same holds with one-way columns" (seed: u32) {
 test "the same holds under Logistic" (seed: u32) {
   var rng = random.new(seed)
   (marked, options) = (randomly_marked_columns(edit rng), random_options(edit rng))
-  training = as_yes_or_no(random_examples(edit rng, 8 + rng.below(33)))
+  training = as_yes_or_no(small_table(edit rng))
   fit_and_audit(marked, training, Logistic {}, 3, options, max_step: 3.0)
 }
 
 test "the same holds under Poisson" (seed: u32) {
   var rng = random.new(seed)
   (marked, options) = (randomly_marked_columns(edit rng), random_options(edit rng))
-  training = as_counts(random_examples(edit rng, 8 + rng.below(33)))
+  training = as_counts(small_table(edit rng))
   fit_and_audit(marked, training, Poisson {}, 3, options, max_step: 3.0)
 }
 
 test "the same holds with outliers of any size" (seed: u32) {
   var rng = random.new(seed)
   options = random_options(edit rng)
-  var training = random_examples(edit rng, 8 + rng.below(33))
+  var training = small_table(edit rng)
   for edit example in training {
     if rng.chance(0.2) { example.target *= F64(10).powi(rng.below(40)) }
   }
@@ -279,7 +299,7 @@ Lopsided is Loss {
 test "the same holds when some rows weigh far more than the others" (seed: u32) {
   var rng = random.new(seed)
   (options, loss) = (random_options(edit rng), Lopsided { weight: F64(10).powi(rng.below(30)) })
-  training = random_examples(edit rng, 8 + rng.below(33))
+  training = small_table(edit rng)
   fit_and_audit(columns, training, loss, 3, options, relative_slack: 1e-6)
 }
 

@@ -131,6 +131,10 @@ test "an error says where the trouble is" {
       `training row 0: the column "x" has a NaN or an infinity`,
     ),
     (FitError.bad_target(:training, 7), "training row 7: the loss can't take its target"),
+    (
+      FitError.bad_offset(:held_out, 0, F64.infinity()),
+      "held-out row 0: its offset is Infinity, but has to be finite",
+    ),
     (FitError.too_few_rows(20, 4), "min_leaf_rows is 20, but training has only 4"),
   )
 

@@ -3,7 +3,9 @@ import boost {
   fit_rounds,
 }
 import random
-import ./tables { as_counts, as_yes_or_no, columns, random_examples, randomly_marked_columns }
+import ./tables {
+  as_counts, as_yes_or_no, columns, maybe_adjusted, random_examples, randomly_marked_columns,
+}
 
 // These overfit a small table within a few rounds.
 const eager = Options { learning_rate: 0.5, max_depth: 3, min_leaf_rows: 2 }
@@ -11,7 +13,7 @@ const eager = Options { learning_rate: 0.5, max_depth: 3, min_leaf_rows: 2 }
 fn mean_loss(model: Model, examples: [Example], loss: any Loss) -> F64 {
   var total = 0.0
   for example in examples {
-    total += loss.value(example.target, model.predict(example.cells))
+    total += loss.value(example.target, model.predict(example.cells, example.offset))
   }
 
   total / F64(examples.size)
@@ -39,7 +41,8 @@ type LossName = squared | huber | logistic | poisson
 
 test "the model is the one from the best round, as grown with no held-out rows" (seed: u32) {
   var rng = random.new(seed)
-  examples = random_examples(edit rng, 41 + rng.below(30))
+  plain = random_examples(edit rng, 41 + rng.below(30))
+  examples = maybe_adjusted(edit rng, plain)
   match each(LossName.all) {
     :squared => expect_best_round(edit rng, examples, Squared {})
     :huber => expect_best_round(edit rng, examples, Huber { width: 1.0 })

@@ -50,3 +50,9 @@ pub fn as_yes_or_no(examples: [Example]) -> List<Example> {
 pub fn as_counts(examples: [Example]) -> List<Example> {
   examples.map(example => Example { ..example, target: (example.target / 2.0).exp().floor() })
 }
+
+// Gives the rows offsets, in half of all calls.
+pub fn maybe_adjusted(edit rng: random.Rng, examples: [Example]) -> List<Example> {
+  if rng.chance(0.5) { return copy examples }
+  examples.map(example => Example { ..example, offset: rng.normal() })
+}
