@@ -47,7 +47,8 @@ pub type FitError = fit_error.FitError
 pub type Source = fit_error.Source
 pub type RowError = rows.RowError
 
-// `held_out_losses` has the mean loss before any tree, and then after each round that was tried.
+// `held_out_losses` has the weighted mean loss before any tree, and after each round that was
+// tried.
 pub data Fitted { model: Model, held_out_losses: List<F64> }
 
 // Grows trees on the training rows until the held-out rows stop improving, and keeps those up to

@@ -42,6 +42,10 @@ pub fn check_examples(columns: [Column], examples: [Example], source: Source, lo
       fail :bad_target(source, row)
     }
 
+    if not (0.0 <= example.weight < F64.infinity()) {
+      fail :bad_weight(source, row, example.weight)
+    }
+
     if not example.offset.is_finite() { fail :bad_offset(source, row, example.offset) }
   }
 }
@@ -59,7 +63,12 @@ pub fn Booster.new(
 
   check_examples(columns, training, :training, loss)
 
-  goals = training.map(example => Goal { target: example.target, offset: example.offset })
+  goals = training.map(example => Goal {
+    target: example.target,
+    weight: example.weight,
+    offset: example.offset,
+  })
+
   start = best_constant(loss, goals)
   binned = parallel.filled_by(
     columns.size,

@@ -8,6 +8,7 @@ pub type Source = training | held_out
 pub type FitError =
   | bad_row(source: Source, row: Size, reason: RowError)
   | bad_target(source: Source, row: Size)
+  | bad_weight(source: Source, row: Size, weight: F64)
   | bad_offset(source: Source, row: Size, offset: F64)
   | too_few_rows(needed: Size, found: Size)
   | no_held_out_rows
@@ -31,6 +32,8 @@ FitError is Shown {
     match self {
       :bad_row(source, row, reason) => "{source} row {row}: {reason}"
       :bad_target(source, row) => "{source} row {row}: the loss can't take its target"
+      :bad_weight(source, row, weight) =>
+        "{source} row {row}: its weight is {weight}, but has to be finite, and 0 or more"
       :bad_offset(source, row, offset) =>
         "{source} row {row}: its offset is {offset}, but has to be finite"
       :too_few_rows(needed, found) => "min_leaf_rows is {needed}, but training has only {found}"
@@ -41,7 +44,8 @@ FitError is Shown {
         "held-out row {row}: the loss at {prediction} isn't finite"
       :no_curvature => "the loss has no curvature at any row, so nothing says how far to step"
       :no_minimum => "the loss keeps falling however far the prediction moves"
-      :overflow => "a sum or a step is too large for a float, so scale the targets or raise l2"
+      :overflow =>
+        "a sum or a step is too large for a float, so scale the targets or the weights, or raise l2"
     }
   }
 }

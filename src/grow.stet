@@ -13,7 +13,7 @@ import ./start { parts_in_a_sum }
 import ./totals { Bounds, Totals }
 import ./tree { Leaf, Split, Tree }
 
-// A training row's number, and its slopes in this round.
+// A training row's number, and its weighted slopes in this round.
 pub data Entry { row: Size, slopes: Slopes }
 
 // Fewer rows than this aren't worth a set of histograms of their own.

@@ -9,7 +9,8 @@ pub data Column { name: Text, kind: Kind = :numbers }
 pub type Cell = number(F64) | category(Text) | missing
 
 // A row, and the value that should be predicted for it once `offset` is added to the model's part.
-pub data Example { cells: List<Cell>, target: F64, offset: F64 = 0.0 }
+// `weight` multiplies the row's loss.
+pub data Example { cells: List<Cell>, target: F64, weight: F64 = 1.0, offset: F64 = 0.0 }
 
 // Only predicting fails with the last two.
 pub type RowError =

@@ -8,10 +8,10 @@ import ./loss { Loss, Slopes }
 pub const parts_in_a_sum = 16
 
 // What a training row asks of the model: its Example, without the cells.
-pub data Goal { target: F64, offset: F64 }
+pub data Goal { target: F64, weight: F64, offset: F64 }
 
-// Returns the prediction at which the rows' slopes cancel out. It bisects, since Newton's method
-// can run away on a loss whose curvature fades.
+// Returns the prediction at which the rows' weighted slopes cancel out. It bisects, since Newton's
+// method can run away on a loss whose curvature fades.
 //
 // The search tries predictions that are far from the targets, where a sound loss may overflow. So
 // it goes only by the sign of the total slope, and the slopes are checked where it ends.
@@ -58,7 +58,7 @@ fn total_slope(loss: any Loss, goals: [Goal], prediction: F64) -> F64 {
     0.0,
     (edit sum, row) => {
       goal = goals[row]
-      sum += loss.slopes(goal.target, prediction + goal.offset).slope
+      sum += goal.weight * loss.slopes(goal.target, prediction + goal.offset).slope
     },
     (edit sum, take later) => { sum += later },
   )
@@ -69,6 +69,7 @@ fn check_slopes_at(loss: any Loss, goals: [Goal], prediction: F64) fails FitErro
   if not total_slope(loss, goals, prediction).is_finite() { fail :overflow }
 }
 
+// Returns the loss's slopes at the row, times its weight.
 pub fn checked_slopes(loss: any Loss, row: Size, goal: Goal, before_offset: F64) -> Slopes
     fails FitError {
   prediction = before_offset + goal.offset
@@ -77,5 +78,7 @@ pub fn checked_slopes(loss: any Loss, row: Size, goal: Goal, before_offset: F64)
     fail :bad_slopes(row, prediction)
   }
 
-  slopes
+  (slope, curvature) = (goal.weight * slopes.slope, goal.weight * slopes.curvature)
+  if not (slope.is_finite() and curvature.is_finite()) { fail :overflow }
+  Slopes { slope, curvature }
 }

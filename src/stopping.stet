@@ -63,24 +63,25 @@ pub fn mean_loss(loss: any Loss, held_out: [Example], predictions: [F64]) -> F64
     loss.value(held_out[row].target, predictions[row] + held_out[row].offset)
   })
 
-  var total = 0.0
-  for row, value in values {
-    invariant identical(total, float_sum(values[..row]))
+  var total = 0.0, weight = 0.0
+  for row, example in held_out {
+    invariant identical(total, float_sum(weighted_losses(predictions, held_out, loss)[..row]))
+    invariant identical(weight, float_sum(held_out[..row].map(earlier => earlier.weight)))
 
-    if not value.is_finite() {
-      fail :bad_loss_value(row, predictions[row] + held_out[row].offset)
-    }
-
-    total += value
+    if not values[row].is_finite() { fail :bad_loss_value(row, predictions[row] + example.offset) }
+    total += example.weight * values[row]
+    weight += example.weight
   }
 
-  if not total.is_finite() { fail :overflow }
-  total / F64(held_out.size)
+  mean = total / weight
+  if not (mean.is_finite() and weight.is_finite()) { fail :overflow }
+  mean
 }
 
 // The rest of this file defines terms for claims.
 
-// The held-out rows' mean loss, under what a model with this start and these trees predicts.
+// The held-out rows' weighted mean loss, under what a model with this start and these trees
+// predicts.
 pub spec fn mean_loss_of(start: F64, trees: [Tree], held_out: [Example], loss: any Loss) -> F64 {
   require held_out.size <= Int.max_value()
 
@@ -96,9 +97,14 @@ spec fn mean_loss_at(predictions: [F64], held_out: [Example], loss: any Loss) ->
 
   require predictions.size == held_out.size <= Int.max_value()
 
-  values = range_list(0, held_out.size).map(row => {
-    loss.value(held_out[row].target, predictions[row] + held_out[row].offset)
-  })
+  float_sum(weighted_losses(predictions, held_out, loss))
+    / float_sum(held_out.map(example => example.weight))
+}
 
-  float_sum(values) / F64(held_out.size)
+spec fn weighted_losses(predictions: [F64], held_out: [Example], loss: any Loss) -> [F64] {
+  require predictions.size == held_out.size
+
+  range_list(0, held_out.size).map(row => {
+    held_out[row].weight * loss.value(held_out[row].target, predictions[row] + held_out[row].offset)
+  })
 }

@@ -164,7 +164,9 @@ fn audit_split(split: Split, rows: [Row], rules: Rules, edit gains: [F64]) {
 }
 
 fn row_of(example: Example, prediction: F64, loss: any Loss) -> Row {
-  Row { cells: example.cells, slopes: loss.slopes(example.target, prediction + example.offset) }
+  own = loss.slopes(example.target, prediction + example.offset)
+  slopes = Slopes { slope: example.weight * own.slope, curvature: example.weight * own.curvature }
+  Row { cells: example.cells, slopes }
 }
 
 // The total slope changes sign at the start.

@@ -132,6 +132,10 @@ test "an error says where the trouble is" {
     ),
     (FitError.bad_target(:training, 7), "training row 7: the loss can't take its target"),
     (
+      FitError.bad_weight(:training, 1, -1.0),
+      "training row 1: its weight is -1, but has to be finite, and 0 or more",
+    ),
+    (
       FitError.bad_offset(:held_out, 0, F64.infinity()),
       "held-out row 0: its offset is Infinity, but has to be finite",
     ),

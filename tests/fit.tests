@@ -11,12 +11,14 @@ import ./tables {
 const eager = Options { learning_rate: 0.5, max_depth: 3, min_leaf_rows: 2 }
 
 fn mean_loss(model: Model, examples: [Example], loss: any Loss) -> F64 {
-  var total = 0.0
+  var total = 0.0, weight = 0.0
   for example in examples {
-    total += loss.value(example.target, model.predict(example.cells, example.offset))
+    total += example.weight
+      * loss.value(example.target, model.predict(example.cells, example.offset))
+    weight += example.weight
   }
 
-  total / F64(examples.size)
+  total / weight
 }
 
 fn expect_best_round(edit rng: random.Rng, examples: [Example], loss: any Loss) {

@@ -51,8 +51,12 @@ pub fn as_counts(examples: [Example]) -> List<Example> {
   examples.map(example => Example { ..example, target: (example.target / 2.0).exp().floor() })
 }
 
-// Gives the rows offsets, in half of all calls.
+// Gives the rows weights and offsets, in half of all calls.
 pub fn maybe_adjusted(edit rng: random.Rng, examples: [Example]) -> List<Example> {
   if rng.chance(0.5) { return copy examples }
-  examples.map(example => Example { ..example, offset: rng.normal() })
+  examples.map(example => Example {
+    ..example,
+    weight: [0.1, 1.0 / 12.0, 1.0, 3.0, 0.05 + 2.0 * rng.float()][rng.below(5)],
+    offset: rng.normal(),
+  })
 }

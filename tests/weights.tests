@@ -1,0 +1,83 @@
+import boost { Cell, Column, Example, Model, Options, Poisson, Squared, Stopping, fit, fit_rounds }
+
+const one_column: List<Column> = [Column { name: "x" }]
+const stump = Options { learning_rate: 1.0, l2: 0.0, max_depth: 1, min_leaf_rows: 1 }
+const one_round = Stopping { max_rounds: 1 }
+
+fn at(x: F64, target: F64, weight: F64 = 1.0) -> Example {
+  Example { cells: [:number(x)], target, weight }
+}
+
+fn is_close(a: F64, b: F64) -> Bool { (a - b).abs() <= 1e-9 }
+
+// Whether those are the predictions for x = 1, 2 and so on.
+fn predicts(model: Model, expected: [F64]) -> Bool {
+  for x, value in expected {
+    if not is_close(model.predict([:number(F64(x + 1))]), value) { return false }
+  }
+
+  true
+}
+
+const three_rows: List<Example> = [at(1.0, 0.0, 3.0), at(1.0, 4.0), at(2.0, 10.0, 5.0)]
+
+test "the start and the leaves go by weight, and the row counts don't" {
+  model = fit_rounds(one_column, three_rows, Squared {}, 1, stump)
+  [:split(split)] = model.trees[..] else panic("the rows are split")
+  expect is_close(model.start, 6.0) and split.test == :at_most(1.5)
+  expect split.left is :leaf(left) and is_close(left.value, -5.0) and left.row_count == 2
+  expect split.right is :leaf(right) and is_close(right.value, 4.0) and right.row_count == 1
+  expect predicts(model, [1.0, 10.0])
+}
+
+test "neither the weights nor l2 are rescaled" {
+  model = fit_rounds(one_column, three_rows, Squared {}, 1, Options { ..stump, l2: 1.0 })
+  expect predicts(model, [2.0, 28.0 / 3.0])
+}
+
+test "with the years as the weight, a Poisson model learns claims per year" {
+  sheet = [(1.0, 1.0, 0.5), (1.0, 2.0, 1.0), (2.0, 3.0, 0.25), (2.0, 3.0, 1.25)]
+  rows = sheet.map(((x, claims, years)) => at(x, claims / years, years))
+  model = fit_rounds(one_column, rows, Poisson {}, 20, stump)
+  expect is_close(model.start, F64(3).ln()) and predicts(model, [F64(2).ln(), F64(4).ln()])
+}
+
+test "a held-out row's weight counts toward the best round" {
+  (training, held_out) = ([at(1.0, 0.0), at(2.0, 10.0)], [at(1.0, 0.0, 3.0), at(2.0, 4.0)])
+  fitted = fit(one_column, training, held_out, Squared {}, stump, one_round)
+  expect fitted.held_out_losses == [9.5, 4.5] and fitted.model.trees.size == 1
+}
+
+test "bins and rare categories go by number of rows" {
+  options = Options { ..stump, max_bins: 2 }
+  numbers = [at(1.0, 0.0, 100.0), at(2.0, 9.0), at(3.0, 9.0), at(4.0, 9.0)]
+  model = fit_rounds(one_column, numbers, Squared {}, 1, options)
+  expect model.trees[0] is :split(split) and split.test == :at_most(2.5)
+
+  common = Example { cells: [:category("common")], target: 0.0 }
+  heavy = Example { cells: [:category("heavy")], target: 9.0, weight: 100.0 }
+  columns = [Column { name: "kind", kind: :categories }]
+  by_kind = fit_rounds(columns, [common, common, heavy], Squared {}, 1, options)
+  expect by_kind.trees[0] is :split(cut) and cut.test == :one_of(Set.of([Text("common")]))
+}
+
+test "a weight that's negative or isn't finite is an error that names its set and its row" {
+  weight = each(-1.0, -5e-324, F64.nan(), F64.infinity(), -F64.infinity())
+  (good, bad) = ([at(1.0, 0.0)], [at(1.0, 0.0, 0.0), at(2.0, 0.0, weight)])
+  expect fit_rounds(one_column, bad, Squared {}, 1, stump) fails :bad_weight(:training, 1, _)
+  expect fit(one_column, bad, good, Squared {}, stump) fails :bad_weight(:training, 1, _)
+  expect fit(one_column, good, bad, Squared {}, stump) fails :bad_weight(:held_out, 1, _)
+}
+
+test "weights that overflow a product or a sum are an error, and the loss isn't blamed" {
+  far_apart = [at(1.0, -1e10, 1e300), at(2.0, 1e10, 1e300)]
+  expect fit_rounds(one_column, far_apart, Squared {}, 1, stump) fails :overflow
+  expect fit(one_column, [at(1.0, 0.0)], far_apart, Squared {}, stump) fails :overflow
+
+  // Only the curvature overflows here, which would leave every step at 0.
+  expect fit_rounds(one_column, [at(1.0, 1e10, 1e300)], Poisson {}, 1, stump) fails :overflow
+
+  // Only the total weight overflows here, which would leave every held-out loss at 0.
+  heavy = [at(1.0, 0.1, 1e308), at(2.0, 0.1, 1e308)]
+  expect fit(one_column, [at(1.0, 0.0)], heavy, Squared {}, stump) fails :overflow
+}
