@@ -3,12 +3,12 @@
 pub module
 
 import ./src/bins
-import ./src/booster { Booster, check_examples }
+import ./src/booster { Booster, check_examples, renumbered }
 import ./src/fit_error
 import ./src/loss as losses
 import ./src/model
 import ./src/options as settings
-import ./src/rows
+import ./src/rows { counted, is_counted }
 import ./src/stopping as early_stopping {
   Scores, apply_tree, is_first_lowest, mean_loss, mean_loss_of, predictions_of,
 }
@@ -80,7 +80,7 @@ pub fn fit(
   claim if succeeds { result.model.columns == columns }
   claim if succeeds {
     every tree in result.model.trees {
-      tree.counts(training) and tree.has_leaves_of(options.min_leaf_rows)
+      tree.counts(counted(training)) and tree.has_leaves_of(options.min_leaf_rows)
     }
   }
 
@@ -95,14 +95,15 @@ pub fn fit(
     Booster.new(columns, training, loss, options).leads_to(result.model, loss)
   }
 
-  if held_out.is_empty() { fail :no_held_out_rows }
   check_examples(columns, held_out, :held_out, loss)
+  if not held_out.any(is_counted) { fail :no_held_out_rows }
 
   var booster = Booster.new(columns, training, loss, options)
   spec first = booster
   var predictions = List.filled(held_out.size, booster.start)
   prove identical(predictions, predictions_of(booster.start, booster.trees, held_out))
-  var scores = Scores.new(mean_loss(loss, held_out, predictions))
+  var scores =
+    Scores.new(mean_loss(loss, held_out, predictions, proof_only((booster.start, booster.trees))))
   while not scores.should_stop(stopping) {
     invariant identical(first.after(booster.trees.size, loss), some(booster))
     invariant first.grows(booster.trees, loss)
@@ -118,10 +119,10 @@ pub fn fit(
       mean_loss_of(booster.start, booster.trees[..scores.best_round], held_out, loss),
     )
 
-    booster.add_tree(loss)
+    booster.add_tree(loss) catch error { fail renumbered(error, training) }
     apply_tree(booster.trees[booster.trees.size - 1], held_out, edit predictions)
     prove identical(predictions, predictions_of(booster.start, booster.trees, held_out))
-    scores.add(mean_loss(loss, held_out, predictions))
+    scores.add(mean_loss(loss, held_out, predictions, proof_only((booster.start, booster.trees))))
   }
 
   Fitted { model: booster.model(scores.best_round), held_out_losses: scores.losses }
@@ -138,7 +139,7 @@ pub fn fit_rounds(
   claim if succeeds { result.columns == columns and result.trees.size == rounds }
   claim if succeeds {
     every tree in result.trees {
-      tree.counts(training) and tree.has_leaves_of(options.min_leaf_rows)
+      tree.counts(counted(training)) and tree.has_leaves_of(options.min_leaf_rows)
     }
   }
 
@@ -161,7 +162,7 @@ pub fn fit_rounds(
       tree.moves_at_most(loss.max_step() * options.learning_rate)
     }
 
-    booster.add_tree(loss)
+    booster.add_tree(loss) catch error { fail renumbered(error, training) }
   }
 
   booster.model(rounds)

@@ -2,7 +2,7 @@
 
 import sorted/numbers { sort_floats }
 import ./even_cuts { even_cuts }
-import ./rows { Cell, Example, Kind }
+import ./rows { Cell, Example, Kind, counted, map_counted }
 
 // A bin's number is a byte, and the last one is kept for missing values.
 pub const missing_bin = 255
@@ -13,7 +13,7 @@ pub type BinCount = Int where 2 <= it <= missing_bin
 // its name. In both cases, one more bin has the values that are left.
 pub type Scale = limits(List<F64>) | names(List<Text>)
 
-// `bins` has an item for each training row.
+// `bins` has an item for each training row that's counted.
 pub data BinnedColumn { scale: Scale, bins: List<u8> }
 
 pub fn bin_column(
@@ -26,12 +26,13 @@ pub fn bin_column(
     column < example.cells.size and example.cells[column].fits(kind)
   }
 
-  claim result.scale.suits(kind) and result.describes(examples, column)
+  claim result.scale.suits(kind) and result.describes(counted(examples), column)
 
   match kind {
     :numbers | :increasing | :decreasing =>
-      bin_numbers(examples.map(example => number_in(example.cells[column])), max_bins)
-    :categories => bin_names(examples.map(example => name_in(example.cells[column])), max_bins)
+      bin_numbers(map_counted(examples, example => number_in(example.cells[column])), max_bins)
+    :categories =>
+      bin_names(map_counted(examples, example => name_in(example.cells[column])), max_bins)
   }
 }
 

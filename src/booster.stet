@@ -1,4 +1,5 @@
-// Grows one tree after another from the training rows. It's never given the held-out rows.
+// Grows one tree after another from the training rows. It's never given the held-out rows, and
+// keeps no trace of those of weight 0.
 
 part proofs/booster
 
@@ -9,7 +10,7 @@ import ./grow { Entry, Grower }
 import ./loss { Loss, Slopes }
 import ./model { Model, assemble }
 import ./options { Options }
-import ./rows { Column, Example, check_row, row_fits }
+import ./rows { Column, Example, check_row, counted, is_counted, map_counted, row_fits }
 import ./start { Goal, best_constant, checked_slopes }
 import ./stopping { mean_loss_of, predictions_of }
 import ./totals { Bounds }
@@ -56,33 +57,44 @@ pub fn Booster.new(
   loss: any Loss,
   options: Options,
 ) -> Booster fails FitError {
-  // Even a tree with no splits has a leaf to fill.
-  if training.size < options.min_leaf_rows {
-    fail :too_few_rows(options.min_leaf_rows, training.size)
-  }
+  // A list that's too short is refused for that, whatever is in its rows.
+  if training.size >= options.min_leaf_rows { check_examples(columns, training, :training, loss) }
 
-  check_examples(columns, training, :training, loss)
-
-  goals = training.map(example => Goal {
+  goals = map_counted(training, example => Goal {
     target: example.target,
     weight: example.weight,
     offset: example.offset,
   })
 
-  start = best_constant(loss, goals)
+  // Even a tree with no splits has a leaf to fill.
+  if goals.size < options.min_leaf_rows { fail :too_few_rows(options.min_leaf_rows, goals.size) }
+
+  start = best_constant(loss, goals) catch error { fail renumbered(error, training) }
   binned = parallel.filled_by(
     columns.size,
     at => bin_column(training, at, columns[at].kind, options.max_bins),
   )
   Booster {
-    grower: Grower.new(columns, binned, training.size, options, proof_only(training)),
+    grower: Grower.new(columns, binned, goals.size, options, proof_only(counted(training))),
     goals,
-    predictions: List.filled(training.size, start),
+    predictions: List.filled(goals.size, start),
     start,
     trees: [],
   }
 }
 
+// A Booster numbers only the rows that are counted. This gives an error the caller's number.
+pub fn renumbered(take error: FitError, training: [Example]) -> FitError {
+  :bad_slopes(row, prediction) = error else return error
+  var given_rows = List<Size>()
+  for given_row, example in training {
+    if is_counted(example) { given_rows.push(given_row) }
+  }
+
+  :bad_slopes(given_rows[row], prediction)
+}
+
+// Its errors have to be `renumbered`.
 pub fn Booster.add_tree(edit self, loss: any Loss) fails FitError {
   var entries = parallel.filled_by(@goals.size, row => {
     Entry { row, slopes: checked_slopes(loss, row, @goals[row], @predictions[row]) }
@@ -169,8 +181,6 @@ pub spec fn Booster.grows(self, trees: [Tree], loss: any Loss) -> Bool {
 
 // Whether each of the losses is that of the held-out rows after that many rounds.
 pub spec fn Booster.scores(self, losses: [F64], held_out: [Example], loss: any Loss) -> Bool {
-  require held_out.size <= Int.max_value()
-
   every round, reported in losses {
     @after(round, loss) is some(later)
       and identical(reported, mean_loss_of(later.start, later.trees, held_out, loss))

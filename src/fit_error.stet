@@ -4,7 +4,7 @@ import ./rows { RowError }
 
 pub type Source = training | held_out
 
-// Rows are numbered from 0, like the lists that they're in.
+// Rows are numbered from 0, like the lists that they're in. That includes the rows of weight 0.
 pub type FitError =
   | bad_row(source: Source, row: Size, reason: RowError)
   | bad_target(source: Source, row: Size)

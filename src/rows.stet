@@ -12,6 +12,28 @@ pub type Cell = number(F64) | category(Text) | missing
 // `weight` multiplies the row's loss.
 pub data Example { cells: List<Cell>, target: F64, weight: F64 = 1.0, offset: F64 = 0.0 }
 
+// A row of weight 0 is checked, and is otherwise as if it weren't there.
+pub fn is_counted(example: Example) -> Bool { example.weight > 0.0 }
+
+pub spec fn counted(examples: [Example]) -> [Example] {
+  examples.filter(example => example.weight > 0.0)
+}
+
+// Filtering the examples first would copy their cells, which are most of a fit's memory.
+pub inline fn map_counted<T>(examples: [Example], f: pure fn(Example) -> T) -> List<T> {
+  claim identical(result, counted(examples).map(f))
+
+  var results = List<T>()
+  results.reserve(examples.size)
+  for at, example in examples {
+    invariant identical(results, counted(examples[..at]).map(f))
+
+    if is_counted(example) { results.push(f(example)) }
+  }
+
+  results
+}
+
 // Only predicting fails with the last two.
 pub type RowError =
   | wrong_size(expected: Size, found: Size)

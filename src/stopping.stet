@@ -5,7 +5,7 @@ import ./fit_error { FitError }
 import ./loss { Loss }
 import ./model { sum_of_leaves }
 import ./options { AtLeastOne }
-import ./rows { Example }
+import ./rows { Example, counted, is_counted }
 import ./sums { float_sum }
 import ./tree { Tree }
 
@@ -53,21 +53,34 @@ pub fn apply_tree(tree: Tree, held_out: [Example], edit predictions: [F64]) {
   })
 }
 
-// `predictions` are the model's, without the rows' offsets.
-pub fn mean_loss(loss: any Loss, held_out: [Example], predictions: [F64]) -> F64 fails FitError {
-  proved require predictions.size == held_out.size
+// `predictions` are those of the model with this start and these trees, without the rows' offsets.
+pub fn mean_loss(
+  loss: any Loss,
+  held_out: [Example],
+  predictions: [F64],
+  model: ProofOnly<(F64, List<Tree>)>,
+) -> F64 fails FitError {
+  proved require identical(predictions, predictions_of(model.0, model.1, held_out))
 
-  claim if succeeds { identical(result, mean_loss_at(predictions, held_out, loss)) }
+  claim if succeeds {
+    identical(result, mean_loss_of(model.0, model.1, held_out, loss))
+  }
 
   values = parallel.filled_by(held_out.size, row => {
-    loss.value(held_out[row].target, predictions[row] + held_out[row].offset)
+    example = held_out[row]
+    if is_counted(example) {
+      loss.value(example.target, predictions[row] + example.offset)
+    } else {
+      0.0
+    }
   })
 
   var total = 0.0, weight = 0.0
   for row, example in held_out {
-    invariant identical(total, float_sum(weighted_losses(predictions, held_out, loss)[..row]))
-    invariant identical(weight, float_sum(held_out[..row].map(earlier => earlier.weight)))
+    invariant identical(total, total_loss(model.0, model.1, counted(held_out[..row]), loss))
+    invariant identical(weight, total_weight(counted(held_out[..row])))
 
+    if not is_counted(example) { continue }
     if not values[row].is_finite() { fail :bad_loss_value(row, predictions[row] + example.offset) }
     total += example.weight * values[row]
     weight += example.weight
@@ -83,28 +96,21 @@ pub fn mean_loss(loss: any Loss, held_out: [Example], predictions: [F64]) -> F64
 // The held-out rows' weighted mean loss, under what a model with this start and these trees
 // predicts.
 pub spec fn mean_loss_of(start: F64, trees: [Tree], held_out: [Example], loss: any Loss) -> F64 {
-  require held_out.size <= Int.max_value()
-
-  mean_loss_at(predictions_of(start, trees, held_out), held_out, loss)
+  opaque
+  total_loss(start, trees, counted(held_out), loss) / total_weight(counted(held_out))
 }
 
 pub spec fn predictions_of(start: F64, trees: [Tree], examples: [Example]) -> [F64] {
   examples.map(example => sum_of_leaves(start, trees, example.cells))
 }
 
-spec fn mean_loss_at(predictions: [F64], held_out: [Example], loss: any Loss) -> F64 {
-  opaque
-
-  require predictions.size == held_out.size <= Int.max_value()
-
-  float_sum(weighted_losses(predictions, held_out, loss))
-    / float_sum(held_out.map(example => example.weight))
+spec fn total_loss(start: F64, trees: [Tree], examples: [Example], loss: any Loss) -> F64 {
+  float_sum(examples.map(example => {
+    prediction = sum_of_leaves(start, trees, example.cells) + example.offset
+    example.weight * loss.value(example.target, prediction)
+  }))
 }
 
-spec fn weighted_losses(predictions: [F64], held_out: [Example], loss: any Loss) -> [F64] {
-  require predictions.size == held_out.size
-
-  range_list(0, held_out.size).map(row => {
-    held_out[row].weight * loss.value(held_out[row].target, predictions[row] + held_out[row].offset)
-  })
+spec fn total_weight(examples: [Example]) -> F64 {
+  float_sum(examples.map(example => example.weight))
 }
