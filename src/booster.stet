@@ -3,6 +3,7 @@
 
 part proofs/booster
 
+import math
 import parallel
 import ./bins { bin_column }
 import ./fit_error { FitError, Source }
@@ -69,13 +70,16 @@ pub fn Booster.new(
   // Even a tree with no splits has a leaf to fill.
   if goals.size < options.min_leaf_rows { fail :too_few_rows(options.min_leaf_rows, goals.size) }
 
+  weights = goals.map(goal => goal.weight)
+  if not math.exact_sum(weights).is_finite() { fail :overflow }
+
   start = best_constant(loss, goals) catch error { fail renumbered(error, training) }
   binned = parallel.filled_by(
     columns.size,
     at => bin_column(training, at, columns[at].kind, options.max_bins),
   )
   Booster {
-    grower: Grower.new(columns, binned, goals.size, options, proof_only(counted(training))),
+    grower: Grower.new(columns, binned, weights, options, proof_only(counted(training))),
     goals,
     predictions: List.filled(goals.size, start),
     start,

@@ -12,6 +12,7 @@ import ./splits { Choice, Histogram, best_choice }
 import ./start { parts_in_a_sum }
 import ./totals { Bounds, Totals }
 import ./tree { Leaf, Split, Tree }
+import ./weights { BinWeights, Weight }
 
 // A training row's number, and its weighted slopes in this round.
 pub data Entry { row: Size, slopes: Slopes }
@@ -29,6 +30,8 @@ pub type Grower {
   pub readonly columns: List<Column>,
   binned: List<BinnedColumn>,
   bins_by_row: List<u8>,
+  weights: List<F64>,
+  are_weights_equal: Bool,
   pub readonly options: Options,
   pub readonly training: ProofOnly<List<Example>>,
 }
@@ -44,18 +47,19 @@ pub spec fn are_bins_of(binned: [BinnedColumn], columns: [Column], training: [Ex
 pub fn Grower.new(
   columns: [Column],
   take binned: List<BinnedColumn>,
-  row_count: Size,
+  take weights: List<F64>,
   options: Options,
   training: ProofOnly<List<Example>>,
 ) -> Grower {
   proved require are_bins_of(binned, columns, training)
 
   var bins_by_row = List<u8>()
-  for row in 0..row_count {
+  for row in 0..weights.size {
     for column in binned { bins_by_row.push(column.bins[row]) }
   }
 
-  Grower { columns, binned, bins_by_row, options, training }
+  are_weights_equal = weights.all(weight => weight == weights[0])
+  Grower { columns, binned, bins_by_row, weights, are_weights_equal, options, training }
 }
 
 // A node that has yet to be grown. It has a histogram for each column, unless no levels are left.
@@ -107,7 +111,8 @@ fn Grower.grow_node(self, bud: Bud, edit entries: [Entry], edit spare: [Entry]) 
   decreases (bud.levels_left, 0)
 
   if bud.levels_left == 0 { return @leaf(entries, bud.bounds) }
-  (column, choice) = @best_split(bud.histograms, bud.bounds) else return @leaf(entries, bud.bounds)
+  (column, choice) =
+    @best_split(entries, bud.histograms, bud.bounds) else return @leaf(entries, bud.bounds)
   middle = partition(edit entries, edit spare, @binned[column].bins, choice.goes_left)
 
   (can_subtract, levels_left) = (bud.can_subtract, bud.levels_left - 1)
@@ -197,8 +202,12 @@ fn Grower.leaf(self, entries: [Entry], bounds: Bounds) -> Tree fails FitError {
 }
 
 // Returns the column with the most to gain, and how to split it. The first wins a tie.
-fn Grower.best_split(self, histograms: [Histogram], bounds: Bounds) -> (Size, Choice)?
-    fails FitError {
+fn Grower.best_split(
+  self,
+  entries: [Entry],
+  histograms: [Histogram],
+  bounds: Bounds,
+) -> (Size, Choice)? fails FitError {
   claim if succeeds and result is some((column, choice)) {
     column < @columns.size
       and 0.0 < choice.gain < F64.infinity()
@@ -206,8 +215,10 @@ fn Grower.best_split(self, histograms: [Histogram], bounds: Bounds) -> (Size, Ch
       and choice.routes_like_its_test(@binned[column].scale)
   }
 
-  choices =
-    parallel.filled_by(@columns.size, column => @best_choice_on(column, histograms[column], bounds))
+  choices = parallel.filled_by(
+    @columns.size,
+    column => @best_choice_on(column, histograms[column], none, bounds),
+  )
 
   prove every at, found in choices {
     if found is some(choice) {
@@ -218,14 +229,30 @@ fn Grower.best_split(self, histograms: [Histogram], bounds: Bounds) -> (Size, Ch
   }
 
   column = try choices.find_max_by(choice => choice?.gain else 0.0)
-  (column, try choices[column])
+  choice = try choices[column]
+  if @are_weights_equal { return (column, choice) }
+
+  // Weighing takes a pass over the rows, and only the winner has to know its larger side.
+  (column, try @best_choice_on(column, histograms[column], @weigh(entries, column), bounds))
 }
 
 // This can't go in the closure above. The release of a program that imports this package doesn't
 // find the proof of best_choice's `proved require` there (test/importer.sh).
-fn Grower.best_choice_on(self, column: Size, histogram: Histogram, bounds: Bounds) -> Choice?
-    fails FitError {
-  best_choice(histogram, @columns[column].kind, @binned[column].scale, bounds, @options)
+fn Grower.best_choice_on(
+  self,
+  column: Size,
+  histogram: Histogram,
+  weights: read BinWeights?,
+  bounds: Bounds,
+) -> Choice? fails FitError {
+  best_choice(histogram, weights, @columns[column].kind, @binned[column].scale, bounds, @options)
+}
+
+fn Grower.weigh(self, entries: [Entry], column: Size) -> BinWeights {
+  bins = @binned[column].bins
+  var by_bin = [Weight {}; 256]
+  for entry in entries { by_bin[bins[entry.row]].add(@weights[entry.row]) }
+  by_bin
 }
 
 // Whether the totals of any of these rows can be found by taking the others' from the whole. A row

@@ -6,6 +6,7 @@ import ./options { Options }
 import ./rows { Cell, Kind }
 import ./totals { Bounds, Totals }
 import ./tree { Test }
+import ./weights { Balance, BinWeights }
 
 // The totals of a node's rows in each bin of one column.
 pub type Histogram = [Totals; 256]
@@ -15,21 +16,16 @@ pub type Histogram = [Totals; 256]
 pub data Choice { gain: F64, pivot: F64, test: Test, goes_left: [Bool; 256] }
 
 // A way to divide a list of bins: the first `bin_count` go left.
-data Cut {
-  gain: F64,
-  pivot: F64,
-  bin_count: Size,
-  missing_goes_left: Bool,
-  left: Totals,
-  right: Totals,
-}
+data Cut { gain: F64, pivot: F64, bin_count: Size, missing_goes_left: Bool, is_left_larger: Bool }
 
 // A gain is the difference of two savings, so one that's this small a part of them is rounding.
 const rounding_noise = 1e-12
 
-// Returns none if no split gains anything and leaves enough rows on both sides.
+// Returns none if no split gains anything and leaves enough rows on both sides. Without `weights`,
+// the larger side is the one with more rows.
 pub fn best_choice(
   histogram: Histogram,
+  weights: read BinWeights?,
   kind: Kind,
   scale: Scale,
   bounds: Bounds,
@@ -53,7 +49,8 @@ pub fn best_choice(
     order.sort_by(bin => -histogram[bin].unbounded_step(options))
   }
 
-  cut = try best_cut(histogram, kind, order, bounds, options)
+  balance = weights.map(by_bin => Balance.new(by_bin, order))
+  cut = try best_cut(histogram, balance, kind, order, bounds, options)
   if cut.bin_count == order.size { return by_presence(cut) }
   match scale {
     :limits(limits) => by_limit(cut, order, limits)
@@ -64,6 +61,7 @@ pub fn best_choice(
 // Tries each place in `order`, with the missing values on each side. The first wins a tie.
 fn best_cut(
   histogram: Histogram,
+  balance: Balance?,
   kind: Kind,
   order: [Int],
   bounds: Bounds,
@@ -101,14 +99,21 @@ fn best_cut(
       if not gain.is_finite() { fail :overflow }
       if gain > rounding_noise * saving.abs() and gain > (best?.gain else 0.0) {
         pivot = left_step / 2.0 + right_step / 2.0
-        best = Cut { gain, pivot, bin_count: at + 1, missing_goes_left, left, right }
+        is_left_larger = if balance is some(known) {
+          (left_weight, right_weight) = known.sides(at, missing_goes_left)
+          left_weight > right_weight
+        } else {
+          left.row_count > right.row_count
+        }
+
+        best = Cut { gain, pivot, bin_count: at + 1, missing_goes_left, is_left_larger }
       }
     }
   }
 
   // If no row here has a missing value, a later one does best to follow the majority.
   if missing.row_count == 0 and edit best is some(cut) {
-    cut.missing_goes_left = cut.is_left_larger()
+    cut.missing_goes_left = cut.is_left_larger
   }
 
   best
@@ -121,8 +126,6 @@ fn goes_against(kind: Kind, left_step: F64, right_step: F64) -> Bool {
     :numbers | :categories => false
   }
 }
-
-fn Cut.is_left_larger(self) -> Bool { @left.row_count > @right.row_count }
 
 fn by_presence(cut: Cut) -> Choice {
   var goes_left = [true; 256]
@@ -157,7 +160,7 @@ fn by_names(cut: Cut, order: [Int], names: [Text]) -> Choice {
   is_swapped = if order.find(rare_bin) is some(at) {
     at < cut.bin_count
   } else {
-    cut.is_left_larger()
+    cut.is_left_larger
   }
 
   named = if is_swapped { order[cut.bin_count..] } else { order[..cut.bin_count] }

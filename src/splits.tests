@@ -16,6 +16,7 @@ fn choose(
   for (bin, slope) in rows { histogram[bin].add_row(Slopes { slope, curvature: 1.0 }) }
   best_choice(
     histogram,
+    none,
     if scale is :names(_) { :categories } else { kind },
     scale,
     anywhere,

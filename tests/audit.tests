@@ -12,7 +12,7 @@ import ./tables {
   as_counts, as_yes_or_no, columns, maybe_adjusted, random_examples, randomly_marked_columns,
 }
 
-data Row { cells: List<Cell>, slopes: Slopes }
+data Row { cells: List<Cell>, weight: F64, slopes: Slopes }
 
 // What a node has to keep to. Its leaves' values are from `low` to `high`.
 data Rules {
@@ -41,6 +41,8 @@ fn leaf_value(tree: Tree, cells: [Cell]) -> F64 {
       leaf_value(if goes_left(split, cells) { split.left } else { split.right }, cells)
   }
 }
+
+fn weight_of(rows: [Row]) -> F64 { math.exact_sum(rows.map(row => row.weight)) }
 
 // Returns the textbook's step, -G / (H + l2) times the learning rate, or the nearest one that's
 // allowed, and what it's estimated to save.
@@ -146,8 +148,9 @@ fn audit_split(split: Split, rows: [Row], rules: Rules, edit gains: [F64]) {
 
   left = rows.filter(row => goes_left(split, row.cells))
   right = rows.filter(row => not goes_left(split, row.cells))
-  if left.size != right.size and rows.all(row => row.cells[split.column] is not :missing) {
-    expect split.missing_goes_left == (left.size > right.size)
+  if weight_of(left) != weight_of(right)
+      and rows.all(row => row.cells[split.column] is not :missing) {
+    expect split.missing_goes_left == (weight_of(left) > weight_of(right))
   }
 
   anywhere = Rules { ..rules, levels_left: rules.levels_left - 1 }
@@ -166,7 +169,7 @@ fn audit_split(split: Split, rows: [Row], rules: Rules, edit gains: [F64]) {
 fn row_of(example: Example, prediction: F64, loss: any Loss) -> Row {
   own = loss.slopes(example.target, prediction + example.offset)
   slopes = Slopes { slope: example.weight * own.slope, curvature: example.weight * own.curvature }
-  Row { cells: example.cells, slopes }
+  Row { cells: example.cells, weight: example.weight, slopes }
 }
 
 // The total slope changes sign at the start.

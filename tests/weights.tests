@@ -61,6 +61,32 @@ test "bins and rare categories go by number of rows" {
   expect by_kind.trees[0] is :split(cut) and cut.test == :one_of(Set.of([Text("common")]))
 }
 
+test "a missing value that training didn't see goes to the side with more weight" {
+  model = fit_rounds(one_column, three_rows, Squared {}, 1, stump)
+  expect is_close(model.predict([:missing]), 10.0)
+
+  mirrored = [at(2.0, 0.0, 3.0), at(2.0, 4.0), at(1.0, 10.0, 5.0)]
+  expect is_close(fit_rounds(one_column, mirrored, Squared {}, 1, stump).predict([:missing]), 10.0)
+}
+
+test "a new category goes there too, and takes the lower correction in a tie" {
+  target = each(-9.0, 9.0)
+  (weight, expected) = each((1.5, 0.0), (2.0, min(target, 0.0)), (2.5, target))
+  pair = List.filled(2, Example { cells: [:category("pair")], target: 0.0 })
+  single = Example { cells: [:category("single")], target, weight }
+  columns = [Column { name: "kind", kind: :categories }]
+  model = fit_rounds(columns, pair + [single], Squared {}, 1, stump)
+  expect is_close(model.predict([each(Cell.category("new"), Cell.missing)]), expected)
+}
+
+test "sides with the same weights tie, in whatever order those are added" {
+  // As floats, 0.1 + 0.2 + 0.3 is more than 0.3 + 0.2 + 0.1.
+  left = [at(1.0, 0.0, 0.1), at(1.0, 0.0, 0.2), at(1.0, 0.0, 0.3)]
+  right = [at(2.0, 9.0, 0.3), at(2.0, 9.0, 0.2), at(2.0, 9.0, 0.1)]
+  model = fit_rounds(one_column, left[..] + right, Squared {}, 1, stump)
+  expect is_close(model.predict([:missing]), 9.0)
+}
+
 test "a weight that's negative or isn't finite is an error that names its set and its row" {
   weight = each(-1.0, -5e-324, F64.nan(), F64.infinity(), -F64.infinity())
   (good, bad) = ([at(1.0, 0.0)], [at(1.0, 0.0, 0.0), at(2.0, 0.0, weight)])
@@ -80,4 +106,5 @@ test "weights that overflow a product or a sum are an error, and the loss isn't 
   // Only the total weight overflows here, which would leave every held-out loss at 0.
   heavy = [at(1.0, 0.1, 1e308), at(2.0, 0.1, 1e308)]
   expect fit(one_column, [at(1.0, 0.0)], heavy, Squared {}, stump) fails :overflow
+  expect fit_rounds(one_column, heavy, Poisson {}, 1, stump) fails :overflow
 }
