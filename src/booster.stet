@@ -71,7 +71,11 @@ pub fn Booster.new(
   if goals.size < options.min_leaf_rows { fail :too_few_rows(options.min_leaf_rows, goals.size) }
 
   weights = goals.map(goal => goal.weight)
-  if not math.exact_sum(weights).is_finite() { fail :overflow }
+  total_weight = math.exact_sum(weights)
+  if not total_weight.is_finite() { fail :overflow }
+  if total_weight < options.min_leaf_weight {
+    fail :too_little_weight(options.min_leaf_weight, total_weight)
+  }
 
   start = best_constant(loss, goals) catch error { fail renumbered(error, training) }
   binned = parallel.filled_by(

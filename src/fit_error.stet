@@ -11,6 +11,7 @@ pub type FitError =
   | bad_weight(source: Source, row: Size, weight: F64)
   | bad_offset(source: Source, row: Size, offset: F64)
   | too_few_rows(needed: Size, found: Size)
+  | too_little_weight(needed: F64, found: F64)
   | no_held_out_rows
   | bad_slopes(row: Size, prediction: F64)
   | bad_loss_value(row: Size, prediction: F64)
@@ -37,6 +38,8 @@ FitError is Shown {
       :bad_offset(source, row, offset) =>
         "{source} row {row}: its offset is {offset}, but has to be finite"
       :too_few_rows(needed, found) => "min_leaf_rows is {needed}, but training has only {found}"
+      :too_little_weight(needed, found) =>
+        "min_leaf_weight is {needed}, but the training rows weigh only {found}"
       :no_held_out_rows => "there are no held-out rows to pick the best round by"
       :bad_slopes(row, prediction) => "training row {row}: the loss's slopes at {prediction} "
         + "aren't finite, or its curvature is negative"

@@ -24,6 +24,9 @@ const prefetch_distance = 16
 // A float has about 16 digits, so a part that's a billionth of a sum can be got back to about 7.
 const max_curvature_spread = 1e9
 
+// Two Weights of the same rows differ by less than this part, for up to billions of rows.
+const weight_rounding = 1e-12
+
 // `bins_by_row` has the same bins as `binned`, a row at a time. Counting reads all of a row's bins,
 // and partitioning reads one column's.
 pub type Grower {
@@ -196,6 +199,10 @@ fn side_bounds(kind: Kind, choice: Choice, bounds: Bounds) -> (Bounds, Bounds) {
 }
 
 fn Grower.leaf(self, entries: [Entry], bounds: Bounds) -> Tree fails FitError {
+  // The search weighed each side a bin at a time. This checks the rows that really arrived.
+  require @options.min_leaf_weight == 0.0
+    or @weight_of(entries) >= @options.min_leaf_weight * (1.0 - weight_rounding)
+
   var totals = Totals {}
   for entry in entries { totals.add_row(entry.slopes) }
   :leaf(Leaf { value: totals.best_step(bounds, @options), row_count: entries.size })
@@ -215,10 +222,16 @@ fn Grower.best_split(
       and choice.routes_like_its_test(@binned[column].scale)
   }
 
-  choices = parallel.filled_by(
-    @columns.size,
-    column => @best_choice_on(column, histograms[column], none, bounds),
-  )
+  // Weighing a column takes a pass over the rows. With no least weight, only the winner needs it,
+  // to find its larger side.
+  has_least_weight = @options.min_leaf_weight > 0.0
+  choices = parallel.filled_by(@columns.size, column => {
+    if has_least_weight {
+      @best_choice_on(column, histograms[column], @weigh(entries, column), bounds)
+    } else {
+      @best_choice_on(column, histograms[column], none, bounds)
+    }
+  })
 
   prove every at, found in choices {
     if found is some(choice) {
@@ -230,9 +243,7 @@ fn Grower.best_split(
 
   column = try choices.find_max_by(choice => choice?.gain else 0.0)
   choice = try choices[column]
-  if @are_weights_equal { return (column, choice) }
-
-  // Weighing takes a pass over the rows, and only the winner has to know its larger side.
+  if has_least_weight or @are_weights_equal { return (column, choice) }
   (column, try @best_choice_on(column, histograms[column], @weigh(entries, column), bounds))
 }
 
@@ -246,6 +257,12 @@ fn Grower.best_choice_on(
   bounds: Bounds,
 ) -> Choice? fails FitError {
   best_choice(histogram, weights, @columns[column].kind, @binned[column].scale, bounds, @options)
+}
+
+fn Grower.weight_of(self, entries: [Entry]) -> F64 {
+  var weight = Weight {}
+  for entry in entries { weight.add(@weights[entry.row]) }
+  weight.value()
 }
 
 fn Grower.weigh(self, entries: [Entry], column: Size) -> BinWeights {

@@ -18,4 +18,7 @@ pub data Options {
 
   // The most bins for a column's values. Missing values get one more.
   max_bins: BinCount = 255,
+
+  // The least total weight of a leaf's training rows. It applies alongside `min_leaf_rows`.
+  min_leaf_weight: F64 where 0.0 <= it <= F64.max_value() = 0.0,
 }

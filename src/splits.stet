@@ -21,8 +21,8 @@ data Cut { gain: F64, pivot: F64, bin_count: Size, missing_goes_left: Bool, is_l
 // A gain is the difference of two savings, so one that's this small a part of them is rounding.
 const rounding_noise = 1e-12
 
-// Returns none if no split gains anything and leaves enough rows on both sides. Without `weights`,
-// the larger side is the one with more rows.
+// Returns none if no split gains anything and leaves enough rows and weight on both sides. Without
+// `weights`, the larger side is the one with more rows.
 pub fn best_choice(
   histogram: Histogram,
   weights: read BinWeights?,
@@ -32,6 +32,7 @@ pub fn best_choice(
   options: Options,
 ) -> Choice? fails FitError {
   proved require scale.suits(kind)
+  require weights is not none or options.min_leaf_weight == 0.0
 
   claim if succeeds and result is some(choice) {
     0.0 < choice.gain < F64.infinity()
@@ -88,6 +89,14 @@ fn best_cut(
       right = if missing_goes_left { beyond[at] } else { beyond[at].plus(missing) }
       if min(left.row_count, right.row_count) < options.min_leaf_rows { continue }
 
+      (left_size, right_size) = if balance is some(weighed) {
+        weighed.sides(at, missing_goes_left)
+      } else {
+        (F64(left.row_count), F64(right.row_count))
+      }
+
+      if left_size < options.min_leaf_weight or right_size < options.min_leaf_weight { continue }
+
       left_step = left.best_step(bounds, options)
       right_step = right.best_step(bounds, options)
 
@@ -99,13 +108,7 @@ fn best_cut(
       if not gain.is_finite() { fail :overflow }
       if gain > rounding_noise * saving.abs() and gain > (best?.gain else 0.0) {
         pivot = left_step / 2.0 + right_step / 2.0
-        is_left_larger = if balance is some(known) {
-          (left_weight, right_weight) = known.sides(at, missing_goes_left)
-          left_weight > right_weight
-        } else {
-          left.row_count > right.row_count
-        }
-
+        is_left_larger = left_size > right_size
         best = Cut { gain, pivot, bin_count: at + 1, missing_goes_left, is_left_larger }
       }
     }

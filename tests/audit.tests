@@ -63,6 +63,7 @@ fn newton(rows: [Row], rules: Rules) -> (F64, F64) {
 fn gain_of(rows: [Row], rules: Rules, kind: Kind, is_left: fn(Row) -> Bool) -> F64 {
   (left, right) = (rows.filter(is_left), rows.filter(row => not is_left(row)))
   if min(left.size, right.size) < rules.options.min_leaf_rows { return 0.0 }
+  if min(weight_of(left), weight_of(right)) < rules.options.min_leaf_weight { return 0.0 }
   (left_step, left_saving) = newton(left, rules)
   (right_step, right_saving) = newton(right, rules)
   if kind is :increasing and left_step > right_step { return 0.0 }
@@ -89,7 +90,9 @@ fn best_gain(rows: [Row], rules: Rules) -> F64 {
           }))
         }
       }
-    } else if rules.options.l2 == 0.0 and rules.options.min_leaf_rows == 1 {
+    } else if rules.options.l2 == 0.0
+        and rules.options.min_leaf_rows == 1
+        and rules.options.min_leaf_weight == 0.0 {
       for chosen in 0..(1 << values.size) {
         best = max(best, gain_of(rows, rules, kind, row => {
           ((chosen >> (values.find(row.cells[column]) else panic("it was listed"))) & 1) == 1
@@ -123,6 +126,7 @@ fn audit_tree(tree: Tree, rows: [Row], rules: Rules, edit gains: [F64]) {
   gain = match tree {
     :leaf(leaf) => {
       expect rows.size >= rules.options.min_leaf_rows and leaf.row_count == rows.size
+      expect weight_of(rows) >= rules.options.min_leaf_weight
       expect is_close(leaf.value, newton(rows, rules).0, step_slack)
       0.0
     }
@@ -306,6 +310,29 @@ test "the same holds when some rows weigh far more than the others" (seed: u32) 
   (options, loss) = (random_options(edit rng), Lopsided { weight: F64(10).powi(rng.below(30)) })
   training = small_table(edit rng)
   fit_and_audit(columns, training, loss, 3, options, relative_slack: 1e-6)
+}
+
+test "the same holds with a least weight for each leaf" (seed: u32) {
+  var rng = random.new(seed)
+  (marked, training) = (randomly_marked_columns(edit rng), small_table(edit rng))
+
+  // Some leaves may have exactly this much.
+  least = math.exact_sum(training[..1 + rng.below(6)].map(example => example.weight))
+  options = Options { ..random_options(edit rng), min_leaf_weight: least }
+  fit_and_audit(marked, training, Squared {}, 3, options)
+}
+
+test "the same holds with weights of any size" (seed: u32) {
+  var rng = random.new(seed)
+  var training = small_table(edit rng)
+  heavy = F64(10).powi(rng.below(30))
+  for edit example in training {
+    if rng.chance(0.2) { example.weight *= heavy }
+  }
+
+  least = [0.0, training[0].weight + training[1].weight][rng.below(2)]
+  options = Options { ..random_options(edit rng), min_leaf_weight: least }
+  fit_and_audit(columns, training, Squared {}, 3, options, relative_slack: 1e-6)
 }
 
 test "the same holds of deep trees on rows that are counted in several parts" {

@@ -69,8 +69,13 @@ test "ordinary rows are fitted under any settings that are allowed" (options: Op
   var rng = random.new(seed)
   (columns, rows) = (randomly_marked_columns(edit rng), random_examples(edit rng, 20))
 
-  // Too few rows for one leaf are an error of their own.
-  settings = Options { ..options, min_leaf_rows: min(options.min_leaf_rows, rows.size) }
+  // Too few rows or too little weight for one leaf are errors of their own.
+  settings = Options {
+    ..options,
+    min_leaf_rows: min(options.min_leaf_rows, rows.size),
+    min_leaf_weight: min(options.min_leaf_weight, F64(rows.size)),
+  }
+
   expect fit_rounds(columns, rows, Squared {}, 2, settings) succeeds
   expect fit_rounds(columns, rows, Huber { width: 1.0 }, 2, settings) succeeds
   expect fit_rounds(columns, as_yes_or_no(rows), Logistic {}, 2, settings) succeeds
@@ -140,6 +145,10 @@ test "an error says where the trouble is" {
       "held-out row 0: its offset is Infinity, but has to be finite",
     ),
     (FitError.too_few_rows(20, 4), "min_leaf_rows is 20, but training has only 4"),
+    (
+      FitError.too_little_weight(5.0, 4.0),
+      "min_leaf_weight is 5, but the training rows weigh only 4",
+    ),
   )
 
   expect "{error}" == message

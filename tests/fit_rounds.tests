@@ -26,8 +26,15 @@ test "a column is only split between its `max_bins` even bins" {
 }
 
 test "the default settings are those in the README" {
-  expect Options {}
-    == Options { learning_rate: 0.1, max_depth: 6, min_leaf_rows: 20, l2: 1.0, max_bins: 255 }
+  expect Options {} == Options {
+    learning_rate: 0.1,
+    max_depth: 6,
+    min_leaf_rows: 20,
+    l2: 1.0,
+    max_bins: 255,
+    min_leaf_weight: 0.0,
+  }
+
   expect Stopping {} == Stopping { max_rounds: 1000, patience: 20 }
 }
 

@@ -108,3 +108,64 @@ test "weights that overflow a product or a sum are an error, and the loss isn't 
   expect fit(one_column, [at(1.0, 0.0)], heavy, Squared {}, stump) fails :overflow
   expect fit_rounds(one_column, heavy, Poisson {}, 1, stump) fails :overflow
 }
+
+fn fit_with_least(rows: [Example], min_leaf_weight: F64, options: Options = stump) -> Model {
+  fit_rounds(one_column, rows, Squared {}, 1, Options { ..options, min_leaf_weight })
+}
+
+const light_outlier: List<Example> = [at(1.0, 100.0, 0.5), at(2.0, 0.0, 1.5), at(3.0, 0.0, 2.0)]
+
+test "no split leaves a side with less than the least weight, and exactly that much is enough" {
+  (least, expected) = each(
+    (0.0, [100.0, 0.0, 0.0]),
+    (2.0, [25.0, 25.0, 0.0]),
+    (F64(2).nextafter(3.0), [12.5, 12.5, 12.5]),
+    (2.5, [12.5, 12.5, 12.5]),
+    (4.0, [12.5, 12.5, 12.5]),
+  )
+
+  expect predicts(fit_with_least(light_outlier, least), expected)
+}
+
+test "the least weight applies alongside the minimum rows" {
+  model = fit_with_least(light_outlier, 2.0, Options { ..stump, min_leaf_rows: 2 })
+  expect predicts(model, [12.5, 12.5, 12.5])
+}
+
+test "the training rows have to weigh enough for one leaf" {
+  _ = fit_with_least(light_outlier, 5.0) catch error {
+    expect error == :too_little_weight(5.0, 4.0)
+    return
+  }
+
+  panic("4 was taken to be enough")
+}
+
+test "ten rows of 0.1 are enough for a least weight of 1" {
+  (low, high) = (List.filled(10, at(1.0, 0.0, 0.1)), List.filled(10, at(2.0, 8.0, 0.1)))
+  expect fit_with_least(low, 1.0) succeeds
+  expect predicts(fit_with_least(low + high, 1.0), [0.0, 8.0])
+}
+
+test "a side that's too light isn't tried, even if its gain would overflow" {
+  rows = [at(1.0, 0.0), at(2.0, 0.0), at(3.0, 1e308, 1e-300)]
+  expect fit_with_least(rows, 0.0) fails :overflow
+  expect fit_with_least(rows, 1.0) succeeds
+}
+
+test "heavy rows in the same bins don't hide what the light ones weigh" {
+  // The first split parts off the heavy rows. A sum that has them is rounded to a multiple of 2.
+  columns = [Column { name: "is heavy" }, Column { name: "x" }]
+  heavy = [(1.0, 1.0, 0.0, 1e16), (1.0, 2.0, 0.0, 1e16)]
+  light = List.filled(3, (0.0, 1.0, 10.0, 0.5)) + List.filled(3, (0.0, 2.0, 20.0, 0.5))
+  rows = (light + heavy).map(((is_heavy, x, target, weight)) => Example {
+    cells: [:number(is_heavy), :number(x)],
+    target,
+    weight,
+  })
+
+  (min_leaf_weight, expected) = each((1.5, 10.0), (1.75, 15.0))
+  options = Options { ..stump, max_depth: 2, min_leaf_weight }
+  model = fit_rounds(columns, rows, Squared {}, 1, options)
+  expect is_close(model.predict(rows[0].cells), expected)
+}

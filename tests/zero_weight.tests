@@ -91,7 +91,12 @@ fn padded(edit rng: random.Rng, examples: [Example]) -> List<Example> {
 
 fn expect_no_change(edit rng: random.Rng, examples: [Example], loss: any Loss) {
   (columns, stopping) = (randomly_marked_columns(edit rng), Stopping { max_rounds: 3 })
-  options = Options { min_leaf_rows: 1 + rng.below(4), max_bins: [3, 255][rng.below(2)] }
+  options = Options {
+    min_leaf_rows: 1 + rng.below(4),
+    max_bins: [3, 255][rng.below(2)],
+    min_leaf_weight: 0.3 * F64(rng.below(2)),
+  }
+
   (training, held_out) = (examples[10..], examples[..10])
   (more_training, more_held_out) = (padded(edit rng, training), padded(edit rng, held_out))
   plain = fit(columns, training, held_out, loss, options, stopping)
