@@ -8,9 +8,9 @@ import ./src/fit_error
 import ./src/loss as losses
 import ./src/model
 import ./src/options as settings
-import ./src/rows { counted, is_counted }
+import ./src/rows { counted }
 import ./src/stopping as early_stopping {
-  Scores, apply_tree, is_first_lowest, mean_loss, mean_loss_of, predictions_of,
+  Scores, apply_tree, is_first_lowest, mean_loss, mean_loss_of, predictions_of, weigh,
 }
 import ./src/tree
 
@@ -96,14 +96,16 @@ pub fn fit(
   }
 
   check_examples(columns, held_out, :held_out, loss)
-  if not held_out.any(is_counted) { fail :no_held_out_rows }
+  weight = weigh(held_out)
+  if weight == 0.0 { fail :no_held_out_rows }
 
   var booster = Booster.new(columns, training, loss, options)
   spec first = booster
   var predictions = List.filled(held_out.size, booster.start)
   prove identical(predictions, predictions_of(booster.start, booster.trees, held_out))
-  var scores =
-    Scores.new(mean_loss(loss, held_out, predictions, proof_only((booster.start, booster.trees))))
+  var scores = Scores.new(
+    mean_loss(loss, held_out, weight, predictions, proof_only((booster.start, booster.trees)))
+  )
   while not scores.should_stop(stopping) {
     invariant identical(first.after(booster.trees.size, loss), some(booster))
     invariant first.grows(booster.trees, loss)
@@ -122,7 +124,9 @@ pub fn fit(
     booster.add_tree(loss) catch error { fail renumbered(error, training) }
     apply_tree(booster.trees[booster.trees.size - 1], held_out, edit predictions)
     prove identical(predictions, predictions_of(booster.start, booster.trees, held_out))
-    scores.add(mean_loss(loss, held_out, predictions, proof_only((booster.start, booster.trees))))
+    scores.add(
+      mean_loss(loss, held_out, weight, predictions, proof_only((booster.start, booster.trees)))
+    )
   }
 
   Fitted { model: booster.model(scores.best_round), held_out_losses: scores.losses }

@@ -3,16 +3,16 @@
 
 part proofs/booster
 
-import math
 import parallel
 import ./bins { bin_column }
 import ./fit_error { FitError, Source }
+import ./goals { Goals }
 import ./grow { Entry, Grower }
 import ./loss { Loss, Slopes }
 import ./model { Model, assemble }
 import ./options { Options }
-import ./rows { Column, Example, check_row, counted, is_counted, map_counted, row_fits }
-import ./start { Goal, best_constant, checked_slopes }
+import ./rows { Column, Example, check_row, counted, is_counted, row_fits }
+import ./start { best_constant, checked_slopes }
 import ./stopping { mean_loss_of, predictions_of }
 import ./totals { Bounds }
 import ./tree { Tree }
@@ -21,12 +21,12 @@ import ./tree { Tree }
 // offset.
 pub type Booster {
   pub readonly grower: Grower,
-  goals: List<Goal>,
+  goals: Goals,
   predictions: List<F64>,
   pub readonly start: F64,
   pub readonly trees: List<Tree>,
 }
-  claim @start.is_finite() and @goals.size == @grower.training.size
+  claim @start.is_finite() and @goals.targets.size == @grower.training.size
   claim identical(@predictions, predictions_of(@start, @trees, @grower.training))
   claim every tree in @trees { tree.counts(@grower.training) }
   claim every tree in @trees { tree.suits(@grower.columns) and tree.has_positive_gains() }
@@ -61,17 +61,13 @@ pub fn Booster.new(
   // A list that's too short is refused for that, whatever is in its rows.
   if training.size >= options.min_leaf_rows { check_examples(columns, training, :training, loss) }
 
-  goals = map_counted(training, example => Goal {
-    target: example.target,
-    weight: example.weight,
-    offset: example.offset,
-  })
+  goals = Goals.new(training)
+  row_count = goals.targets.size
 
   // Even a tree with no splits has a leaf to fill.
-  if goals.size < options.min_leaf_rows { fail :too_few_rows(options.min_leaf_rows, goals.size) }
+  if row_count < options.min_leaf_rows { fail :too_few_rows(options.min_leaf_rows, row_count) }
 
-  weights = goals.map(goal => goal.weight)
-  total_weight = math.exact_sum(weights)
+  total_weight = goals.total_weight()
   if not total_weight.is_finite() { fail :overflow }
   if total_weight < options.min_leaf_weight {
     fail :too_little_weight(options.min_leaf_weight, total_weight)
@@ -83,9 +79,16 @@ pub fn Booster.new(
     at => bin_column(training, at, columns[at].kind, options.max_bins),
   )
   Booster {
-    grower: Grower.new(columns, binned, weights, options, proof_only(counted(training))),
+    grower: Grower.new(
+      columns,
+      binned,
+      row_count,
+      goals.weights,
+      options,
+      proof_only(counted(training)),
+    ),
     goals,
-    predictions: List.filled(goals.size, start),
+    predictions: List.filled(row_count, start),
     start,
     trees: [],
   }
@@ -104,8 +107,8 @@ pub fn renumbered(take error: FitError, training: [Example]) -> FitError {
 
 // Its errors have to be `renumbered`.
 pub fn Booster.add_tree(edit self, loss: any Loss) fails FitError {
-  var entries = parallel.filled_by(@goals.size, row => {
-    Entry { row, slopes: checked_slopes(loss, row, @goals[row], @predictions[row]) }
+  var entries = parallel.filled_by(@goals.targets.size, row => {
+    Entry { row, slopes: checked_slopes(loss, @goals, row, @predictions[row]) }
   })
 
   reach = loss.max_step() * @grower.options.learning_rate

@@ -5,6 +5,7 @@ part proofs/grow
 import parallel
 import ./bins { BinnedColumn, missing_bin }
 import ./fit_error { FitError }
+import ./goals { PerRow }
 import ./loss { Slopes }
 import ./options { Options }
 import ./rows { Column, Example, Kind }
@@ -33,8 +34,7 @@ pub type Grower {
   pub readonly columns: List<Column>,
   binned: List<BinnedColumn>,
   bins_by_row: List<u8>,
-  weights: List<F64>,
-  are_weights_equal: Bool,
+  weights: PerRow,
   pub readonly options: Options,
   pub readonly training: ProofOnly<List<Example>>,
 }
@@ -50,19 +50,19 @@ pub spec fn are_bins_of(binned: [BinnedColumn], columns: [Column], training: [Ex
 pub fn Grower.new(
   columns: [Column],
   take binned: List<BinnedColumn>,
-  take weights: List<F64>,
+  row_count: Size,
+  take weights: PerRow,
   options: Options,
   training: ProofOnly<List<Example>>,
 ) -> Grower {
   proved require are_bins_of(binned, columns, training)
 
   var bins_by_row = List<u8>()
-  for row in 0..weights.size {
+  for row in 0..row_count {
     for column in binned { bins_by_row.push(column.bins[row]) }
   }
 
-  are_weights_equal = weights.all(weight => weight == weights[0])
-  Grower { columns, binned, bins_by_row, weights, are_weights_equal, options, training }
+  Grower { columns, binned, bins_by_row, weights, options, training }
 }
 
 // A node that has yet to be grown. It has a histogram for each column, unless no levels are left.
@@ -243,7 +243,7 @@ fn Grower.best_split(
 
   column = try choices.find_max_by(choice => choice?.gain else 0.0)
   choice = try choices[column]
-  if has_least_weight or @are_weights_equal { return (column, choice) }
+  if has_least_weight or @weights is :same(_) { return (column, choice) }
   (column, try @best_choice_on(column, histograms[column], @weigh(entries, column), bounds))
 }
 
@@ -261,14 +261,14 @@ fn Grower.best_choice_on(
 
 fn Grower.weight_of(self, entries: [Entry]) -> F64 {
   var weight = Weight {}
-  for entry in entries { weight.add(@weights[entry.row]) }
+  for entry in entries { weight.add(@weights.at(entry.row)) }
   weight.value()
 }
 
 fn Grower.weigh(self, entries: [Entry], column: Size) -> BinWeights {
   bins = @binned[column].bins
   var by_bin = [Weight {}; 256]
-  for entry in entries { by_bin[bins[entry.row]].add(@weights[entry.row]) }
+  for entry in entries { by_bin[bins[entry.row]].add(@weights.at(entry.row)) }
   by_bin
 }
 

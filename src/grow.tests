@@ -8,7 +8,8 @@ fn grower(max_depth: Int, min_leaf_rows: Int, kind: Kind = :numbers) -> Grower {
       BinnedColumn { scale: :limits([0.5]), bins: [0, 1, 0, 1] },
       BinnedColumn { scale: :limits([0.5]), bins: [1, 1, 0, 0] },
     ],
-    List.filled(4, 1.0),
+    4,
+    :same(1.0),
     Options { learning_rate: 1.0, l2: 0.0, max_depth, min_leaf_rows },
     proof_only([]),
   )

@@ -60,7 +60,8 @@ pub fn best_choice(
 }
 
 // Tries each place in `order`, with the missing values on each side. The first wins a tie.
-fn best_cut(
+// Without `inline`, a fit to a small table takes about a tenth longer.
+inline fn best_cut(
   histogram: Histogram,
   balance: Balance?,
   kind: Kind,
@@ -88,14 +89,10 @@ fn best_cut(
       left = if missing_goes_left { passed.plus(missing) } else { passed }
       right = if missing_goes_left { beyond[at] } else { beyond[at].plus(missing) }
       if min(left.row_count, right.row_count) < options.min_leaf_rows { continue }
-
-      (left_size, right_size) = if balance is some(weighed) {
-        weighed.sides(at, missing_goes_left)
-      } else {
-        (F64(left.row_count), F64(right.row_count))
+      if balance is some(weighed)
+          and weighed.lighter(at, missing_goes_left) < options.min_leaf_weight {
+        continue
       }
-
-      if left_size < options.min_leaf_weight or right_size < options.min_leaf_weight { continue }
 
       left_step = left.best_step(bounds, options)
       right_step = right.best_step(bounds, options)
@@ -108,10 +105,15 @@ fn best_cut(
       if not gain.is_finite() { fail :overflow }
       if gain > rounding_noise * saving.abs() and gain > (best?.gain else 0.0) {
         pivot = left_step / 2.0 + right_step / 2.0
-        is_left_larger = left_size > right_size
+        is_left_larger = left.row_count > right.row_count
         best = Cut { gain, pivot, bin_count: at + 1, missing_goes_left, is_left_larger }
       }
     }
+  }
+
+  if balance is some(weighed) and edit best is some(cut) {
+    (left, right) = weighed.sides(cut.bin_count - 1, cut.missing_goes_left)
+    cut.is_left_larger = left > right
   }
 
   // If no row here has a missing value, a later one does best to follow the majority.

@@ -2,20 +2,18 @@
 
 import parallel
 import ./fit_error { FitError }
+import ./goals { Goals }
 import ./loss { Loss, Slopes }
 
 // A sum of floats depends on how it's divided, so this doesn't follow the number of cores.
 pub const parts_in_a_sum = 16
-
-// What a training row asks of the model: its Example, without the cells.
-pub data Goal { target: F64, weight: F64, offset: F64 }
 
 // Returns the prediction at which the rows' weighted slopes cancel out. It bisects, since Newton's
 // method can run away on a loss whose curvature fades.
 //
 // The search tries predictions that are far from the targets, where a sound loss may overflow. So
 // it goes only by the sign of the total slope, and the slopes are checked where it ends.
-pub fn best_constant(loss: any Loss, goals: [Goal]) -> F64 fails FitError {
+pub fn best_constant(loss: any Loss, goals: Goals) -> F64 fails FitError {
   claim if succeeds { result.is_finite() }
 
   slope_at_zero = total_slope(loss, goals, 0.0)
@@ -51,34 +49,35 @@ pub fn best_constant(loss: any Loss, goals: [Goal]) -> F64 fails FitError {
   downhill * far
 }
 
-fn total_slope(loss: any Loss, goals: [Goal], prediction: F64) -> F64 {
+fn total_slope(loss: any Loss, goals: Goals, prediction: F64) -> F64 {
   parallel.fold(
-    goals.size,
+    goals.targets.size,
     parts_in_a_sum,
     0.0,
     (edit sum, row) => {
-      goal = goals[row]
-      sum += goal.weight * loss.slopes(goal.target, prediction + goal.offset).slope
+      slopes = loss.slopes(goals.targets[row], prediction + goals.offsets.at(row))
+      sum += goals.weights.at(row) * slopes.slope
     },
     (edit sum, take later) => { sum += later },
   )
 }
 
-fn check_slopes_at(loss: any Loss, goals: [Goal], prediction: F64) fails FitError {
-  for row, goal in goals { _ = checked_slopes(loss, row, goal, prediction) }
+fn check_slopes_at(loss: any Loss, goals: Goals, prediction: F64) fails FitError {
+  for row in 0..goals.targets.size { _ = checked_slopes(loss, goals, row, prediction) }
   if not total_slope(loss, goals, prediction).is_finite() { fail :overflow }
 }
 
 // Returns the loss's slopes at the row, times its weight.
-pub fn checked_slopes(loss: any Loss, row: Size, goal: Goal, before_offset: F64) -> Slopes
+pub fn checked_slopes(loss: any Loss, goals: Goals, row: Size, before_offset: F64) -> Slopes
     fails FitError {
-  prediction = before_offset + goal.offset
-  slopes = loss.slopes(goal.target, prediction)
+  prediction = before_offset + goals.offsets.at(row)
+  slopes = loss.slopes(goals.targets[row], prediction)
   if not (slopes.slope.is_finite() and slopes.curvature.is_finite() and slopes.curvature >= 0.0) {
     fail :bad_slopes(row, prediction)
   }
 
-  (slope, curvature) = (goal.weight * slopes.slope, goal.weight * slopes.curvature)
+  weight = goals.weights.at(row)
+  (slope, curvature) = (weight * slopes.slope, weight * slopes.curvature)
   if not (slope.is_finite() and curvature.is_finite()) { fail :overflow }
   Slopes { slope, curvature }
 }

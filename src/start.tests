@@ -2,7 +2,7 @@ import random
 import ./loss { Huber, Logistic, Poisson, Squared }
 
 fn start_of(loss: any Loss, targets: [F64]) -> F64 {
-  best_constant(loss, targets.map(target => Goal { target, weight: 1.0, offset: 0.0 }))
+  best_constant(loss, Goals { targets, weights: :same(1.0), offsets: :same(0.0) })
 }
 
 test "the squared loss starts at the mean, at any scale" {

@@ -53,14 +53,30 @@ pub fn apply_tree(tree: Tree, held_out: [Example], edit predictions: [F64]) {
   })
 }
 
+// Returns the held-out rows' total weight.
+pub fn weigh(held_out: [Example]) -> F64 {
+  claim identical(result, total_weight(counted(held_out)))
+
+  var weight = 0.0
+  for row, example in held_out {
+    invariant identical(weight, total_weight(counted(held_out[..row])))
+
+    if is_counted(example) { weight += example.weight }
+  }
+
+  weight
+}
+
 // `predictions` are those of the model with this start and these trees, without the rows' offsets.
 pub fn mean_loss(
   loss: any Loss,
   held_out: [Example],
+  weight: F64,
   predictions: [F64],
   model: ProofOnly<(F64, List<Tree>)>,
 ) -> F64 fails FitError {
   proved require identical(predictions, predictions_of(model.0, model.1, held_out))
+  proved require identical(weight, total_weight(counted(held_out)))
 
   claim if succeeds {
     identical(result, mean_loss_of(model.0, model.1, held_out, loss))
@@ -68,22 +84,21 @@ pub fn mean_loss(
 
   values = parallel.filled_by(held_out.size, row => {
     example = held_out[row]
-    if is_counted(example) {
-      loss.value(example.target, predictions[row] + example.offset)
-    } else {
-      0.0
-    }
+    if not is_counted(example) { return 0.0 }
+    example.weight * loss.value(example.target, predictions[row] + example.offset)
   })
 
-  var total = 0.0, weight = 0.0
-  for row, example in held_out {
+  var total = 0.0
+  for row, value in values {
     invariant identical(total, total_loss(model.0, model.1, counted(held_out[..row]), loss))
-    invariant identical(weight, total_weight(counted(held_out[..row])))
 
-    if not is_counted(example) { continue }
-    if not values[row].is_finite() { fail :bad_loss_value(row, predictions[row] + example.offset) }
-    total += example.weight * values[row]
-    weight += example.weight
+    if not value.is_finite() {
+      prediction = predictions[row] + held_out[row].offset
+      if loss.value(held_out[row].target, prediction).is_finite() { fail :overflow }
+      fail :bad_loss_value(row, prediction)
+    }
+
+    total += value
   }
 
   mean = total / weight
@@ -111,6 +126,6 @@ spec fn total_loss(start: F64, trees: [Tree], examples: [Example], loss: any Los
   }))
 }
 
-spec fn total_weight(examples: [Example]) -> F64 {
+pub spec fn total_weight(examples: [Example]) -> F64 {
   float_sum(examples.map(example => example.weight))
 }

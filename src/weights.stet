@@ -49,3 +49,8 @@ pub fn Balance.sides(self, at: Size, missing_goes_left: Bool) -> (F64, F64) {
     (@up_to[at].value(), @beyond[at].plus(@missing).value())
   }
 }
+
+pub fn Balance.lighter(self, at: Size, missing_goes_left: Bool) -> F64 {
+  (left, right) = @sides(at, missing_goes_left)
+  min(left, right)
+}

@@ -1,0 +1,37 @@
+// What the training rows ask of the model, which is all of each counted Example but its cells.
+
+import math
+import ./rows { Example, is_counted, map_counted }
+
+pub data Goals { targets: List<F64>, weights: PerRow, offsets: PerRow }
+
+// A number for each row. Most tables have no weights or offsets, and mustn't be slowed by them.
+pub type PerRow = same(F64) | varied(List<F64>)
+
+pub fn Goals.new(training: [Example]) -> Goals {
+  Goals {
+    targets: map_counted(training, example => example.target),
+    weights: per_row(training, 1.0, example => example.weight),
+    offsets: per_row(training, 0.0, example => example.offset),
+  }
+}
+
+inline fn per_row(examples: [Example], usual: F64, number_of: pure fn(Example) -> F64) -> PerRow {
+  is_varied = examples.any(example => is_counted(example) and number_of(example) != usual)
+  if is_varied { :varied(map_counted(examples, number_of)) } else { :same(usual) }
+}
+
+pub inline fn PerRow.at(self, row: Size) -> F64 {
+  match self {
+    :same(number) => number
+    :varied(numbers) => numbers[row]
+  }
+}
+
+// This is the exact sum, rounded once.
+pub fn Goals.total_weight(self) -> F64 {
+  match @weights {
+    :same(weight) => F64(@targets.size) * weight
+    :varied(weights) => math.exact_sum(weights)
+  }
+}
