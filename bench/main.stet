@@ -1,7 +1,8 @@
-// Times a fit on a large made-up table, and fails if the model is poor. Its argument is the number
-// of training rows.
+// Times a fit on a large made-up table, and fails if the model is poor. Its first argument is the
+// number of training rows. A second is the least leaf weight, and gives the rows weights and
+// offsets.
 
-import boost { Cell, Column, Example, Kind, Squared, Stopping }
+import boost { Cell, Column, Example, Kind, Options, Squared, Stopping }
 import math { pi }
 import random
 
@@ -35,20 +36,35 @@ fn example(edit rng: random.Rng) -> Example {
   Example { cells, target: target + F64(shop % 7) + rng.normal() }
 }
 
+// A tenth of the rows weigh 0.
+fn adjust(edit rng: random.Rng, edit examples: [Example]) {
+  for edit row in examples {
+    row.weight = if rng.chance(0.1) { 0.0 } else { 2.0 * rng.float() }
+    row.offset = 10.0 * rng.normal()
+    row.target += row.offset
+  }
+}
+
 fn main() -> u8 {
   row_count = Env.args().first().map(arg => arg.to_int() else 0) else 1_000_000
-  if row_count < 5 {
-    Log.line("usage: bench [ROWS]")
+  least_weight = Env.args().get(1).map(arg => arg.to_float() else -1.0)
+  min_leaf_weight = least_weight else 0.0
+  if row_count < 5 or not (0.0 <= min_leaf_weight <= F64.max_value()) {
+    Log.line("usage: bench [ROWS [LEAST_WEIGHT]]")
     return 2
   }
 
   var rng = random.new(1)
-  training = List.filled_by(row_count, _ => example(edit rng))
-  held_out = List.filled_by(row_count / 5, _ => example(edit rng))
+  var training = List.filled_by(row_count, _ => example(edit rng))
+  var held_out = List.filled_by(row_count / 5, _ => example(edit rng))
+  if least_weight is not none {
+    adjust(edit rng, edit training)
+    adjust(edit rng, edit held_out)
+  }
 
   started = Clock.monotonic()
-  fitted =
-    boost.fit(columns(), training, held_out, Squared {}, stopping: Stopping { max_rounds: rounds })
+  (options, stopping) = (Options { min_leaf_weight }, Stopping { max_rounds: rounds })
+  fitted = boost.fit(columns(), training, held_out, Squared {}, options, stopping)
   model = fitted.model
   Console.print(
     "fitted {model.trees.size} trees to {row_count} rows in {Clock.monotonic() - started}"
@@ -57,7 +73,7 @@ fn main() -> u8 {
   predicting = Clock.monotonic()
   var total = 0.0
   for row in held_out {
-    total += 0.5 * (model.predict(row.cells) - row.target).powi(2)
+    total += 0.5 * (model.predict(row.cells, row.offset) - row.target).powi(2)
   }
 
   loss = total / F64(held_out.size)

@@ -7,6 +7,11 @@ million=$(tmp/bench 1000000)
 echo "$million"
 test "${million##*loss: }" = 0.5920861735382486
 
-one_core=$(STET_CORES=1 tmp/bench 50000)
-four_cores=$(STET_CORES=4 tmp/bench 50000)
-test "${one_core##*loss: }" = "${four_cores##*loss: }"
+# This one has weights, offsets and a least leaf weight.
+tmp/bench 1000000 50
+
+for least_weight in "" 0 50; do
+  one_core=$(STET_CORES=1 tmp/bench 50000 $least_weight)
+  four_cores=$(STET_CORES=4 tmp/bench 50000 $least_weight)
+  test "${one_core##*loss: }" = "${four_cores##*loss: }"
+done
