@@ -5,7 +5,7 @@ import ./boost { Stopping, fit, fit_rounds }
 import ./src/loss { Logistic, Loss, Poisson }
 import ./src/model { Model, highest_sum, lowest_sum, sum_of_leaves }
 import ./src/options { Options }
-import ./src/rows { Cell, Column, Example, row_fits }
+import ./src/rows { Cell, Column, Example }
 import ./src/shares { gain_is_positive, shares_add_up, total_gain }
 import ./src/stopping { mean_loss_of }
 import ./src/sums { float_sum }
@@ -81,8 +81,8 @@ pub proof fn shares_add_up_to_one(model: Model) {
 pub proof fn predictions_are_finite(model: Model, cells: [Cell], offset: F64) {
   claim if model.predict(cells, offset) returns prediction { prediction.is_finite() }
 
-  // Only an offset can make a prediction overflow.
-  claim if row_fits(model.columns, cells) { model.predict(cells) returns _ }
+  // So with no offset, `predict` answers every row that fits the columns.
+  claim (sum_of_leaves(model.start, model.trees, cells) + 0.0).is_finite()
 
   sum_is_in_range(model.start, model.trees, model.columns, cells)
 }

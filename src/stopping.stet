@@ -92,12 +92,17 @@ pub fn mean_loss(
   for row, value in values {
     invariant identical(total, total_loss(model.0, model.1, counted(held_out[..row]), loss))
 
+    // So adding 0 for a row that isn't counted changes no bit.
+    invariant not identical(total, -0.0)
+
     if not value.is_finite() {
       prediction = predictions[row] + held_out[row].offset
       if loss.value(held_out[row].target, prediction).is_finite() { fail :overflow }
       fail :bad_loss_value(row, prediction)
     }
 
+    prove identical(total + 0.0, total)
+    proof one_more_loss(model.0, model.1, held_out[..row + 1], loss)
     total += value
   }
 
@@ -128,4 +133,24 @@ spec fn total_loss(start: F64, trees: [Tree], examples: [Example], loss: any Los
 
 pub spec fn total_weight(examples: [Example]) -> F64 {
   float_sum(examples.map(example => example.weight))
+}
+
+proof fn one_more_loss(start: F64, trees: [Tree], examples: [Example], loss: any Loss) {
+  require examples.size > 0
+
+  spec last = examples[examples.size - 1]
+  spec before = total_loss(start, trees, counted(examples[..examples.size - 1]), loss)
+
+  claim identical(
+    total_loss(start, trees, counted(examples), loss),
+    if last.weight > 0.0 {
+      before
+        + last.weight * loss.value(
+          last.target,
+          sum_of_leaves(start, trees, last.cells) + last.offset,
+        )
+    } else {
+      before
+    },
+  )
 }
