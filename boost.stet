@@ -10,7 +10,8 @@ import ./src/model
 import ./src/options as settings
 import ./src/rows { counted }
 import ./src/stopping as early_stopping {
-  Scores, apply_tree, is_first_lowest, mean_loss, mean_loss_of, predictions_of, weigh,
+  Scores, apply_tree, is_first_lowest, is_time_to_stop, mean_loss, mean_loss_of, never_overran,
+  predictions_of, weigh,
 }
 import ./src/tree
 
@@ -65,6 +66,11 @@ pub fn fit(
     is_first_lowest(result.held_out_losses, result.model.trees.size)
   }
 
+  claim if succeeds {
+    is_time_to_stop(result.held_out_losses, stopping)
+      and never_overran(result.held_out_losses, stopping)
+  }
+
   // The losses are those of the model's own predictions, and of the rounds that weren't kept.
   claim if succeeds {
     identical(
@@ -77,6 +83,7 @@ pub fn fit(
     Booster.new(columns, training, loss, options).scores(result.held_out_losses, held_out, loss)
   }
 
+  claim if succeeds { Booster.new(columns, training, loss, options) returns _ }
   claim if succeeds { result.model.columns == columns }
   claim if succeeds {
     every tree in result.model.trees {
@@ -114,6 +121,7 @@ pub fn fit(
     }
 
     invariant scores.losses.size == booster.trees.size + 1
+    invariant never_overran(scores.losses, stopping)
     invariant identical(predictions, predictions_of(booster.start, booster.trees, held_out))
     invariant first.scores(scores.losses, held_out, loss)
     invariant identical(
@@ -140,6 +148,7 @@ pub fn fit_rounds(
   rounds: Size,
   options: Options = Options {},
 ) -> Model fails FitError {
+  claim if succeeds { Booster.new(columns, training, loss, options) returns _ }
   claim if succeeds { result.columns == columns and result.trees.size == rounds }
   claim if succeeds {
     every tree in result.trees {

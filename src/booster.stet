@@ -4,7 +4,7 @@
 part proofs/booster
 
 import parallel
-import ./bins { bin_column }
+import ./bins { BinnedColumn, bin_column, only_counted_rows_are_binned }
 import ./fit_error { FitError, Source }
 import ./goals { Goals }
 import ./grow { Entry, Grower }
@@ -58,6 +58,10 @@ pub fn Booster.new(
   loss: any Loss,
   options: Options,
 ) -> Booster fails FitError {
+  claim if succeeds {
+    result.trees.is_empty() and identical(result.grower.training, counted(training))
+  }
+
   // A list that's too short is refused for that, whatever is in its rows.
   if training.size >= options.min_leaf_rows { check_examples(columns, training, :training, loss) }
 
@@ -74,10 +78,7 @@ pub fn Booster.new(
   }
 
   start = best_constant(loss, goals) catch error { fail renumbered(error, training) }
-  binned = parallel.filled_by(
-    columns.size,
-    at => bin_column(training, at, columns[at].kind, options.max_bins),
-  )
+  binned = bin_columns(columns, training, options)
   Booster {
     grower: Grower.new(
       columns,
@@ -94,6 +95,15 @@ pub fn Booster.new(
   }
 }
 
+fn bin_columns(columns: [Column], training: [Example], options: Options) -> List<BinnedColumn> {
+  proved require every example in training { row_fits(columns, example.cells) }
+
+  parallel.filled_by(
+    columns.size,
+    at => bin_column(training, at, columns[at].kind, options.max_bins),
+  )
+}
+
 // A Booster numbers only the rows that are counted. This gives an error the caller's number.
 pub fn renumbered(take error: FitError, training: [Example]) -> FitError {
   :bad_slopes(row, prediction) = error else return error
@@ -107,6 +117,8 @@ pub fn renumbered(take error: FitError, training: [Example]) -> FitError {
 
 // Its errors have to be `renumbered`.
 pub fn Booster.add_tree(edit self, loss: any Loss) fails FitError {
+  claim if succeeds { @trees.size == (old @trees).size + 1 }
+
   var entries = parallel.filled_by(@goals.targets.size, row => {
     Entry { row, slopes: checked_slopes(loss, @goals, row, @predictions[row]) }
   })

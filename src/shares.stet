@@ -60,7 +60,11 @@ pub spec fn are_shares_of(shares: [F64], trees: [Tree]) -> Bool {
   total = total_gain(shares.size, trees)
   total.is_finite() and every column, share in shares {
     0.0 <= share <= 1.0
-      and if total > 0.0 { identical(share, gain_on(column, trees) / total) } else { share == 0.0 }
+      and if total > 0.0 {
+        identical(share, gain_on(column, trees) / total)
+      } else {
+        share == 0.0 and identical(share, gain_on(column, trees))
+      }
   }
 }
 

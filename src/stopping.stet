@@ -36,6 +36,8 @@ pub fn Scores.add(edit self, loss: F64) {
 }
 
 pub fn Scores.should_stop(self, stopping: Stopping) -> Bool {
+  claim result == is_time_to_stop(@losses, stopping)
+
   last_round = @losses.size - 1
   last_round >= stopping.max_rounds or last_round - @best_round >= stopping.patience
 }
@@ -112,6 +114,19 @@ pub fn mean_loss(
 }
 
 // The rest of this file defines terms for claims.
+
+pub spec fn is_time_to_stop(losses: [F64], stopping: Stopping) -> Bool {
+  opaque
+  losses.size > stopping.max_rounds
+    or any best in 0..losses.size - stopping.patience { is_first_lowest(losses, best) }
+}
+
+// Whether it wasn't time to stop at any round before the last.
+pub spec fn never_overran(losses: [F64], stopping: Stopping) -> Bool {
+  if losses.size <= 1 { return true }
+  earlier = losses[..losses.size - 1]
+  never_overran(earlier, stopping) and not is_time_to_stop(earlier, stopping)
+}
 
 // The held-out rows' weighted mean loss, under what a model with this start and these trees
 // predicts.
