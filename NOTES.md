@@ -1,7 +1,10 @@
 # Notes
 
 ## Open questions
-None.
+- **May the error types gain cases?** Older programs have to work unchanged, but the new failures
+  have to be told apart. `FitError` has three new cases and `RowError` has two, so a `match` that
+  names every case and has no `else` needs more arms. A new type of failure would instead break each
+  caller that declares `fails FitError` or `fails RowError`.
 
 ## Rules that must always hold
 1. Every leaf holds at least the minimum number of training rows.
@@ -23,7 +26,8 @@ None.
     rows had weights and offsets, to the last bit.
 
 ## Other rules
-- A row's weight multiplies its loss, slope and curvature. Neither the weights nor `l2` are rescaled.
+- A row's weight multiplies its loss, slope and curvature. Neither the weights nor `l2` are
+  rescaled.
 - A held-out loss is the sum of weight times loss, divided by the sum of the weights.
 - A row of weight 0 is checked for bad cells, target and offset, and is otherwise as if it weren't
   there. Errors still number the rows as the caller gave them.
@@ -55,6 +59,9 @@ None.
 - Under `Logistic` and `Poisson`, one tree moves a prediction by at most 3 times the learning rate.
 - Fitting fails with fewer training rows than `min_leaf_rows`, or less training weight than
   `min_leaf_weight`. `fit` fails with no held-out rows, or if they all weigh 0.
+- Fitting fails with the error for an overflow if a set's weights add up to an infinity, or a weight
+  times a loss, a slope or a curvature is one.
+- A side's weight makes up for the rounding in its sum, so ten rows of 0.1 weigh 1.
 - A weight that's negative or isn't finite, or an offset that isn't finite, is an error that names
   its set and its row.
 - Fitting fails if a loss is a straight line at every training row, unless it gives a `max_step`.

@@ -27,12 +27,57 @@ fn main() {
 
 demo/main.stet is a longer example, with missing values, a loss of its own and a saved model.
 
+## Weights and offsets
+Any training or held-out row can have a `weight` (default 1), which multiplies its loss, and an
+`offset` (default 0), which is added to the model's prediction for it. They work under every loss.
+This learns claims per year from policies that were covered for parts of a year:
+
+```stet
+import local/boost { Column, Example, Poisson }
+
+// A tenth of all policies have a claim, but drivers under 25 are only covered for 3 months.
+fn policy(n: Int) -> Example {
+  age = 18 + n % 40
+  years = if age < 25 { 0.25 } else { 1.0 }
+  claims = if n / 40 % 10 == 0 { 1.0 } else { 0.0 }
+
+  // A Poisson model predicts a log, so this offset multiplies the yearly rate by the years.
+  Example { cells: [:number(F64(age))], target: claims, offset: years.ln() }
+}
+
+fn main() {
+  policies = List.filled_by(10_000, policy)
+  model = boost.fit([Column { name: "age" }], policies[..8000], policies[8000..], Poisson {}).model
+
+  for age in [20.0, 40.0] {
+    per_year = model.predict([:number(age)]).exp()
+    Console.print("{per_year.to_fixed(2)} claims a year at {age}")  // 0.40 at 20, and 0.10 at 40
+  }
+
+  half_year = model.predict([:number(20.0)], offset: F64(0.5).ln()).exp()
+  Console.print("{half_year.to_fixed(2)} claims in half a year at 20")  // 0.20
+}
+```
+
+Rows with `target: claims / years, weight: years` and no offset give the same rates. To correct a
+formula that you already have, make its answer each row's offset. The model doesn't keep offsets, so
+pass one to `predict` too.
+
+**Don't scale weights to add up to 1.** Neither they nor `l2` are rescaled, so the default `l2`
+would then be as large as the whole table's weight, and swamp the fit. Keep the weights near 1 on
+average, or scale `l2` with them.
+
+A row of weight 0 is checked, and is otherwise as if it weren't there. `min_leaf_rows`, leaves' row
+counts, bins and rare categories go by number of rows, so use `min_leaf_weight` to stop a few light
+rows from making a leaf. New categories and unseen missing values go by the side with more weight.
+A negative weight, or a weight or an offset that isn't finite, is an error that names its row.
+
 ## Using it
 | Call | What it does |
 |-|-|
 | `fit(columns, training, held_out, loss, options, stopping)` | Returns the `model` of the best held-out round, and every round's `held_out_losses`. The last two arguments are optional. |
 | `fit_rounds(columns, training, loss, rounds, options)` | Returns a model of exactly that many trees, as when refitting on all your rows. |
-| `model.predict(cells)` | Returns `model.start` plus a leaf from each of `model.trees`. |
+| `model.predict(cells, offset)` | Returns `model.start` plus a leaf from each of `model.trees`, plus the optional `offset`. It fails if that sum isn't finite. |
 | `model.shares` | Each column's part of the kept trees' estimated gain in training loss. They add up to 1, or are all 0 if nothing was split. |
 | `json.encode_deep(model)`, `json.decode<Model>(text)` | Saves and loads a model. |
 
@@ -55,6 +100,7 @@ derivatives) at a target and a prediction. src/loss.stet says what to do if it h
 | `Options.learning_rate` | 0.1 | The part of each tree's correction that's applied, over 0 and up to 1 |
 | `Options.max_depth` | 6 | The most splits from a root to a leaf, 1 to 24 |
 | `Options.min_leaf_rows` | 20 | The fewest training rows in a leaf |
+| `Options.min_leaf_weight` | 0 | The least total weight of the training rows in a leaf |
 | `Options.l2` | 1 | Added to each leaf's curvature, to pull small leaves toward 0 |
 | `Options.max_bins` | 255 | The most bins for a column's values, 2 to 255 |
 | `Stopping.max_rounds` | 1000 | The most trees to try |
@@ -66,6 +112,7 @@ only sign is a poor fit that uses all of `max_rounds`.
 
 On four cores, bench/main.stet fits 100 trees to a million rows of 20 columns in about 7 seconds and
 900 MB, most of which is the rows themselves. A prediction from that model takes about 10 µs.
+Weights and offsets add about 15% to that fit, and a `min_leaf_weight` over 0 about doubles it.
 
 ## What's proved
 These hold of every call that returns, float rounding included. That a fit does return, and doesn't
@@ -73,18 +120,25 @@ fail on good rows, is only tested.
 
 Of every model, fitted or loaded:
 - Raising a number in an increasing column never lowers a prediction, and raising one in a
-  decreasing column never raises it.
-- `predict` answers exactly those rows that fit the model's columns, with the start plus the leaf of
-  each tree that the row's cells lead to.
+  decreasing column never raises it, as long as the offset stays the same.
+- `predict` answers with the start, plus the leaf of each tree that the row's cells lead to, plus
+  the offset. It refuses exactly those rows that don't fit the model's columns, or whose offset or
+  sum isn't finite. With no offset, the sum always is.
 - Its predictions, start, leaves, thresholds, gains and shares are finite, and each split's test is
   for its column's kind. For predictions, that's because each model is checked as it's made, and
-  refused if its leaves could add up to an infinity.
+  refused if its leaves could add up to an infinity. A sum with an offset is checked on every call.
 
 Of a fitted model:
-- Each leaf's `row_count` is the number of training rows that a prediction sends there, and the
-  running prediction that training keeps for a row is exactly what the trees so far give it.
-- Each of `held_out_losses` is the held-out rows' mean loss under that round's predictions, and
-  `fit` keeps exactly the trees up to the first round with the lowest.
+- Two fits whose training and held-out rows differ only in rows of weight 0 return the same model
+  and the same held-out losses, to the last bit. That such rows don't make a fit fail is only
+  tested.
+- Each leaf's `row_count` is the number of training rows of weight over 0 that a prediction sends
+  there. The running prediction that training keeps for a row, before its offset is added, is
+  exactly what the trees so far give it.
+- Each of `held_out_losses` is the held-out rows' sum of weight times loss, divided by the sum of
+  their weights, under that round's predictions with their offsets added.
+- `fit` stops at the first round that `Stopping` says to, and keeps exactly the trees up to the
+  first round with the lowest held-out loss.
 - Held-out rows never influence a split. With other held-out rows, a fit may keep more or fewer
   trees, but its start and each tree that both fits keep are identical.
 - Each share is its column's part of the gains that the kept trees record. It's from 0 to 1, and is
@@ -99,17 +153,21 @@ other. They take a loss's value and slopes as given.
 ## What's checked at run time
 - Every leaf holds at least `min_leaf_rows` training rows. The search only picks such splits, and
   each node's rows are counted again as it's grown, so a slip would be a panic.
+- Every leaf holds at least `min_leaf_weight`. Each leaf's own rows are weighed again in the same
+  way, with one part in 1e12 allowed for rounding.
 
 ## What's only tested
 - Each leaf's value and each split's gain. A plain version sends the training rows down each fitted
-  tree and works them out, under all four losses, with one-way columns and with huge outliers. Where
-  each value has its own bin, it confirms that no threshold would have gained more. It confirms the
-  same of each grouping of categories only for `l2` of 0 and `min_leaf_rows` of 1. With other
-  settings, the search can miss the best grouping.
+  tree and works them out, under all four losses, with weights, offsets, one-way columns and huge
+  outliers. Where each value has its own bin, it confirms that no threshold would have gained more.
+  It confirms the same of each grouping of categories only for `l2` of 0, `min_leaf_rows` of 1 and
+  no `min_leaf_weight`. With other settings, the search can miss the best grouping.
+- That with every weight 1 and every offset 0, a fit is the same to the last bit as before rows had
+  them. That's compared with recorded fits under all four losses, and with the benchmark's loss.
 - That bins are as even as ties allow, which is compared with a plain search of all the cuts.
 - That the shares add up to 1 when the total gain is outside the range above.
 - Which of two equal splits wins, and where new categories and unseen missing values go.
-- The starting value, the losses' values and slopes, when training stops, and the errors.
+- The starting value, the losses' values and slopes, and the errors.
 - A saved model reads back the same, and the number of cores doesn't change a fit's held-out loss.
-- A program that adds the package can be released. test/importer.sh tries the example above, and
-  slow/importer.sh tries every function under every loss.
+- A program that adds the package can be released. test/importer.sh releases the first example above
+  and runs both, and slow/importer.sh releases every function under every loss.

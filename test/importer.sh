@@ -10,8 +10,18 @@ cd "$program"
 stet new . tool empty
 stet add "$package" local/boost
 
-# The README's example.
-awk '/^```/ { is_code = /stet/; next } is_code' "$package/README.md" > src/main.stet
+# Makes the README's first or second example the program.
+use_example() {
+  awk -v wanted="$1" '/^```/ { is_code = /stet/ && ++seen == wanted; next } is_code' \
+    "$package/README.md" > src/main.stet
+}
+
+use_example 1
 stet release
 test "$(out/main)" = "403
 area's share is 0.81"
+
+use_example 2
+test "$(stet run src/main.stet)" = "0.40 claims a year at 20
+0.10 claims a year at 40
+0.20 claims in half a year at 20"
