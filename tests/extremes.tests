@@ -1,6 +1,6 @@
 import boost {
-  Cell, Column, Example, FitError, Huber, Logistic, Model, Options, Poisson, Squared, Tree, fit,
-  fit_rounds,
+  Cell, Column, Example, FitError, Huber, Logistic, Model, Options, Poisson, Squared, Stopping,
+  Tree, fit, fit_rounds,
 }
 import json
 import random
@@ -101,6 +101,35 @@ test "extreme numbers give a model that can be saved, or else an overflow" (seed
 
   expect json.decode<Model>(json.encode_deep(model)) == model
   expect rows.all(row => model.predict(row.cells).is_finite())
+}
+
+test "extreme weights and offsets give a model that can be saved, or else an error" (seed: u32) {
+  var rng = random.new(seed)
+  (weights, offsets) = (wild[..rng.between(1, wild.size)], wild[..rng.between(1, wild.size)])
+  rows = [Example { cells: [:missing], target: 1.0 }] + List.filled_by(rng.below(12), _ => Example {
+    cells: [:number(F64(rng.below(4)))],
+    target: F64(rng.below(4)),
+    weight: weights[rng.below(weights.size)].abs(),
+    offset: offsets[rng.below(offsets.size)],
+  })
+
+  options = Options {
+    learning_rate: 1.0,
+    l2: F64(rng.below(2)),
+    min_leaf_rows: 1,
+    min_leaf_weight: rows[rng.below(rows.size)].weight,
+  }
+
+  fitted = fit(one_column, rows, rows, Squared {}, options, Stopping {
+    max_rounds: 3,
+  }) catch error {
+    expect error is :overflow | :bad_slopes(_, _) | :bad_loss_value(_, _)
+    expect rows.any(row => row.weight > 0.0 and max(row.weight, row.offset.abs()) >= 1e154)
+    return
+  }
+
+  expect json.decode<Model>(json.encode_deep(fitted.model)) == fitted.model
+  expect fitted.held_out_losses.all(loss => loss.is_finite())
 }
 
 test "leaves that are finite one by one, but not in total, don't make a prediction infinite" {
