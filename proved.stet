@@ -2,7 +2,7 @@
 // proofs.
 
 import ./boost { Stopping, fit, fit_rounds }
-import ./src/booster { Booster, only_counted_rows_matter }
+import ./src/booster { only_counted_rows_matter }
 import ./src/loss { Logistic, Loss, Poisson }
 import ./src/model { Model, highest_sum, lowest_sum, sum_of_leaves }
 import ./src/options { Options }
@@ -75,35 +75,13 @@ pub proof fn rows_of_weight_0_change_no_fit(
   only_counted_rows_matter(columns, training, other_training, loss, options)
   if fit(columns, training, held_out, loss, options, stopping) returns one
       and fit(columns, other_training, other_held_out, loss, options, stopping) returns other {
-    first = Booster.new(columns, training, loss, options)
-    prove identical(first, Booster.new(columns, other_training, loss, options))
     (losses, other_losses) = (one.held_out_losses, other.held_out_losses)
-    scores_agree(first, losses, other_losses, held_out, other_held_out, loss)
     stops_once(losses, other_losses, stopping)
     stops_once(other_losses, losses, stopping)
-    prove identical(losses, other_losses)
-    prove one.model.trees.size == other.model.trees.size
-    prove identical(one.model.trees, other.model.trees)
-    same_trees_same_model(one.model, other.model)
   }
 }
 
-proof fn scores_agree(
-  first: Booster,
-  losses: [F64],
-  other_losses: [F64],
-  held_out: [Example],
-  other_held_out: [Example],
-  loss: any Loss,
-) {
-  require first.scores(losses, held_out, loss), first.scores(other_losses, other_held_out, loss)
-  require identical(counted(held_out), counted(other_held_out))
-
-  claim every round in 0..min(losses.size, other_losses.size) {
-    identical(losses[round], other_losses[round])
-  }
-}
-
+// A fit can't go on past the round at which another with the same losses stopped.
 proof fn stops_once(losses: [F64], longer: [F64], stopping: Stopping) {
   require losses.size > 0, is_time_to_stop(losses, stopping), never_overran(longer, stopping)
   require every round in 0..min(losses.size, longer.size) {
@@ -112,17 +90,7 @@ proof fn stops_once(losses: [F64], longer: [F64], stopping: Stopping) {
 
   claim longer.size <= losses.size
 
-  if longer.size > losses.size {
-    stops_once(losses, longer[..longer.size - 1], stopping)
-    prove identical(longer[..longer.size - 1], losses)
-  }
-}
-
-proof fn same_trees_same_model(one: Model, other: Model) {
-  require one.has_true_shares(), other.has_true_shares(), one.columns == other.columns
-  require identical(one.start, other.start), identical(one.trees, other.trees)
-
-  claim identical(one, other)
+  if longer.size > losses.size { stops_once(losses, longer[..longer.size - 1], stopping) }
 }
 
 pub proof fn rows_of_weight_0_change_no_refit(
@@ -141,10 +109,6 @@ pub proof fn rows_of_weight_0_change_no_refit(
   }
 
   only_counted_rows_matter(columns, training, other_training, loss, options)
-  if fit_rounds(columns, training, loss, rounds, options) returns one
-      and fit_rounds(columns, other_training, loss, rounds, options) returns other {
-    same_trees_same_model(one, other)
-  }
 }
 
 // `fit` and `fit_rounds` claim that no leaf is larger than this times the learning rate.

@@ -121,28 +121,6 @@ fn bin_names(cells: [Str?], max_bins: BinCount) -> BinnedColumn {
   BinnedColumn { scale: :names(names), bins }
 }
 
-pub proof fn only_counted_rows_are_binned(
-  examples: [Example],
-  other_examples: [Example],
-  column: Size,
-  kind: Kind,
-  max_bins: BinCount,
-) {
-  require identical(counted(examples), counted(other_examples))
-  require every example in examples {
-    column < example.cells.size and example.cells[column].fits(kind)
-  }
-
-  require every example in other_examples {
-    column < example.cells.size and example.cells[column].fits(kind)
-  }
-
-  claim if bin_column(examples, column, kind, max_bins) returns one
-      and bin_column(other_examples, column, kind, max_bins) returns other {
-    identical(one, other)
-  }
-}
-
 // The rest of this file defines terms for claims.
 
 pub spec fn Scale.suits(self, kind: Kind) -> Bool {

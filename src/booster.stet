@@ -4,7 +4,7 @@
 part proofs/booster
 
 import parallel
-import ./bins { BinnedColumn, bin_column, only_counted_rows_are_binned }
+import ./bins { BinnedColumn, bin_column }
 import ./fit_error { FitError, Source }
 import ./goals { Goals }
 import ./grow { Entry, Grower }
@@ -131,10 +131,7 @@ pub fn Booster.add_tree(edit self, loss: any Loss) fails FitError {
     entry.row == row and identical(@grower.example(row), @grower.training[row])
   }
 
-  prove identical(@grower.examples_of(entries), @grower.training)
-  spec in_row_order = entries
   tree = @grower.grow(edit entries, Bounds { low: -reach, high: reach })
-  proof each_row_is_kept_once(entries, in_row_order)
   _ = add_leaves(tree, entries, edit @predictions)
   prove every row, example in @grower.training {
     identical(@predictions[row], (old @predictions)[row] + tree.leaf_value(example.cells))

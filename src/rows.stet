@@ -25,9 +25,7 @@ pub inline fn map_counted<T>(examples: [Example], f: pure fn(Example) -> T) -> L
 
   var results = List<T>()
   results.reserve(examples.size)
-  for at, example in examples {
-    invariant identical(results, counted(examples[..at]).map(f))
-
+  for example in examples {
     if is_counted(example) { results.push(f(example)) }
   }
 

@@ -98,12 +98,12 @@ pub fn mean_loss(
     invariant not identical(total, -0.0)
 
     if not value.is_finite() {
+      // The loss isn't to blame if it only overflowed once it was weighted.
       prediction = predictions[row] + held_out[row].offset
       if loss.value(held_out[row].target, prediction).is_finite() { fail :overflow }
       fail :bad_loss_value(row, prediction)
     }
 
-    prove identical(total + 0.0, total)
     proof one_more_loss(model.0, model.1, held_out[..row + 1], loss)
     total += value
   }

@@ -1,15 +1,6 @@
 part of booster
 
-proof fn each_row_is_kept_once(entries: [Entry], in_row_order: [Entry]) {
-  require is_permutation(entries, in_row_order),
-    every row, entry in in_row_order { entry.row == row }
-
-  claim has_distinct_rows(entries) and every entry in entries { entry.row < entries.size }
-  claim every row in 0..entries.size {
-    any entry in entries { entry.row == row }
-  }
-}
-
+// A Booster keeps no trace of the rows of weight 0.
 pub proof fn only_counted_rows_matter(
   columns: [Column],
   training: [Example],
@@ -43,14 +34,5 @@ proof fn only_counted_rows_fill_bins(
   claim if bin_columns(columns, training, options) returns one
       and bin_columns(columns, other_training, options) returns other {
     identical(one, other)
-  }
-
-  prove every at, column in columns {
-    if bin_column(training, at, column.kind, options.max_bins) returns one
-        and bin_column(other_training, at, column.kind, options.max_bins) returns other {
-      identical(one, other)
-    }
-  } by {
-    only_counted_rows_are_binned(training, other_training, at, column.kind, options.max_bins)
   }
 }
