@@ -1,5 +1,5 @@
 // Grows one tree after another from the training rows. It's never given the held-out rows, and
-// keeps no trace of those of weight 0.
+// keeps no trace of any row of weight 0.
 
 part proofs/booster
 
