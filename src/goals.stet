@@ -1,6 +1,7 @@
 // What the training rows ask of the model, which is all of each counted Example but its cells.
 
 import math
+import parallel
 import ./rows { Example, is_counted, map_counted }
 
 pub data Goals { targets: List<F64>, weights: PerRow, offsets: PerRow }
@@ -17,8 +18,9 @@ pub fn Goals.new(training: [Example]) -> Goals {
 }
 
 inline fn per_row(examples: [Example], usual: F64, number_of: pure fn(Example) -> F64) -> PerRow {
-  is_varied = examples.any(example => is_counted(example) and number_of(example) != usual)
-  if is_varied { :varied(map_counted(examples, number_of)) } else { :same(usual) }
+  unusual =
+    parallel.find_where(examples, example => is_counted(example) and number_of(example) != usual)
+  if unusual is not none { :varied(map_counted(examples, number_of)) } else { :same(usual) }
 }
 
 pub inline fn PerRow.at(self, row: Size) -> F64 {

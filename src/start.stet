@@ -63,8 +63,15 @@ fn total_slope(loss: any Loss, goals: Goals, prediction: F64) -> F64 {
 }
 
 fn check_slopes_at(loss: any Loss, goals: Goals, prediction: F64) fails FitError {
-  for row in 0..goals.targets.size { _ = checked_slopes(loss, goals, row, prediction) }
-  if not total_slope(loss, goals, prediction).is_finite() { fail :overflow }
+  total = parallel.fold(
+    goals.targets.size,
+    parts_in_a_sum,
+    0.0,
+    (edit sum, row) => { sum += checked_slopes(loss, goals, row, prediction).slope },
+    (edit sum, take later) => { sum += later },
+  )
+
+  if not total.is_finite() { fail :overflow }
 }
 
 // Returns the loss's slopes at the row, times its weight.
