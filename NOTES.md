@@ -1,10 +1,10 @@
 # Notes
 
 ## Open questions
-- **May the error types gain cases?** Older programs have to work unchanged, but the new failures
-  have to be told apart. `FitError` has three new cases and `RowError` has two, so a `match` that
-  names every case and has no `else` needs more arms. A new type of failure would instead break each
-  caller that declares `fails FitError` or `fails RowError`.
+- **Should a row of weight 0 count toward "every Nth row"?** For now it doesn't. The ticket for
+  fitting from one table doesn't mention such rows, and counting one would move later rows from one
+  set to the other and change the model, against rule 8. So on a table that has them, the held-out
+  rows aren't always those at places N, 2N and so on.
 
 ## Rules that must always hold
 1. Every leaf holds at least the minimum number of training rows.
@@ -19,11 +19,14 @@
 6. A fitted model's shares of the improvement add up to 1, and count only the trees that were kept.
 7. Bad rows or a broken loss get an error, and never a model that has a NaN or an infinity in it,
    or that can predict one. Predicting fails if the offset, or the sum with it, isn't finite.
-8. Adding rows of weight 0, anywhere among the training or held-out rows, changes nothing in the
-   model or the held-out losses, to the last bit.
+8. Adding rows of weight 0, anywhere among the training or held-out rows, or in the one table that
+   they're taken from, changes nothing in the model or the held-out losses, to the last bit.
 9. Every leaf holds at least the least weight, but for rounding in adding up its own rows.
 10. With every weight 1 and every offset 0, the model and the held-out losses are those from before
     rows had weights and offsets, to the last bit.
+11. In a fit from one table, no row is both trained on and held out.
+12. A fit from one table gives the model and the held-out losses that `fit` gives for the same
+    training and held-out rows, to the last bit.
 
 ## Other rules
 - A row's weight multiplies its loss, slope and curvature. Neither the weights nor `l2` are
@@ -31,6 +34,12 @@
 - A held-out loss is the sum of weight times loss, divided by the sum of the weights.
 - A row of weight 0 is checked for bad cells, target and offset, and is otherwise as if it weren't
   there. Errors still number the rows as the caller gave them.
+- A fit from one table holds out every Nth row, not counting those of weight 0, and both sets keep
+  the table's order. A row of weight 0 is checked in the set that it would be in if it weighed more.
+  A row with a bad weight is counted.
+- A fit from one table fails as `fit` would on its two sets. So a bad held-out row is reported
+  before a bad training row, even one that's earlier in the table. The error names the row's set,
+  and gives its place in the table, counting from 0.
 - `min_leaf_rows`, leaves' row counts, bins and rare categories go by number of rows, not by weight.
 - Wherever fitting uses a row's prediction, that's the model's, with the row's offset added last.
   The model keeps no offsets.
@@ -67,6 +76,7 @@
 - Fitting fails if a loss is a straight line at every training row, unless it gives a `max_step`.
 - A model is refused, fitted or loaded, if its start and its trees' highest leaves add up to an
   infinity, or their lowest do, even if no row could reach all of those leaves.
+- The error types may gain cases, so a caller's `match` on one should have an `else`.
 - A setting outside its range is the caller's bug, and panics where the setting is made.
 - A saved model is refused if it has a NaN or an infinity, or a split that's on a column that it
   lacks, has a test for the wrong kind of column, or goes against a one-way column. Otherwise its
