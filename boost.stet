@@ -4,6 +4,7 @@ pub module
 
 import ./src/bins
 import ./src/booster { Booster, check_examples, renumbered }
+import ./src/division { divide }
 import ./src/fit_error
 import ./src/loss as losses
 import ./src/model
@@ -34,6 +35,7 @@ pub type Poisson = losses.Poisson
 pub type Options = settings.Options
 pub type Stopping = early_stopping.Stopping
 pub type AtLeastOne = settings.AtLeastOne
+pub type AtLeastTwo = division.AtLeastTwo
 pub type BinCount = bins.BinCount
 
 // The model.
@@ -138,6 +140,20 @@ pub fn fit(
   }
 
   Fitted { model: booster.model(scores.best_round), held_out_losses: scores.losses }
+}
+
+// Calls `fit` with every Nth row of one table held out, and the rest as the training rows. Rows of
+// weight 0 aren't counted. The table is copied only if the caller goes on using it.
+pub fn fit_table(
+  columns: [Column],
+  take examples: List<Example>,
+  loss: any Loss,
+  options: Options = Options {},
+  stopping: Stopping = Stopping {},
+  hold_out_every: AtLeastTwo = 5,
+) -> Fitted fails FitError {
+  sets = divide(examples, hold_out_every)
+  fit(columns, sets.training.rows, sets.held_out.rows, loss, options, stopping)
 }
 
 // Grows exactly `rounds` trees, as when refitting on all the rows once `fit` has found how many.

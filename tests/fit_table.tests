@@ -1,0 +1,142 @@
+import boost {
+  Column, Example, Fitted, Huber, Logistic, Loss, Options, Poisson, Squared, Stopping, fit,
+  fit_table,
+}
+import json
+import random
+import ./tables {
+  as_counts, as_yes_or_no, maybe_adjusted, random_examples, randomly_marked_columns,
+}
+
+const one_column: List<Column> = [Column { name: "x" }]
+const stump = Options { learning_rate: 1.0, l2: 0.0, max_depth: 1, min_leaf_rows: 1 }
+const one_round = Stopping { max_rounds: 1 }
+
+fn at(x: F64, target: F64, weight: F64 = 1.0, offset: F64 = 0.0) -> Example {
+  Example { cells: [:number(x)], target, weight, offset }
+}
+
+const four_rows: List<Example> = [at(1.0, 0.0), at(1.0, 2.0), at(2.0, 10.0), at(2.0, 8.0)]
+
+const seven_rows: List<Example> = [
+  at(1.0, 0.0),
+  at(1.0, 0.0),
+  at(1.0, 0.0),
+  at(3.0, 12.0),
+  at(2.5, 10.0),
+  at(3.0, 12.0),
+  at(3.0, 12.0),
+]
+
+fn fit_stump(rows: [Example], hold_out_every: boost.AtLeastTwo) -> Fitted {
+  fit_table(one_column, rows, Squared {}, stump, one_round, hold_out_every)
+}
+
+fn are_near(found: [F64], expected: [F64]) -> Bool {
+  found.size == expected.size
+    and every index, number in found { (number - expected[index]).abs() < 1e-9 }
+}
+
+fn predictions(fitted: Fitted, xs: [F64]) -> List<F64> {
+  xs.map(x => fitted.model.predict([:number(x)]))
+}
+
+test "every second row, or every fourth, can be held out" {
+  (hold_out_every, start, losses, predicted) =
+    each((2, 5.0, [4.5, 2.0], [0.0, 10.0]), (4, 4.0, [8.0, 2.0], [1.0, 10.0]))
+
+  fitted = fit_stump(four_rows, hold_out_every)
+  expect are_near([fitted.model.start], [start]) and fitted.model.trees.size == 1
+  expect are_near(fitted.held_out_losses, losses)
+  expect are_near(predictions(fitted, [1.0, 2.0]), predicted)
+}
+
+test "every fifth row is held out by default" {
+  fitted = fit_table(one_column, seven_rows, Squared {}, stump, one_round)
+  expect are_near([fitted.model.start], [6.0])
+  expect fitted.model.trees[0] is :split(split)
+    and split.test == :at_most(2.0)
+    and [split.left, split.right].all(side => side is :leaf(leaf) and leaf.row_count == 3)
+  expect are_near(fitted.held_out_losses, [8.0, 2.0])
+  expect are_near(predictions(fitted, [2.0, 2.1]), [0.0, 12.0])
+}
+
+test "the held-out rows pick the best round, with their weights and offsets" {
+  (weight, offset, losses, tree_count) =
+    each((1.0, 0.0, [6.5, 9.0], 0), (3.0, 0.0, [9.5, 4.5], 1), (1.0, -6.0, [12.5, 0.0], 1))
+
+  rows = [at(1.0, 0.0), at(1.0, 0.0, weight), at(2.0, 10.0), at(2.0, 4.0, offset: offset)]
+  fitted = fit_stump(rows, 2)
+  expect are_near(fitted.held_out_losses, losses) and fitted.model.trees.size == tree_count
+}
+
+test "a table can be too short for either set" {
+  expect fit_table(one_column, four_rows, Squared {}, stump, one_round) fails :no_held_out_rows
+  expect fit_table(one_column, [], Squared {}, stump, one_round) fails :no_held_out_rows
+
+  three = Options { ..stump, min_leaf_rows: 3 }
+  expect fit_table(one_column, four_rows, Squared {}, three, one_round, 2) fails :too_few_rows(3, 2)
+}
+
+// Unlike `==`, this tells 0 from -0.
+fn exact_text(fitted: Fitted) -> Text {
+  "{json.encode_deep(fitted.model)} {fitted.held_out_losses.map(loss => loss.bits())}"
+}
+
+// Returns the training rows and the held-out rows of a table that has no rows of weight 0.
+fn by_hand(rows: [Example], n: Int) -> (List<Example>, List<Example>) {
+  var training = List<Example>(), held_out = List<Example>()
+  for group in rows.chunks(n) {
+    training.extend(group.first_items(n - 1))
+    if group.size == n { held_out.push(group[n - 1]) }
+  }
+
+  (training, held_out)
+}
+
+fn sale(n: Int) -> Example {
+  area = F64(40 + n * 7 % 101)
+  (town, rate) = if n % 3 == 0 { ("Hove", 4.0) } else { ("Ely", 3.0) }
+  Example { cells: [:number(area), :category(town)], target: area * rate }
+}
+
+test "the README's sales are fitted just as if they were divided by hand" {
+  set_time_limit(120s)
+  n = each(2, 5, 7)
+  columns = [Column { name: "area", kind: :increasing }, Column { name: "town", kind: :categories }]
+  sales = List.filled_by(1000, sale)
+  (training, held_out) = by_hand(sales, n)
+  expect exact_text(fit_table(columns, sales, Squared {}, hold_out_every: n))
+    == exact_text(fit(columns, training, held_out, Squared {}))
+}
+
+fn expect_same_as_by_hand(edit rng: random.Rng, rows: [Example], loss: any Loss) {
+  columns = randomly_marked_columns(edit rng)
+  options = Options { learning_rate: 0.5, max_depth: 3, min_leaf_rows: 1 + rng.below(3) }
+  stopping = Stopping { max_rounds: rng.below(6), patience: 1 + rng.below(3) }
+  n = 2 + rng.below(8)
+  (training, held_out) = by_hand(rows, n)
+  expected = exact_text(fit(columns, training, held_out, loss, options, stopping))
+  expect exact_text(fit_table(columns, rows, loss, options, stopping, n)) == expected
+
+  var padded = copy rows
+  for row in rows.first_items(1 + rng.below(20)) {
+    padded.insert(rng.below(padded.size + 1), Example { ..row, weight: 0.0 })
+  }
+
+  expect exact_text(fit_table(columns, padded, loss, options, stopping, n)) == expected
+}
+
+type LossName = squared | huber | logistic | poisson
+
+test "any table is fitted as if by hand, and rows of weight 0 change nothing" (seed: u32) {
+  var rng = random.new(seed)
+  plain = random_examples(edit rng, 40 + rng.below(30))
+  rows = maybe_adjusted(edit rng, plain)
+  match each(LossName.all) {
+    :squared => expect_same_as_by_hand(edit rng, rows, Squared {})
+    :huber => expect_same_as_by_hand(edit rng, rows, Huber { width: 1.0 })
+    :logistic => expect_same_as_by_hand(edit rng, as_yes_or_no(rows), Logistic {})
+    :poisson => expect_same_as_by_hand(edit rng, as_counts(rows), Poisson {})
+  }
+}
