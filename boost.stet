@@ -143,7 +143,8 @@ pub fn fit(
 }
 
 // Calls `fit` with every Nth row of one table held out, and the rest as the training rows. Rows of
-// weight 0 aren't counted. The table is copied only if the caller goes on using it.
+// weight 0 aren't counted, and an error gives a row's place in the table. The table is copied only
+// if the caller goes on using it.
 pub fn fit_table(
   columns: [Column],
   take examples: List<Example>,
@@ -153,7 +154,9 @@ pub fn fit_table(
   hold_out_every: AtLeastTwo = 5,
 ) -> Fitted fails FitError {
   sets = divide(examples, hold_out_every)
-  fit(columns, sets.training.rows, sets.held_out.rows, loss, options, stopping)
+  fit(columns, sets.training.rows, sets.held_out.rows, loss, options, stopping) catch error {
+    fail sets.placed(error)
+  }
 }
 
 // Grows exactly `rounds` trees, as when refitting on all the rows once `fit` has found how many.

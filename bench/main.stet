@@ -1,6 +1,6 @@
 // Times a fit on a large made-up table, and fails if the model is poor. Its first argument is the
 // number of training rows. A second is the least leaf weight, and gives the rows weights and
-// offsets.
+// offsets. With ONE_TABLE set, the same rows go to `fit_table`, which should give the same loss.
 
 import boost { Cell, Column, Example, Kind, Options, Squared, Stopping }
 import math { pi }
@@ -45,6 +45,17 @@ fn adjust(edit rng: random.Rng, edit examples: [Example]) {
   }
 }
 
+// Puts a held-out row after every five training rows, so holding out every sixth undoes this.
+fn interleave(take training: List<Example>, held_out: [Example]) -> List<Example> {
+  var examples = List<Example>()
+  for at, row in take training {
+    examples.push(row)
+    if at % 5 == 4 { examples.push(held_out[at / 5]) }
+  }
+
+  examples
+}
+
 fn main() -> u8 {
   row_count = Env.args().first().map(arg => arg.to_int() else 0) else 1_000_000
   least_weight = Env.args().get(1).map(arg => arg.to_float() else -1.0)
@@ -64,7 +75,12 @@ fn main() -> u8 {
 
   started = Clock.monotonic()
   (options, stopping) = (Options { min_leaf_weight }, Stopping { max_rounds: rounds })
-  fitted = boost.fit(columns(), training, held_out, Squared {}, options, stopping)
+  fitted = if Env.get("ONE_TABLE") is none {
+    boost.fit(columns(), training, held_out, Squared {}, options, stopping)
+  } else {
+    boost.fit_table(columns(), interleave(training, held_out), Squared {}, options, stopping, 6)
+  }
+
   model = fitted.model
   Console.print(
     "fitted {model.trees.size} trees to {row_count} rows in {Clock.monotonic() - started}"

@@ -7,6 +7,10 @@ million=$(tmp/bench 1000000)
 echo "$million"
 test "${million##*loss: }" = 0.5920861735382486
 
+one_table=$(ONE_TABLE=1 tmp/bench 1000000)
+echo "$one_table"
+test "${one_table##*loss: }" = 0.5920861735382486
+
 # This one has weights, offsets and a least leaf weight.
 tmp/bench 1000000 50
 

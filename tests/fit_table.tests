@@ -1,5 +1,5 @@
 import boost {
-  Column, Example, Fitted, Huber, Logistic, Loss, Options, Poisson, Squared, Stopping, fit,
+  Column, Example, Fitted, Huber, Logistic, Loss, Options, Poisson, Slopes, Squared, Stopping, fit,
   fit_table,
 }
 import json
@@ -76,6 +76,85 @@ test "a table can be too short for either set" {
 
   three = Options { ..stump, min_leaf_rows: 3 }
   expect fit_table(one_column, four_rows, Squared {}, three, one_round, 2) fails :too_few_rows(3, 2)
+}
+
+// This is the squared loss, but for a curvature of -1 at a target of 99, once a prediction is over
+// `sound_up_to`.
+data Flawed { sound_up_to: F64 = -F64.infinity() }
+
+Flawed is Loss {
+  fn value(self, target: F64, prediction: F64) -> F64 { Squared {}.value(target, prediction) }
+
+  fn slopes(self, target: F64, prediction: F64) -> Slopes {
+    is_flawed = target == 99.0 and prediction > @sound_up_to
+    Slopes { slope: prediction - target, curvature: if is_flawed { -1.0 } else { 1.0 } }
+  }
+}
+
+fn fit_with(place: Size, row: Example, loss: any Loss) -> Fitted {
+  var rows = copy seven_rows
+  rows[place] = row
+  fit_table(one_column, rows, loss, stump, one_round)
+}
+
+test "an error names a row's set, and gives its place in the table" {
+  nan = F64.nan()
+  expect fit_with(5, at(nan, 12.0), Squared {}) fails :bad_row(:training, 5, :not_finite("x"))
+  expect fit_with(4, at(nan, 10.0), Squared {}) fails :bad_row(:held_out, 4, :not_finite("x"))
+  expect fit_with(4, at(2.5, 1e200), Squared {}) fails :bad_loss_value(4, _)
+  expect fit_with(6, at(3.0, 99.0), Flawed {}) fails :bad_slopes(6, _)
+}
+
+fn message(rows: [Example], loss: any Loss, hold_out_every: boost.AtLeastTwo) -> Text {
+  _ = fit_table(one_column, rows, loss, stump, Stopping { max_rounds: 2 }, hold_out_every) catch e {
+    return "{e}"
+  }
+
+  "no error"
+}
+
+test "each kind of bad row is found at every place" {
+  (n, place) = (each(2, 3, 7), each(0..8))
+  (row, reason) = each(
+    (Example { cells: [], target: 0.0 }, "expected 1 cell, not 0"),
+    (at(1.0, F64.nan()), "the loss can't take its target"),
+    (at(1.0, F64.nan(), 0.0), "the loss can't take its target"),
+    (at(1.0, 0.0, -1.0), "its weight is -1, but has to be finite, and 0 or more"),
+    (at(1.0, 0.0, offset: F64.infinity()), "its offset is {F64.infinity()}, but has to be finite"),
+  )
+
+  var rows = copy seven_rows
+  rows.insert(place, row)
+  set = if (place + 1) % n == 0 { "held-out" } else { "training" }
+  expect message(rows, Squared {}, n) == "{set} row {place}: {reason}"
+}
+
+test "rows of weight 0 have places too" {
+  (absent, good) = (at(1.0, 0.0, 0.0), at(1.0, 0.0))
+  (trained_on, held_out, expected) = each(
+    (at(F64.nan(), 0.0), good, "training row 5: the column"),
+    (good, at(F64.nan(), 0.0), "held-out row 6: the column"),
+    (good, at(1.0, 1e200), "held-out row 6: the loss at"),
+    (at(2.0, 99.0), good, "training row 5: the loss's slopes at 99 "),
+  )
+
+  // The start is 49.5, so the slopes only break in the second round.
+  rows = [absent, good, absent, good, absent, trained_on, held_out]
+  expect message(rows, Flawed { sound_up_to: 60.0 }, 2).starts_with(expected)
+}
+
+test "a row of weight 0 doesn't help to make a table long enough" {
+  var rows = copy seven_rows
+  rows[each(0..7)] = at(1.0, 0.0, 0.0)
+  expect fit_stump(rows, 7) fails :no_held_out_rows
+
+  // `fit` says so before it checks the training rows.
+  rows[0] = at(1.0, F64.nan(), 0.0)
+  expect fit_stump(rows, 7) fails :no_held_out_rows
+}
+
+test "as in `fit`, a bad held-out row is reported before a bad training row" {
+  expect fit_stump(List.filled(2, at(F64.nan(), 0.0)), 2) fails :bad_row(:held_out, 1, _)
 }
 
 // Unlike `==`, this tells 0 from -0.
