@@ -4,7 +4,7 @@ pub module
 
 import ./src/bins
 import ./src/booster { Booster, check_examples, renumbered }
-import ./src/division { divide }
+import ./src/division { divide, rows_in }
 import ./src/fit_error
 import ./src/loss as losses
 import ./src/model
@@ -153,6 +153,18 @@ pub fn fit_table(
   stopping: Stopping = Stopping {},
   hold_out_every: AtLeastTwo = 5,
 ) -> Fitted fails FitError {
+  spec training = rows_in(:training, old examples, hold_out_every)
+  spec held_out = rows_in(:held_out, old examples, hold_out_every)
+
+  claim if succeeds {
+    fit(columns, training, held_out, loss, options, stopping) returns by_hand
+      and identical(result, by_hand)
+  }
+
+  claim if fails {
+    not (fit(columns, training, held_out, loss, options, stopping) returns _)
+  }
+
   sets = divide(examples, hold_out_every)
   fit(columns, sets.training.rows, sets.held_out.rows, loss, options, stopping) catch error {
     fail sets.placed(error)

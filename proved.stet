@@ -1,8 +1,10 @@
 // Laws that compare two calls, or follow from what a call claims. This file is only here for its
 // proofs.
 
-import ./boost { Stopping, fit, fit_rounds }
+import ./boost { Stopping, fit, fit_rounds, fit_table }
 import ./src/booster { only_counted_rows_matter }
+import ./src/division { AtLeastTwo, rows_in, set_after, turn_after }
+import ./src/fit_error { Source }
 import ./src/loss { Logistic, Loss, Poisson }
 import ./src/model { Model, highest_sum, lowest_sum, sum_of_leaves }
 import ./src/options { Options }
@@ -109,6 +111,107 @@ pub proof fn rows_of_weight_0_change_no_refit(
   }
 
   only_counted_rows_matter(columns, training, other_training, loss, options)
+}
+
+// With no rows of weight 0, `fit_table` holds out the Nth row, the 2Nth and so on.
+pub proof fn every_nth_row_is_held_out(examples: [Example], n: AtLeastTwo) {
+  require every example in examples { example.weight != 0.0 }
+
+  claim rows_in(:held_out, examples, n).size == examples.size / n
+  claim every at, example in rows_in(:held_out, examples, n) {
+    identical(example, examples[(at + 1) * n - 1])
+  }
+
+  if examples.size > 0 { every_nth_row_is_held_out(examples[..examples.size - 1], n) }
+}
+
+// A row that `fit_table` holds out isn't trained on, so another in its place changes no tree.
+pub proof fn held_out_row_changes_no_tree_of_a_table(
+  columns: [Column],
+  examples: List<Example>,
+  other_examples: List<Example>,
+  loss: any Loss,
+  options: Options,
+  stopping: Stopping,
+  n: AtLeastTwo,
+) {
+  require differ_only_where_held_out(examples, other_examples, n)
+
+  claim if fit_table(columns, examples, loss, options, stopping, n) returns one
+      and fit_table(columns, other_examples, loss, options, stopping, n) returns other {
+    identical(one.model.start, other.model.start)
+      and every at in 0..min(one.model.trees.size, other.model.trees.size) {
+        identical(one.model.trees[at], other.model.trees[at])
+      }
+  }
+
+  training_rows_are_the_same(examples, other_examples, n)
+}
+
+spec fn differ_only_where_held_out(examples: [Example], others: [Example], n: Int) -> Bool {
+  examples.size == others.size and every place, example in examples {
+    (example.weight != 0.0) == (others[place].weight != 0.0)
+      and (set_after(examples[..place], n) is :held_out or identical(example, others[place]))
+  }
+}
+
+proof fn training_rows_are_the_same(examples: [Example], others: [Example], n: AtLeastTwo) {
+  require differ_only_where_held_out(examples, others, n)
+
+  claim turn_after(examples) == turn_after(others)
+  claim identical(rows_in(:training, examples, n), rows_in(:training, others, n))
+
+  if examples.size > 0 {
+    training_rows_are_the_same(examples[..examples.size - 1], others[..others.size - 1], n)
+  }
+}
+
+pub proof fn rows_of_weight_0_change_no_fit_of_a_table(
+  columns: [Column],
+  examples: List<Example>,
+  other_examples: List<Example>,
+  loss: any Loss,
+  options: Options,
+  stopping: Stopping,
+  n: AtLeastTwo,
+) {
+  require identical(without_weight_0(examples), without_weight_0(other_examples))
+
+  claim if fit_table(columns, examples, loss, options, stopping, n) returns one
+      and fit_table(columns, other_examples, loss, options, stopping, n) returns other {
+    identical(one, other)
+  }
+
+  rows_of_weight_0_move_no_row(:training, examples, n)
+  rows_of_weight_0_move_no_row(:training, other_examples, n)
+  rows_of_weight_0_move_no_row(:held_out, examples, n)
+  rows_of_weight_0_move_no_row(:held_out, other_examples, n)
+  rows_of_weight_0_change_no_fit(
+    columns,
+    rows_in(:training, examples, n),
+    rows_in(:training, other_examples, n),
+    rows_in(:held_out, examples, n),
+    rows_in(:held_out, other_examples, n),
+    loss,
+    options,
+    stopping,
+  )
+}
+
+spec fn without_weight_0(examples: [Example]) -> [Example] {
+  examples.filter(example => example.weight != 0.0)
+}
+
+proof fn rows_of_weight_0_move_no_row(source: Source, examples: [Example], n: AtLeastTwo) {
+  claim turn_after(examples) == turn_after(without_weight_0(examples))
+  claim identical(
+    counted(rows_in(source, examples, n)),
+    counted(rows_in(source, without_weight_0(examples), n)),
+  )
+
+  if examples.size > 0 {
+    rows_of_weight_0_move_no_row(source, examples[..examples.size - 1], n)
+  }
 }
 
 // `fit` and `fit_rounds` claim that no leaf is larger than this times the learning rate.
