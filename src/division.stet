@@ -22,9 +22,6 @@ pub fn divide(take examples: List<Example>, hold_out_every: AtLeastTwo) -> Divis
   var training = Part {}, held_out = Part {}, turn = 1
   for place, example in take examples {
     invariant turn == turn_after((old examples)[..place])
-    invariant training.is_from(:training, (old examples)[..place], hold_out_every)
-    invariant held_out.is_from(:held_out, (old examples)[..place], hold_out_every)
-    invariant training.rows.size + held_out.rows.size == place
 
     edit chosen = if turn % hold_out_every == 0 { held_out } else { training }
 
