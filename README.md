@@ -1,8 +1,9 @@
 # boost
 
-Boosted regression trees for Stet. Give it rows of numbers and categories, their targets, some
-held-out rows and a loss. It grows one shallow tree after another, each correcting the errors left
-so far, and returns a model as plain data, with each column's share of the improvement.
+Boosted regression trees for Stet. Give it rows of numbers and categories, their targets and a
+loss. It grows one shallow tree after another, each correcting the errors left so far, until some
+held-out rows stop improving. It returns a model as plain data, with each column's share of the
+improvement.
 
 Add it to a program with `stet add PATH/TO/boost local/boost`.
 
@@ -18,14 +19,30 @@ fn sale(n: Int) -> Example {
 fn main() {
   columns = [Column { name: "area", kind: :increasing }, Column { name: "town", kind: :categories }]
   sales = List.filled_by(1000, sale)
-  model = boost.fit(columns, sales[..800], sales[800..], Squared {}).model
+  model = boost.fit_table(columns, sales, Squared {}).model
 
-  Console.print(model.predict([:number(100.0), :category("Hove")]).to_fixed(0))  // 403
-  Console.print("area's share is {model.shares[0].to_fixed(2)}")  // 0.81
+  Console.print(model.predict([:number(100.0), :category("Hove")]).to_fixed(0))  // 405
+  Console.print("area's share is {model.shares[0].to_fixed(2)}")  // 0.82
 }
 ```
 
 demo/main.stet is a longer example, with missing values, a loss of its own and a saved model.
+
+## Which rows are held out
+`fit_table` holds out the 5th row, the 10th and so on, and trains on the rest. To hold out every Nth
+row instead, pass `hold_out_every: N`. It doesn't refit on the whole table afterward. An error about
+a row names its set, and gives its place in the table, counting from 0.
+
+**Rows in order of time, or in a pattern that repeats every N rows, are better divided by hand** and
+given to `fit`, as in the next example. Rows in order of time would be judged by a model that has
+seen their future, so hold out the latest. Such a pattern would put the same kind of row in the
+held-out set every time, and never in training.
+
+Rows of weight 0 aren't counted on the way to the Nth, so adding one moves no other row between the
+sets.
+
+If you go on using the table after `fit_table`, the call works on a copy, which takes as much memory
+again.
 
 ## Weights and offsets
 Any training or held-out row can have a `weight` (default 1), which multiplies its loss, and an
@@ -75,7 +92,8 @@ A negative weight, or a weight or an offset that isn't finite, is an error that 
 ## Using it
 | Call | What it does |
 |-|-|
-| `fit(columns, training, held_out, loss, options, stopping)` | Returns the `model` of the best held-out round, and every round's `held_out_losses`. The last two arguments are optional. |
+| `fit_table(columns, examples, loss, options, stopping, hold_out_every)` | Holds out every Nth row. Returns the `model` of the best held-out round, and every round's `held_out_losses`. The last three arguments are optional. |
+| `fit(columns, training, held_out, loss, options, stopping)` | The same, for rows that you've divided yourself. The last two arguments are optional. |
 | `fit_rounds(columns, training, loss, rounds, options)` | Returns a model of exactly that many trees, as when refitting on all your rows. |
 | `model.predict(cells, offset)` | Returns `model.start` plus a leaf from each of `model.trees`, plus the optional `offset`. It fails if that sum isn't finite. |
 | `model.shares` | Each column's part of the kept trees' estimated gain in training loss. They add up to 1, or are all 0 if nothing was split. |
@@ -105,6 +123,7 @@ derivatives) at a target and a prediction. src/loss.stet says what to do if it h
 | `Options.max_bins` | 255 | The most bins for a column's values, 2 to 255 |
 | `Stopping.max_rounds` | 1000 | The most trees to try |
 | `Stopping.patience` | 20 | How many rounds in a row may fail to beat the best |
+| `hold_out_every` | 5 | The N of every Nth row that `fit_table` holds out, 2 or more |
 
 Set `l2` to 0 if the loss has very little curvature, as `Huber` does when most errors are thousands
 of times its `width`, and `Poisson` does on tiny rates. Otherwise each tree barely moves, and the
@@ -147,8 +166,19 @@ Of a fitted model:
 - No leaf is further from 0 than the loss's `max_step` times the learning rate. That step is 3 for
   `Logistic` and `Poisson`.
 
-The proofs about fitting are checked for `Squared`, for the demo's loss and for a stand-in for any
-other. They take a loss's value and slopes as given.
+Of a fit from one table:
+- Each row goes in exactly one of the two sets, and both keep the table's order. The held-out rows
+  are every Nth, not counting rows of weight 0.
+- The model and the held-out losses are those that `fit` gives for those two sets, to the last bit,
+  and it fails only if `fit` would. Which error it gives, and the row's place in it, are only
+  tested.
+- With other rows in the held-out rows' places, its start and each tree that both fits keep are
+  identical, as long as no weight changes to or from 0.
+- Two tables that differ only in rows of weight 0 get the same model and the same held-out losses,
+  to the last bit.
+
+The proofs about fitting are checked for `Squared` and for a stand-in for any other loss, and those
+about `fit` for the demo's loss too. They take a loss's value and slopes as given.
 
 ## What's checked at run time
 - Every leaf holds at least `min_leaf_rows` training rows. The search only picks such splits, and

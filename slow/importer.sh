@@ -33,6 +33,7 @@ fn predict_under(loss: any Loss) -> F64 {
   })
 
   rounds = boost.fit(columns, rows, rows, loss).model.trees.size
+  _ = boost.fit_table(columns, rows, loss)
   saved = json.encode_deep(boost.fit_rounds(columns, rows, loss, rounds))
   json.decode<Model>(saved).predict([:number(1.0)])
 }

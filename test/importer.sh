@@ -18,8 +18,8 @@ use_example() {
 
 use_example 1
 stet release
-test "$(out/main)" = "403
-area's share is 0.81"
+test "$(out/main)" = "405
+area's share is 0.82"
 
 use_example 2
 test "$(stet run src/main.stet)" = "0.40 claims a year at 20
