@@ -134,8 +134,10 @@ On four cores, bench/main.stet fits 100 trees to a million rows of 20 columns in
 Weights and offsets add about 15% to that fit, and a `min_leaf_weight` over 0 about doubles it.
 
 ## What's proved
-These hold of every call that returns, float rounding included. That a fit does return, and doesn't
-fail on good rows, is only tested.
+These hold of every call that returns, for the floats that it really computes. That a fit does
+return, and doesn't fail on good rows or on rows of weight 0, is only tested. Nothing here says that
+a model predicts well: a one-way column is proved to go its way, but can cost accuracy even when the
+data goes that way too.
 
 Of every model, fitted or loaded:
 - Raising a number in an increasing column never lowers a prediction, and raising one in a
@@ -148,16 +150,17 @@ Of every model, fitted or loaded:
   refused if its leaves could add up to an infinity. A sum with an offset is checked on every call.
 
 Of a fitted model:
-- Two fits whose training and held-out rows differ only in rows of weight 0 return the same model
-  and the same held-out losses, to the last bit. That such rows don't make a fit fail is only
-  tested.
+- Adding or removing rows of weight 0 changes nothing in the model or the held-out losses, to the
+  last bit. That holds of training rows, held-out rows and the one table of `fit_table`.
 - Each leaf's `row_count` is the number of training rows of weight over 0 that a prediction sends
-  there. The running prediction that training keeps for a row, before its offset is added, is
-  exactly what the trees so far give it.
+  there.
+- The prediction that fitting keeps for each training row, before its offset, is exactly what the
+  start and the trees so far give it.
 - Each of `held_out_losses` is the held-out rows' sum of weight times loss, divided by the sum of
   their weights, under that round's predictions with their offsets added.
 - `fit` stops at the first round that `Stopping` says to, and keeps exactly the trees up to the
-  first round with the lowest held-out loss.
+  first round with the lowest of `held_out_losses`. Those are rounded, so one huge held-out target,
+  such as 1e20, can hide what the other rows gain and leave few trees or none, even under `Huber`.
 - Held-out rows never influence a split. With other held-out rows, a fit may keep more or fewer
   trees, but its start and each tree that both fits keep are identical.
 - Each share is its column's part of the gains that the kept trees record. It's from 0 to 1, and is
@@ -168,17 +171,16 @@ Of a fitted model:
 
 Of a fit from one table:
 - Each row goes in exactly one of the two sets, and both keep the table's order. The held-out rows
-  are every Nth, not counting rows of weight 0.
+  are every Nth, not counting rows of weight 0. Rows go by their place, so if the table lists one
+  twice, a copy can land in each set and make the held-out losses look too good.
 - The model and the held-out losses are those that `fit` gives for those two sets, to the last bit,
   and it fails only if `fit` would. Which error it gives, and the row's place in it, are only
   tested.
-- With other rows in the held-out rows' places, its start and each tree that both fits keep are
-  identical, as long as no weight changes to or from 0.
-- Two tables that differ only in rows of weight 0 get the same model and the same held-out losses,
-  to the last bit.
+- Changing a held-out row can change how many trees are kept, but never the start or a tree. The
+  exception is changing its weight to or from 0, which moves later rows between the sets.
 
-The proofs about fitting are checked for `Squared` and for a stand-in for any other loss, and those
-about `fit` for the demo's loss too. They take a loss's value and slopes as given.
+The proofs about fitting are checked with a stand-in for any loss, built in or your own. They don't
+say that a loss's value and slopes are right.
 
 ## What's checked at run time
 - Every leaf holds at least `min_leaf_rows` training rows. The search only picks such splits, and
