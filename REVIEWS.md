@@ -71,3 +71,85 @@ Each was tried, and gives a poor model with no error.
 
 The gaps that the owner has already settled, a fixed `l2` and one cut of the categories, behave as
 they're described.
+
+## 2027-01-09, second review, at 7c50fde
+One new bug, and a wider case of bug 1 above. Neither breaks a claim. The code hasn't changed since
+the review above, so its four bugs are still open, and weren't tried again. "The sales" and the
+defaults are as above.
+
+### What was tried
+All of it was through a separate program that adds the package. Nothing went wrong but what's listed
+below.
+- A caller's own losses: quantile at five levels and five widths, Gamma, relative error, log-cosh,
+  Tukey's biweight, Cauchy, and one whose slope has the wrong sign.
+- Seven known shapes, with and without an increasing column, under `Squared`, `Poisson` and
+  `Logistic`. Also shares with a known answer, targets that are mostly 0 or all alike, and the
+  README's two ways of giving claims per year.
+- 3,000 random tables, each fitted again with its targets and weights scaled by up to 2^±200, its
+  numbers stretched, its categories renamed and two useless columns added. Every training row's
+  prediction matched, to the last bit.
+- A million randomly damaged copies of a saved model. None panicked, and the 90,939 that loaded kept
+  their one-way column in order. A tree a million levels deep is refused, and models of up to 1.7 GB
+  read back the same.
+- 64 fits at once on threads, 8 in tasks and one in `tasks.isolated`, which all gave the same model.
+- Times for category columns, names of 2,000 bytes, and two million rows with five patterns of ties.
+
+### Bugs, worst first
+**1. Under a caller's loss that levels off for large errors, the model can predict 0 for every row,
+with no error.**
+- Input: the first example, under Tukey's biweight with a cutoff of 100. With
+  `e = prediction - target` and `u = min((e / 100)^2, 1)`, its value is
+  `100^2 / 6 * (1 - (1 - u)^3)`, its slope is `e * (1 - u)^2`, and its curvature is `(1 - u)^2`.
+  That's the slope divided by the error, as `Huber`'s is, and it's finite and never negative, as
+  `Loss` asks.
+- Right: about 400 for an area of 100 in Hove, or else an error that the loss can't be used. The
+  loss depends only on the error, so moving all the targets should only move the model. With 300
+  taken off each, the same call keeps 82 trees and predicts 99.91, for a held-out loss of 1.08.
+- Seen: a start of 0, no trees, and 0 for every house, though the targets run from 120 to 560. The
+  held-out loss is 1666.67, the highest that this loss can give. `fit_rounds` with 1,000 rounds
+  predicts 0 too.
+- A few targets of 0 can do the same to a loss that never quite levels off. Set
+  `sales[19 * i].target` to 0 for i from 0 to 49, and use an `l2` of 0 and the Cauchy loss: a value
+  of `ln(1 + e^2) / 2`, a slope of `e / (1 + e^2)` and a curvature of `1 / (1 + e^2)`. Every house
+  is predicted at 0.07.
+- The slopes do cancel out at those starts, which is all that NOTES.md promises. But the spec says
+  "the user's loss", and nothing warns that these won't work.
+
+**2. Bug 1 above doesn't need `Huber`. With `Squared` and the defaults, marking a truly increasing
+column leaves predictions 70% out.**
+- Input: the first example, with a target of 100 for an area over 130 in Hove, and 10 for all other
+  sales.
+- Right: 10 for an area of 135 in Ely, as for every sale there. The table has no noise, and never
+  falls as the area rises. With the area as `:numbers`, the same call predicts 10.00.
+- Seen: 16.91, and 9.22 for an area of 100, so the model shows a jump in Ely that no row has. 10,000
+  sales give 17.07, and 5,000 rounds of `fit_rounds` give 17.11.
+- On the 10,000, `Poisson` predicts 14.85 for 10. With the targets divided by 200, `Logistic`
+  predicts 0.076 for 0.05. Both are right with the area as `:numbers`.
+- The README now says that a one-way column "can cost accuracy", and the spec sets no bar for it. So
+  calling this much a bug is my judgment.
+
+### Gaps for the owner to decide
+Each was tried. The first five mislead with no error.
+- **A rare value at a column's end can't be split off, however many rows it has.** In a million rows
+  with x uniform from 0 to 1 and a target of 0, give every 1,001st an x of -999 and a target of
+  1,000. That's 800 training rows, but -999 and 0.001 are both predicted at 255. It follows from the
+  rule that bins are even, and `max_bins` can't be raised.
+- **The README's advice to set `l2` to 0 for `Huber` lets outliers back in, if leaves may be tiny.**
+  Take 10,000 rows of three uniform columns, with a target of `100 * (a + b)` plus normal noise, but
+  of 1e9 in a random 5%, under `Huber { width: 10.0 }`. With `min_leaf_rows` of 1, four tables of
+  five kept no trees. With 2, two tables gave the unrelated column a share over 0.999. All were
+  fitted well with 5, or with the default `l2`.
+- **Under `Huber`, two columns that matter equally get shares of about 0.63 and 0.37.** That's with
+  the same target, no outliers and a width of 1, on 10,000 rows or 200,000. Which column is ahead
+  changes with the sample. `Squared` gives 0.50 each, give or take 0.02.
+- **A caller's loss that needs a `max_step` and has none can keep no trees.** Under the Gamma loss,
+  `prediction + target * exp(-prediction)`, 500 rows at 1 and 500 at 1,000, which one column tells
+  apart, are all predicted at 500.5. A `max_step` of 3 fits them exactly. src/loss.stet warns of
+  this, but the README only points there for a loss with no curvature.
+- **Two columns that matter only together can be missed.** With a target of 100 where two 0/1
+  columns differ, 0 where they agree, and 250 rows of each pair, no tree is kept and all are
+  predicted at 50. That's usual for such trees, but the README doesn't say so.
+- **A slope with the wrong sign gets an error that points elsewhere.** For the squared loss with
+  `target - prediction`, an easy slip, it says to "scale the targets or the weights, or raise l2".
+- **A model can't be saved in Stet's own binary format.** `bytes.encode_deep_to(model, …)` doesn't
+  compile, and the error asks for a line in this package. The README only promises JSON.
