@@ -1,10 +1,7 @@
 # Notes
 
 ## Open questions
-- **Should a row of weight 0 count toward "every Nth row"?** For now it doesn't. The ticket for
-  fitting from one table doesn't mention such rows, and counting one would move later rows from one
-  set to the other and change the model, against rule 8. So on a table that has them, the held-out
-  rows aren't always those at places N, 2N and so on.
+None.
 
 ## Rules that must always hold
 1. Every leaf holds at least the minimum number of training rows.
