@@ -1,11 +1,13 @@
-// The answers here came from the package as it was before rows had weights and offsets.
+// The answers here were recorded from earlier versions of the package.
 
 import boost { Example, Huber, Logistic, Loss, Model, Options, Poisson, Squared, Stopping, fit }
 import codec
 import json
 import random
 import sha256
-import ./tables { as_counts, as_yes_or_no, random_examples, randomly_marked_columns }
+import ./tables {
+  as_counts, as_yes_or_no, columns, maybe_adjusted, random_examples, randomly_marked_columns,
+}
 
 // A hash of every bit of the model and the held-out losses.
 fn fingerprint(edit rng: random.Rng, examples: [Example], loss: any Loss) -> Text {
@@ -29,6 +31,40 @@ test "rows with no weight or offset are fitted as they always were, to the last 
     fingerprint(edit rng, examples, Huber { width: 1.0 }),
     fingerprint(edit rng, as_yes_or_no(examples), Logistic {}),
     fingerprint(edit rng, as_counts(examples), Poisson {}),
+  ]
+
+  expect found.join(" ") == expected
+}
+
+// Unlike `fingerprint`, this runs until the held-out rows stop it.
+fn unmarked_fingerprint(edit rng: random.Rng, examples: [Example], loss: any Loss) -> Text {
+  rows = maybe_adjusted(edit rng, examples)
+  options = Options {
+    learning_rate: 0.7,
+    min_leaf_rows: 2,
+    l2: F64(rng.below(2)),
+    max_bins: [5, 255][rng.below(2)],
+    min_leaf_weight: F64(rng.below(2)),
+  }
+
+  fitted = fit(columns, rows[100..], rows[..100], loss, options, Stopping { patience: 2 })
+  codec.hex(sha256.sha256("{json.encode_deep(fitted.model)} {fitted.held_out_losses}")[..6])
+}
+
+test "a table with no one-way column is fitted as it always was, to the last bit" {
+  (row_count, expected) = each(
+    (200, "d13d0b63d605 96bf13cc711a 82670d1c72e4 a4a1fda5e3f7"),
+    (500, "aab482d7aedc b06d21c3e47e 74016215cb6c ce2eec0dc79e"),
+    (9000, "c4e97c64ff7d 540e22509949 28cab98d0962 7d5c33dccb7a"),
+  )
+
+  var rng = random.new(1)
+  examples = random_examples(edit rng, row_count)
+  found = [
+    unmarked_fingerprint(edit rng, examples, Squared {}),
+    unmarked_fingerprint(edit rng, examples, Huber { width: 1.0 }),
+    unmarked_fingerprint(edit rng, as_yes_or_no(examples), Logistic {}),
+    unmarked_fingerprint(edit rng, as_counts(examples), Poisson {}),
   ]
 
   expect found.join(" ") == expected
