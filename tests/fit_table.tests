@@ -5,7 +5,8 @@ import boost {
 import json
 import random
 import ./tables {
-  as_counts, as_yes_or_no, maybe_adjusted, random_examples, randomly_marked_columns,
+  as_counts, as_yes_or_no, maybe_adjusted, random_examples, randomly_marked_columns, sale,
+  sale_columns,
 }
 
 const one_column: List<Column> = [Column { name: "x" }]
@@ -173,16 +174,10 @@ fn by_hand(rows: [Example], n: Int) -> (List<Example>, List<Example>) {
   (training, held_out)
 }
 
-fn sale(n: Int) -> Example {
-  area = F64(40 + n * 7 % 101)
-  (town, rate) = if n % 3 == 0 { ("Hove", 4.0) } else { ("Ely", 3.0) }
-  Example { cells: [:number(area), :category(town)], target: area * rate }
-}
-
 test "the README's sales are fitted just as if they were divided by hand" {
   set_time_limit(120s)
   n = each(2, 5, 7)
-  columns = [Column { name: "area", kind: :increasing }, Column { name: "town", kind: :categories }]
+  columns = sale_columns(:increasing)
   sales = List.filled_by(1000, sale)
   (training, held_out) = by_hand(sales, n)
   expect exact_text(fit_table(columns, sales, Squared {}, hold_out_every: n))

@@ -1,7 +1,10 @@
-import boost { Column, Example, Kind, Model, Options, Squared, fit_rounds }
+import boost {
+  Column, Example, Huber, Kind, Logistic, Loss, Model, Options, Poisson, Squared, fit_rounds,
+  fit_table,
+}
 import json
 import random
-import ./tables { random_examples, randomly_marked_columns }
+import ./tables { house, is_within, random_examples, randomly_marked_columns, sale, sale_columns }
 
 test "a prediction only moves the way that its column is marked" (seed: u32) {
   var rng = random.new(seed)
@@ -36,4 +39,57 @@ test "a one-way column still learns all that goes its way" {
   options = Options { learning_rate: 0.5, l2: 0.0, min_leaf_rows: 1 }
   model = fit_rounds([Column { name: "x", kind }], rows, Squared {}, 40, options)
   expect rows.all(row => (model.predict(row.cells) - row.target).abs() < 1e-6)
+}
+
+// The sales' targets are `high` for an area over 130 in Hove, and a tenth of that otherwise.
+// Returns the predictions for 100 and 135 in Ely, and 135 in Hove.
+fn predict_jump(count: Size, high: F64, loss: any Loss, kind: Kind = :increasing) -> List<F64> {
+  sign = if kind is :decreasing { -1.0 } else { 1.0 }
+  rows = List.filled_by(count, n => {
+    [:number(area), :category(town)] = sale(n).cells[..] else panic("it's a house")
+    target = if area > 130.0 and town == "Hove" { high } else { high / 10.0 }
+    Example { cells: house(sign * area, town), target }
+  })
+
+  model = fit_table(sale_columns(kind), rows, loss).model
+  [(100.0, "Ely"), (135.0, "Ely"), (135.0, "Hove")].map(
+    ((area, town)) => model.predict(house(sign * area, town))
+  )
+}
+
+fn jumps_only_in_hove(found: [F64], high: F64) -> Bool {
+  found[..2].all(in_ely => is_within(0.02, in_ely, high / 10.0)) and is_within(0.02, found[2], high)
+}
+
+test "a one-way column's jump in one town isn't given to another" {
+  kind = each(Kind.increasing, Kind.decreasing)
+  expect jumps_only_in_hove(predict_jump(1000, 100.0, Squared {}, kind), 100.0)
+}
+
+test "a jump stays in its own town under Poisson" {
+  means = predict_jump(10_000, 100.0, Poisson {}).map(log => log.exp())
+  expect jumps_only_in_hove(means, 100.0)
+}
+
+test "a jump stays in its own town under Logistic" {
+  chances = predict_jump(10_000, 0.5, Logistic {}).map(log_odds => boost.probability(log_odds))
+  expect jumps_only_in_hove(chances, 0.5)
+}
+
+fn price_in_hove(loss: any Loss, kind: Kind) -> F64 {
+  sign = if kind is :decreasing { -1.0 } else { 1.0 }
+  var rows = List.filled_by(10_000, sale)
+  for edit row in rows {
+    if row.cells[0] is :number(area) { row.cells[0] = :number(sign * area) }
+  }
+
+  fit_table(sale_columns(kind), rows, loss).model.predict(house(sign * 100.0, "Hove"))
+}
+
+test "a true mark costs the sales little under Squared" {
+  expect is_within(0.005, price_in_hove(Squared {}, each(:increasing, :decreasing)), 400.0)
+}
+
+test "a true mark costs the sales at most a tenth under a narrow Huber" {
+  expect is_within(0.1, price_in_hove(Huber { width: 1.0 }, each(:increasing, :decreasing)), 400.0)
 }

@@ -1,4 +1,4 @@
-// Makes small, noisy tables with many ties, gaps and rare categories.
+// Makes small, noisy tables with many ties, gaps and rare categories, and the README's sales.
 
 import boost { Cell, Column, Example, Kind }
 import random
@@ -59,4 +59,20 @@ pub fn maybe_adjusted(edit rng: random.Rng, examples: [Example]) -> List<Example
     weight: [0.1, 1.0 / 12.0, 1.0, 3.0, 0.05 + 2.0 * rng.float()][rng.below(5)],
     offset: rng.normal(),
   })
+}
+
+pub fn sale_columns(area_kind: Kind) -> List<Column> {
+  [Column { name: "area", kind: area_kind }, Column { name: "town", kind: :categories }]
+}
+
+pub fn house(area: F64, town: Str) -> List<Cell> { [:number(area), :category(town)] }
+
+pub fn sale(n: Int) -> Example {
+  area = F64(40 + n * 7 % 101)
+  (town, rate) = if n % 3 == 0 { ("Hove", 4.0) } else { ("Ely", 3.0) }
+  Example { cells: house(area, town), target: area * rate }
+}
+
+pub fn is_within(part: F64, found: F64, expected: F64) -> Bool {
+  (found - expected).abs() <= part * expected.abs()
 }
