@@ -1,10 +1,13 @@
 import boost {
-  Column, Example, Huber, Kind, Logistic, Loss, Model, Options, Poisson, Squared, fit_rounds,
+  Column, Example, Huber, Kind, Logistic, Loss, Model, Options, Poisson, Squared, Tree, fit_rounds,
   fit_table,
 }
 import json
 import random
-import ./tables { house, is_within, random_examples, randomly_marked_columns, sale, sale_columns }
+import ./tables {
+  as_counts, as_yes_or_no, columns, maybe_adjusted, house, is_within, random_examples,
+  randomly_marked_columns, sale, sale_columns,
+}
 
 test "a prediction only moves the way that its column is marked" (seed: u32) {
   var rng = random.new(seed)
@@ -39,6 +42,53 @@ test "a one-way column still learns all that goes its way" {
   options = Options { learning_rate: 0.5, l2: 0.0, min_leaf_rows: 1 }
   model = fit_rounds([Column { name: "x", kind }], rows, Squared {}, 40, options)
   expect rows.all(row => (model.predict(row.cells) - row.target).abs() < 1e-6)
+}
+
+fn leaves(tree: Tree) -> List<F64> {
+  match tree {
+    :leaf(leaf) => [leaf.value]
+    :split(split) => leaves(split.left) + leaves(split.right)
+  }
+}
+
+// Whether each threshold on the column has all the leaves of one side at or below the other's.
+fn keeps_to(tree: Tree, column: Size, kind: Kind) -> Bool {
+  :split(split) = tree else return true
+  (low, high) = if kind is :increasing {
+    (split.left, split.right)
+  } else {
+    (split.right, split.left)
+  }
+
+  is_in_order = leaves(low).all(below => leaves(high).all(above => below <= above))
+  (is_in_order or split.column != column or split.test is not :at_most(_))
+    and keeps_to(split.left, column, kind)
+    and keeps_to(split.right, column, kind)
+}
+
+fn expect_true_marks_are_free(rows: [Example], loss: any Loss, options: Options) {
+  unmarked = fit_rounds(columns, rows, loss, 1, options)
+  var marked = copy columns
+  for at in 0..3 {
+    for kind in [Kind.increasing, :decreasing] {
+      if keeps_to(unmarked.trees[0], at, kind) { marked[at].kind = kind }
+    }
+  }
+
+  model = fit_rounds(marked, rows, loss, 1, options)
+  expect rows.all(row => (model.predict(row.cells) - unmarked.predict(row.cells)).abs() < 1e-9)
+}
+
+// With an `l2`, a side's step isn't the average of its leaves', so this is only nearly so.
+test "a mark changes nothing in a tree that would have kept to it anyway" (seed: u32) {
+  var rng = random.new(seed)
+  plain = random_examples(edit rng, 60)
+  rows = maybe_adjusted(edit rng, plain)
+  options = Options { l2: 0.0, max_depth: 2 + rng.below(3), min_leaf_rows: 2 + rng.below(6) }
+  expect_true_marks_are_free(rows, Squared {}, options)
+  expect_true_marks_are_free(rows, Huber { width: 1.0 }, options)
+  expect_true_marks_are_free(as_yes_or_no(rows), Logistic {}, options)
+  expect_true_marks_are_free(as_counts(rows), Poisson {}, options)
 }
 
 // The sales' targets are `high` for an area over 130 in Hove, and a tenth of that otherwise.
