@@ -19,8 +19,8 @@ None.
 8. Adding rows of weight 0, anywhere among the training or held-out rows, or in the one table that
    they're taken from, changes nothing in the model or the held-out losses, to the last bit.
 9. Every leaf holds at least the least weight, but for rounding in adding up its own rows.
-10. With every weight 1 and every offset 0, the model and the held-out losses are those from before
-    rows had weights and offsets, to the last bit.
+10. With every weight 1, every offset 0 and no one-way column, the model and the held-out losses are
+    those from before rows had weights and offsets, to the last bit.
 11. In a fit from one table, no row is both trained on and held out.
 12. A fit from one table gives the model and the held-out losses that `fit` gives for the same
     training and held-out rows, to the last bit.
@@ -52,6 +52,9 @@ None.
 - A split puts categories in order of the correction that they need, and cuts that order once. So it
   can miss a grouping that joins the two ends, if each is too small for a leaf.
 - A split's larger side is the one with more weight.
+- At a threshold on a one-way column, the larger side is grown first, or the higher numbers in a
+  tie. Its leaves may go as far as the value that the other side would have as one leaf. The other
+  side's leaves may then go as far as the nearest of them.
 - A category that a split didn't see in training goes with the rare ones, or with the larger side
   if the split saw no rare ones. It isn't treated as missing, so a split that only parts missing
   values from the rest sends it with the rest.

@@ -21,7 +21,7 @@ fn main() {
   sales = List.filled_by(1000, sale)
   model = boost.fit_table(columns, sales, Squared {}).model
 
-  Console.print(model.predict([:number(100.0), :category("Hove")]).to_fixed(0))  // 405
+  Console.print(model.predict([:number(100.0), :category("Hove")]).to_fixed(0))  // 400
   Console.print("area's share is {model.shares[0].to_fixed(2)}")  // 0.82
 }
 ```
@@ -43,6 +43,18 @@ sets.
 
 If you go on using the table after `fit_table`, the call works on a copy, which takes as much memory
 again.
+
+## What a one-way column can cost
+A split on an `:increasing` or `:decreasing` column keeps every leaf of one side at or below every
+leaf of the other, even leaves for different towns. And no later tree can take back a rise that was
+too large. So **a mark can cost accuracy even when the data goes its way,** if groups of rows are at
+different levels, or rise at different rates:
+- On 10,000 of the sales above, an area of 100 in Hove should be 400. `Squared` gives 400, but
+  `Huber { width: 1.0 }` gives 370, and is up to 12% out on other rows. Unmarked, both give 400.
+- If Hove jumps from 13 to 100 at some area while Ely stays at 10, Ely is given a jump to about 12.
+  It gets none if Hove jumps from 10.
+
+To see what a mark costs on your rows, compare the held-out losses with and without it.
 
 ## Weights and offsets
 Any training or held-out row can have a `weight` (default 1), which multiplies its loss, and an
@@ -194,8 +206,9 @@ say that a loss's value and slopes are right.
   outliers. Where each value has its own bin, it confirms that no threshold would have gained more.
   It confirms the same of each grouping of categories only for `l2` of 0, `min_leaf_rows` of 1 and
   no `min_leaf_weight`. With other settings, the search can miss the best grouping.
-- That with every weight 1 and every offset 0, a fit is the same to the last bit as before rows had
-  them. That's compared with recorded fits under all four losses, and with the benchmark's loss.
+- That with `l2` of 0, marking a column as one-way changes no tree that already keeps to the mark.
+- That a fit with no one-way column is the same to the last bit as in earlier versions. That's
+  compared with recorded fits under all four losses.
 - That bins are as even as ties allow, which is compared with a plain search of all the cuts.
 - That the shares add up to 1 when the total gain is outside the range above.
 - Which of two equal splits wins, and where new categories and unseen missing values go.

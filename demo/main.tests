@@ -7,13 +7,13 @@ test "the demo finds the columns that matter, and prices cautiously" {
   code = with Console = edit stdout, Log = FakeLog.new() { main() }
   expect code == 0
   expect stdout.out.utf8_lossy().lines() == [
-    "Kept 102 of 122 trees.",
-    "area         77.9%",
-    "age           4.5%",
-    "town         17.6%",
+    "Kept 100 of 120 trees.",
+    "area         78.4%",
+    "age           4.3%",
+    "town         17.2%",
     "door number   0.0%",
-    "80 m2 in Ely, 10 years old: 218,000",
+    "80 m2 in Ely, 10 years old: 224,000",
     "80 m2 in Ely, age not given: 152,000",
-    "120 m2 in Hove, 10 years old: 529,000",
+    "120 m2 in Hove, 10 years old: 526,000",
   ]
 }

@@ -9,7 +9,7 @@ import ./goals { PerRow }
 import ./loss { Slopes }
 import ./options { Options }
 import ./rows { Column, Example, Kind }
-import ./splits { Choice, Histogram, best_choice }
+import ./splits { Choice, Histogram, Sides, best_choice }
 import ./start { parts_in_a_sum }
 import ./totals { Bounds, Totals }
 import ./tree { Leaf, Split, Tree }
@@ -66,7 +66,7 @@ pub fn Grower.new(
 }
 
 // A node that has yet to be grown. It has a histogram for each column, unless no levels are left.
-data Bud { histograms: List<Histogram>, can_subtract: Bool, bounds: Bounds, levels_left: Size }
+data Bud { histograms: List<Histogram>, can_subtract: Bool, levels_left: Size }
 
 // Leaves the entries grouped by leaf, from left to right.
 pub fn Grower.grow(self, edit entries: [Entry], bounds: Bounds) -> Tree fails FitError {
@@ -82,11 +82,10 @@ pub fn Grower.grow(self, edit entries: [Entry], bounds: Bounds) -> Tree fails Fi
   root = Bud {
     histograms: @histograms_of(entries),
     can_subtract: @can_subtract(entries),
-    bounds,
     levels_left: @options.max_depth,
   }
 
-  @grow_node(root, edit entries, edit spare)
+  @grow_node(root, bounds, edit entries, edit spare)
 }
 
 pub spec fn Grower.is_sound(self, tree: Tree, bounds: Bounds) -> Bool {
@@ -98,13 +97,18 @@ pub spec fn Grower.is_sound(self, tree: Tree, bounds: Bounds) -> Bool {
 }
 
 // `spare` is scratch space of the same size as `entries`.
-fn Grower.grow_node(self, bud: Bud, edit entries: [Entry], edit spare: [Entry]) -> Tree
-    fails FitError {
+fn Grower.grow_node(
+  self,
+  bud: Bud,
+  bounds: Bounds,
+  edit entries: [Entry],
+  edit spare: [Entry],
+) -> Tree fails FitError {
   // The search counted each side's rows in a histogram. This checks the rows that really arrived.
   require entries.size >= @options.min_leaf_rows
 
   claim if succeeds {
-    @is_sound(result, bud.bounds) and result.counts(@examples_of(old entries))
+    @is_sound(result, bounds) and result.counts(@examples_of(old entries))
   }
 
   claim if succeeds {
@@ -113,13 +117,11 @@ fn Grower.grow_node(self, bud: Bud, edit entries: [Entry], edit spare: [Entry]) 
 
   decreases (bud.levels_left, 0)
 
-  if bud.levels_left == 0 { return @leaf(entries, bud.bounds) }
-  (column, choice) =
-    @best_split(entries, bud.histograms, bud.bounds) else return @leaf(entries, bud.bounds)
+  if bud.levels_left == 0 { return @leaf(entries, bounds) }
+  (column, choice) = @best_split(entries, bud.histograms, bounds) else return @leaf(entries, bounds)
   middle = partition(edit entries, edit spare, @binned[column].bins, choice.goes_left)
 
   (can_subtract, levels_left) = (bud.can_subtract, bud.levels_left - 1)
-  (left_bounds, right_bounds) = side_bounds(@columns[column].kind, choice, bud.bounds)
   (left_histograms, right_histograms) = if levels_left == 0 {
     (List<Histogram>(), List<Histogram>())
   } else if can_subtract {
@@ -128,12 +130,18 @@ fn Grower.grow_node(self, bud: Bud, edit entries: [Entry], edit spare: [Entry]) 
     (@histograms_of(entries[..middle]), @histograms_of(entries[middle..]))
   }
 
+  // Only a threshold puts a one-way column's numbers on both sides.
+  kind = if choice.test is :at_most(_) { @columns[column].kind } else { Kind.numbers }
+
   // allow(deep-input): each level lowers `levels_left`, which starts at `max_depth`.
   (left, right) = @grow_both(
-    Bud { histograms: left_histograms, can_subtract, bounds: left_bounds, levels_left },
+    kind,
+    choice.sides,
+    bounds,
+    Bud { histograms: left_histograms, can_subtract, levels_left },
     edit entries[..middle],
     edit spare[..middle],
-    Bud { histograms: right_histograms, can_subtract, bounds: right_bounds, levels_left },
+    Bud { histograms: right_histograms, can_subtract, levels_left },
     edit entries[middle..],
     edit spare[middle..],
   )
@@ -150,6 +158,9 @@ fn Grower.grow_node(self, bud: Bud, edit entries: [Entry], edit spare: [Entry]) 
 // The halves are parameters, since two closures can't both capture `entries`.
 fn Grower.grow_both(
   self,
+  kind: Kind,
+  sides: Sides,
+  bounds: Bounds,
   left: Bud,
   edit left_entries: [Entry],
   edit left_spare: [Entry],
@@ -157,9 +168,10 @@ fn Grower.grow_both(
   edit right_entries: [Entry],
   edit right_spare: [Entry],
 ) -> (Tree, Tree) fails FitError {
-  claim if succeeds {
-    @is_sound(result.0, left.bounds) and @is_sound(result.1, right.bounds)
-  }
+  claim if succeeds { @is_sound(result.0, bounds) and @is_sound(result.1, bounds) }
+
+  claim if succeeds and kind is :increasing { result.0.highest() <= result.1.lowest() }
+  claim if succeeds and kind is :decreasing { result.1.highest() <= result.0.lowest() }
 
   claim if succeeds {
     result.0.counts(@examples_of(old left_entries))
@@ -176,26 +188,33 @@ fn Grower.grow_both(
 
   decreases (max(left.levels_left, right.levels_left), 1)
 
-  parallel.both_complete(
-    () => @grow_node(left, edit left_entries, edit left_spare),
-    () => @grow_node(right, edit right_entries, edit right_spare),
-  )
+  if kind is :numbers | :categories {
+    return parallel.both_complete(
+      () => @grow_node(left, bounds, edit left_entries, edit left_spare),
+      () => @grow_node(right, bounds, edit right_entries, edit right_spare),
+    )
+  }
+
+  // All the leaves of one side have to be at or below all those of the other. So the larger side is
+  // grown first, as far as the smaller one's step, and the smaller gets the room that's left. A
+  // limit halfway between them would part leaves that should be level, and no later tree could take
+  // that jump back.
+  is_left_lower = kind is :increasing
+  if sides.is_left_larger {
+    room = bounds.beside((sides.right_step, sides.right_step), is_left_lower)
+    larger = @grow_node(left, room, edit left_entries, edit left_spare)
+    rest = bounds.beside(@range_of(larger), not is_left_lower)
+    (larger, @grow_node(right, rest, edit right_entries, edit right_spare))
+  } else {
+    room = bounds.beside((sides.left_step, sides.left_step), not is_left_lower)
+    larger = @grow_node(right, room, edit right_entries, edit right_spare)
+    rest = bounds.beside(@range_of(larger), is_left_lower)
+    (@grow_node(left, rest, edit left_entries, edit left_spare), larger)
+  }
 }
 
-// Putting the two sides' own values in order isn't enough on a one-way column, since later splits
-// could make them overlap. So all the leaves of each side are kept to their side of the pivot.
-fn side_bounds(kind: Kind, choice: Choice, bounds: Bounds) -> (Bounds, Bounds) {
-  if choice.test is not :at_most(_) { return (bounds, bounds) }
-
-  // Halving the smallest floats can round the pivot out of bounds.
-  pivot = choice.pivot.clamp(bounds.low, bounds.high)
-  (below, above) =
-    (Bounds { low: bounds.low, high: pivot }, Bounds { low: pivot, high: bounds.high })
-  match kind {
-    :increasing => (below, above)
-    :decreasing => (above, below)
-    :numbers | :categories => (bounds, bounds)
-  }
+fn Grower.range_of(self, tree: Tree) -> (F64, F64) {
+  tree.checked_range(@columns) else panic("a grown tree suits its columns")
 }
 
 fn Grower.leaf(self, entries: [Entry], bounds: Bounds) -> Tree fails FitError {

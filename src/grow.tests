@@ -57,7 +57,7 @@ test "leaves stay within the bounds" {
 test "later splits can't undo the order of a one-way column's sides" {
   var entries = entries_for([8.0, 10.0, 9.0, -7.0])
   tree = grower(2, 1, :increasing).grow(edit entries, anywhere)
-  expect sketch(tree) == "(column 1: (column 0: 5x1 -7x1) (column 0: 8x1 10x1))"
+  expect sketch(tree) == "(column 1: (column 0: 8x1 -7x1) (column 0: 8x1 10x1))"
 }
 
 test "the earlier of two equally good columns wins" {

@@ -11,12 +11,14 @@ import ./weights { Balance, BinWeights }
 // The totals of a node's rows in each bin of one column.
 pub type Histogram = [Totals; 256]
 
-// `goes_left` says of each bin what `test` says of the values in it. `pivot` is halfway
-// between the two sides' best steps.
-pub data Choice { gain: F64, pivot: F64, test: Test, goes_left: [Bool; 256] }
+// `goes_left` says of each bin what `test` says of the values in it.
+pub data Choice { gain: F64, sides: Sides, test: Test, goes_left: [Bool; 256] }
+
+// A cut's two sides, and the best step for each as one leaf. A test of categories may swap them.
+pub data Sides { left_step: F64, right_step: F64, is_left_larger: Bool }
 
 // A way to divide a list of bins: the first `bin_count` go left.
-data Cut { gain: F64, pivot: F64, bin_count: Size, missing_goes_left: Bool, is_left_larger: Bool }
+data Cut { gain: F64, sides: Sides, bin_count: Size, missing_goes_left: Bool }
 
 // A gain is the difference of two savings, so one that's this small a part of them is rounding.
 const rounding_noise = 1e-12
@@ -104,21 +106,20 @@ inline fn best_cut(
       gain = saving - unsplit_saving
       if not gain.is_finite() { fail :overflow }
       if gain > rounding_noise * saving.abs() and gain > (best?.gain else 0.0) {
-        pivot = left_step / 2.0 + right_step / 2.0
-        is_left_larger = left.row_count > right.row_count
-        best = Cut { gain, pivot, bin_count: at + 1, missing_goes_left, is_left_larger }
+        sides = Sides { left_step, right_step, is_left_larger: left.row_count > right.row_count }
+        best = Cut { gain, sides, bin_count: at + 1, missing_goes_left }
       }
     }
   }
 
   if balance is some(weighed) and edit best is some(cut) {
     (left, right) = weighed.sides(cut.bin_count - 1, cut.missing_goes_left)
-    cut.is_left_larger = left > right
+    cut.sides.is_left_larger = left > right
   }
 
   // If no row here has a missing value, a later one does best to follow the majority.
   if missing.row_count == 0 and edit best is some(cut) {
-    cut.missing_goes_left = cut.is_left_larger
+    cut.missing_goes_left = cut.sides.is_left_larger
   }
 
   best
@@ -135,7 +136,7 @@ fn goes_against(kind: Kind, left_step: F64, right_step: F64) -> Bool {
 fn by_presence(cut: Cut) -> Choice {
   var goes_left = [true; 256]
   goes_left[missing_bin] = false
-  Choice { gain: cut.gain, pivot: cut.pivot, test: :present, goes_left }
+  Choice { gain: cut.gain, sides: cut.sides, test: :present, goes_left }
 }
 
 fn by_limit(cut: Cut, order: [Int], limits: [F64]) -> Choice {
@@ -150,7 +151,7 @@ fn by_limit(cut: Cut, order: [Int], limits: [F64]) -> Choice {
   var goes_left = [false; 256]
   goes_left[..last_left + 1].fill(true)
   goes_left[missing_bin] = cut.missing_goes_left
-  Choice { gain: cut.gain, pivot: cut.pivot, test: :at_most(limits[last_left]), goes_left }
+  Choice { gain: cut.gain, sides: cut.sides, test: :at_most(limits[last_left]), goes_left }
 }
 
 // A category that the test doesn't name goes right. So the sides are swapped if need be, to have
@@ -165,7 +166,7 @@ fn by_names(cut: Cut, order: [Int], names: [Text]) -> Choice {
   is_swapped = if order.find(rare_bin) is some(at) {
     at < cut.bin_count
   } else {
-    cut.is_left_larger
+    cut.sides.is_left_larger
   }
 
   named = if is_swapped { order[cut.bin_count..] } else { order[..cut.bin_count] }
@@ -180,7 +181,7 @@ fn by_names(cut: Cut, order: [Int], names: [Text]) -> Choice {
   goes_left[missing_bin] = cut.missing_goes_left != is_swapped
   Choice {
     gain: cut.gain,
-    pivot: cut.pivot,
+    sides: cut.sides,
     test: :one_of(Set.of(named.map(bin => names[bin]))),
     goes_left,
   }

@@ -18,7 +18,7 @@ use_example() {
 
 use_example 1
 stet release
-test "$(out/main)" = "405
+test "$(out/main)" = "400
 area's share is 0.82"
 
 use_example 2

@@ -5,11 +5,11 @@ set -e
 stet build bench/main.stet -o tmp/bench
 million=$(tmp/bench 1000000)
 echo "$million"
-test "${million##*loss: }" = 0.5920861735382486
+test "${million##*loss: }" = 0.5767030638366856
 
 one_table=$(ONE_TABLE=1 tmp/bench 1000000)
 echo "$one_table"
-test "${one_table##*loss: }" = 0.5920861735382486
+test "${one_table##*loss: }" = 0.5767030638366856
 
 # This one has weights, offsets and a least leaf weight.
 tmp/bench 1000000 50

@@ -1,27 +1,26 @@
-// The answers here were recorded from earlier versions of the package.
+// The answers here were recorded from earlier versions of the package. No table has a one-way
+// column, since those are no longer fitted as they were.
 
 import boost { Example, Huber, Logistic, Loss, Model, Options, Poisson, Squared, Stopping, fit }
 import codec
 import json
 import random
 import sha256
-import ./tables {
-  as_counts, as_yes_or_no, columns, maybe_adjusted, random_examples, randomly_marked_columns,
-}
+import ./tables { as_counts, as_yes_or_no, columns, maybe_adjusted, random_examples }
 
 // A hash of every bit of the model and the held-out losses.
 fn fingerprint(edit rng: random.Rng, examples: [Example], loss: any Loss) -> Text {
   (training, held_out) = (examples[100..], examples[..100])
   options = Options { learning_rate: 0.3, min_leaf_rows: 2, l2: F64(rng.below(2)) }
   stopping = Stopping { max_rounds: 5 }
-  fitted = fit(randomly_marked_columns(edit rng), training, held_out, loss, options, stopping)
+  fitted = fit(columns, training, held_out, loss, options, stopping)
   codec.hex(sha256.sha256("{json.encode_deep(fitted.model)} {fitted.held_out_losses}")[..6])
 }
 
 test "rows with no weight or offset are fitted as they always were, to the last bit" {
   (row_count, expected) = each(
-    (200, "7c984652882e 7e4a1c9464eb be9e49c1dbc3 4fc3da654dbc"),
-    (9000, "5d82e03c4c71 f09ba7278362 39408d1d7231 b0a100662858"),
+    (200, "8e0c296b7d9b 23714ebf48fe 79c08129aad7 5939a7769ff0"),
+    (9000, "5d82e03c4c71 e07eaaf93698 e6c1276ac224 f7295c47f912"),
   )
 
   var rng = random.new(1)
@@ -37,7 +36,7 @@ test "rows with no weight or offset are fitted as they always were, to the last 
 }
 
 // Unlike `fingerprint`, this runs until the held-out rows stop it.
-fn unmarked_fingerprint(edit rng: random.Rng, examples: [Example], loss: any Loss) -> Text {
+fn full_fingerprint(edit rng: random.Rng, examples: [Example], loss: any Loss) -> Text {
   rows = maybe_adjusted(edit rng, examples)
   options = Options {
     learning_rate: 0.7,
@@ -51,7 +50,7 @@ fn unmarked_fingerprint(edit rng: random.Rng, examples: [Example], loss: any Los
   codec.hex(sha256.sha256("{json.encode_deep(fitted.model)} {fitted.held_out_losses}")[..6])
 }
 
-test "a table with no one-way column is fitted as it always was, to the last bit" {
+test "fits with weights, other settings and early stopping are as they always were too" {
   (row_count, expected) = each(
     (200, "d13d0b63d605 96bf13cc711a 82670d1c72e4 a4a1fda5e3f7"),
     (500, "aab482d7aedc b06d21c3e47e 74016215cb6c ce2eec0dc79e"),
@@ -61,10 +60,10 @@ test "a table with no one-way column is fitted as it always was, to the last bit
   var rng = random.new(1)
   examples = random_examples(edit rng, row_count)
   found = [
-    unmarked_fingerprint(edit rng, examples, Squared {}),
-    unmarked_fingerprint(edit rng, examples, Huber { width: 1.0 }),
-    unmarked_fingerprint(edit rng, as_yes_or_no(examples), Logistic {}),
-    unmarked_fingerprint(edit rng, as_counts(examples), Poisson {}),
+    full_fingerprint(edit rng, examples, Squared {}),
+    full_fingerprint(edit rng, examples, Huber { width: 1.0 }),
+    full_fingerprint(edit rng, as_yes_or_no(examples), Logistic {}),
+    full_fingerprint(edit rng, as_counts(examples), Poisson {}),
   ]
 
   expect found.join(" ") == expected

@@ -9,7 +9,8 @@ import json
 import math
 import random
 import ./tables {
-  as_counts, as_yes_or_no, columns, maybe_adjusted, random_examples, randomly_marked_columns,
+  as_counts, as_yes_or_no, columns, leaves, maybe_adjusted, random_examples,
+  randomly_marked_columns,
 }
 
 data Row { cells: List<Cell>, weight: F64, slopes: Slopes }
@@ -158,12 +159,28 @@ fn audit_split(split: Split, rows: [Row], rules: Rules, edit gains: [F64]) {
   }
 
   anywhere = Rules { ..rules, levels_left: rules.levels_left - 1 }
-  middle = (newton(left, rules).0 + newton(right, rules).0) / 2.0
-  (below, above) = (Rules { ..anywhere, high: middle }, Rules { ..anywhere, low: middle })
-  (left_rules, right_rules) = match kind {
-    :increasing => (below, above)
-    :decreasing => (above, below)
-    :numbers | :categories => (anywhere, anywhere)
+  var left_rules = copy anywhere, right_rules = copy anywhere
+
+  // The larger side may go as far as the smaller one's step, and the smaller as far as its leaves.
+  is_left_larger = weight_of(left) > weight_of(right)
+  left_reach = if is_left_larger {
+    List.filled(1, newton(right, rules).0)
+  } else {
+    leaves(split.right)
+  }
+
+  right_reach = if is_left_larger {
+    leaves(split.left)
+  } else {
+    List.filled(1, newton(left, rules).0)
+  }
+
+  if kind is :increasing {
+    for value in left_reach { left_rules.high = min(left_rules.high, value) }
+    for value in right_reach { right_rules.low = max(right_rules.low, value) }
+  } else if kind is :decreasing {
+    for value in left_reach { left_rules.low = max(left_rules.low, value) }
+    for value in right_reach { right_rules.high = min(right_rules.high, value) }
   }
 
   audit_tree(split.left, left, left_rules, edit gains)

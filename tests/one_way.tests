@@ -5,7 +5,7 @@ import boost {
 import json
 import random
 import ./tables {
-  as_counts, as_yes_or_no, columns, maybe_adjusted, house, is_within, random_examples,
+  as_counts, as_yes_or_no, columns, maybe_adjusted, house, is_within, leaves, random_examples,
   randomly_marked_columns, sale, sale_columns,
 }
 
@@ -42,13 +42,6 @@ test "a one-way column still learns all that goes its way" {
   options = Options { learning_rate: 0.5, l2: 0.0, min_leaf_rows: 1 }
   model = fit_rounds([Column { name: "x", kind }], rows, Squared {}, 40, options)
   expect rows.all(row => (model.predict(row.cells) - row.target).abs() < 1e-6)
-}
-
-fn leaves(tree: Tree) -> List<F64> {
-  match tree {
-    :leaf(leaf) => [leaf.value]
-    :split(split) => leaves(split.left) + leaves(split.right)
-  }
 }
 
 // Whether each threshold on the column has all the leaves of one side at or below the other's.

@@ -1,6 +1,6 @@
 // Makes small, noisy tables with many ties, gaps and rare categories, and the README's sales.
 
-import boost { Cell, Column, Example, Kind }
+import boost { Cell, Column, Example, Kind, Tree }
 import random
 
 pub const columns: List<Column> = [
@@ -75,4 +75,11 @@ pub fn sale(n: Int) -> Example {
 
 pub fn is_within(part: F64, found: F64, expected: F64) -> Bool {
   (found - expected).abs() <= part * expected.abs()
+}
+
+pub fn leaves(tree: Tree) -> List<F64> {
+  match tree {
+    :leaf(leaf) => [leaf.value]
+    :split(split) => leaves(split.left) + leaves(split.right)
+  }
 }
