@@ -1,10 +1,11 @@
 import boost {
   Column, Example, Huber, Logistic, Loss, Model, Options, Poisson, Squared, Stopping, fit,
-  fit_rounds,
+  fit_rounds, fit_table,
 }
 import random
 import ./tables {
-  as_counts, as_yes_or_no, columns, maybe_adjusted, random_examples, randomly_marked_columns,
+  as_counts, as_yes_or_no, columns, maybe_adjusted, random_examples, randomly_marked_columns, house,
+  is_within, sale, sale_columns,
 }
 
 // These overfit a small table within a few rounds.
@@ -98,4 +99,12 @@ test "held-out rows are required, and are checked like training rows" {
 test "a held-out loss that isn't finite is an error" {
   expect fit_two_rows([at(0.0, 0.0), at(0.0, 1e200)]) fails :bad_loss_value(1, _)
   expect fit_two_rows(List.filled(8, at(0.0, 1e154))) fails :overflow
+}
+
+test "a fill value in a held-out row doesn't hide what the other rows gain" {
+  (count, fill) = each((1, 1e18), (1, 1e20), (1, 3.4e38), (3, 1e20))
+  var sales = List.filled_by(1000, sale)
+  for place in [4, 9, 14][..count] { sales[place].target = fill }
+  model = fit_table(sale_columns(:numbers), sales, Huber { width: 10.0 }).model
+  expect is_within(0.01, model.predict(house(100.0, "Hove")), 400.0)
 }
