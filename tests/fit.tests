@@ -108,3 +108,43 @@ test "a fill value in a held-out row doesn't hide what the other rows gain" {
   model = fit_table(sale_columns(:numbers), sales, Huber { width: 10.0 }).model
   expect is_within(0.01, model.predict(house(100.0, "Hove")), 400.0)
 }
+
+fn expect_huge_rows_change_nothing(edit rng: random.Rng, least_digits: Int, loss: any Loss) {
+  plain = random_examples(edit rng, 60)
+  examples = maybe_adjusted(edit rng, plain)
+  (training, held_out) = (examples[..40], examples[40..])
+
+  // The smallest of these have losses that jump by a rounding error as their predictions move.
+  var with_huge = copy held_out
+  for row in training[..1 + rng.below(4)] {
+    digits = least_digits + rng.below([1, 130][rng.below(2)])
+    huge = (1.0 + rng.float()) * F64(10).powi(digits) * [-1.0, 1.0][rng.below(2)]
+    far_off = if rng.chance(0.5) {
+      Example { ..row, target: huge }
+    } else {
+      Example { ..row, offset: huge }
+    }
+
+    with_huge.insert(rng.below(with_huge.size + 1), far_off)
+  }
+
+  stopping = Stopping { max_rounds: 12, patience: 1 + rng.below(3) }
+  expected = fit(columns, training, held_out, loss, eager, stopping)
+  found = fit(columns, training, with_huge, loss, eager, stopping)
+  expect found.model == expected.model
+  expect found.held_out_losses.size == expected.held_out_losses.size
+}
+
+test "rows that are too far off for a tree to matter change neither the best round nor the last" (
+  seed: u32,
+) {
+  var rng = random.new(seed)
+  expect_huge_rows_change_nothing(edit rng, 17, Huber { width: 0.5 + rng.float() })
+  expect_huge_rows_change_nothing(edit rng, 18, Squared {})
+}
+
+test "a loss that's only huge at first doesn't hide what the last rounds gain" {
+  fitted = fit_two_rows([at(1.0, 16.0)])
+  expect fitted.model.trees.size > 45
+  expect fitted.held_out_losses.find_min_by(loss => loss) == fitted.model.trees.size
+}
