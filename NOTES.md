@@ -9,7 +9,8 @@ None.
    Raising one marked as decreasing never raises it. A missing value is outside that order, so
    filling in a gap may move a prediction either way.
 3. The model keeps exactly the trees up to its best held-out round. The earliest wins a tie, and
-   round 0, which has no trees, counts as a round.
+   round 0, which has no trees, counts as a round. A row whose loss is huge in every round doesn't
+   hide what the others gain, in picking that round or in stopping.
 4. Held-out rows never influence a split, or anything else in a tree.
 5. A prediction sends a row to the leaves that training sent it to, before and after the model is
    saved.
@@ -20,7 +21,8 @@ None.
    they're taken from, changes nothing in the model or the held-out losses, to the last bit.
 9. Every leaf holds at least the least weight, but for rounding in adding up its own rows.
 10. With every weight 1, every offset 0 and no one-way column, the model and the held-out losses are
-    those from before rows had weights and offsets, to the last bit.
+    those from before rows had weights and offsets, to the last bit. That gives way where a huge
+    held-out loss or rounding picked the best round.
 11. In a fit from one table, no row is both trained on and held out.
 12. A fit from one table gives the model and the held-out losses that `fit` gives for the same
     training and held-out rows, to the last bit.
@@ -29,6 +31,9 @@ None.
 - A row's weight multiplies its loss, slope and curvature. Neither the weights nor `l2` are
   rescaled.
 - A held-out loss is the sum of weight times loss, divided by the sum of the weights.
+- A round is the new best if the changes in the held-out rows' weighted losses, since the best round
+  so far, add up to a fall. A change of at most one part in 1e15 of the row's own loss is rounding,
+  and counts as none. So the best round needn't have the lowest of the reported losses.
 - A row of weight 0 is checked for bad cells, target and offset, and is otherwise as if it weren't
   there. Errors still number the rows as the caller gave them.
 - A fit from one table holds out every Nth row, not counting those of weight 0, and both sets keep

@@ -44,6 +44,13 @@ sets.
 If you go on using the table after `fit_table`, the call works on a copy, which takes as much memory
 again.
 
+## Which round is best
+Each round is compared with the best so far by adding up the change in each held-out row's weighted
+loss. A change of at most one part in 1e15 of that row's loss is taken to be rounding, and left out.
+So a fill value such as 1e20 doesn't hide what the other rows gain, though it can leave
+`held_out_losses`, which are plain means, too coarse to show which round was best. A smaller outlier
+does count, and under `Squared` it can outweigh all the other rows, so use `Huber` for those.
+
 ## What a one-way column can cost
 A split on an `:increasing` or `:decreasing` column keeps every leaf of one side at or below every
 leaf of the other, even leaves for different towns. And no later tree can take back a rise that was
@@ -170,9 +177,10 @@ Of a fitted model:
   start and the trees so far give it.
 - Each of `held_out_losses` is the held-out rows' sum of weight times loss, divided by the sum of
   their weights, under that round's predictions with their offsets added.
-- `fit` stops at the first round that `Stopping` says to, and keeps exactly the trees up to the
-  first round with the lowest of `held_out_losses`. Those are rounded, so one huge held-out target,
-  such as 1e20, can hide what the other rows gain and leave few trees or none, even under `Huber`.
+- `fit` stops at the first round that `Stopping` says to, and keeps exactly the trees up to the best
+  round: the last that beat the best before it, [a row at a time](#which-round-is-best). A round in
+  which some row does better and none does worse, rounding aside, always wins that comparison,
+  however large the other rows' losses are.
 - Held-out rows never influence a split. With other held-out rows, a fit may keep more or fewer
   trees, but its start and each tree that both fits keep are identical.
 - Each share is its column's part of the gains that the kept trees record. It's from 0 to 1, and is
@@ -206,6 +214,8 @@ say that a loss's value and slopes are right.
   outliers. Where each value has its own bin, it confirms that no threshold would have gained more.
   It confirms the same of each grouping of categories only for `l2` of 0, `min_leaf_rows` of 1 and
   no `min_leaf_weight`. With other settings, the search can miss the best grouping.
+- That on ordinary rows, the best round is the first with the lowest of `held_out_losses`, and that
+  adding held-out rows with huge targets or offsets changes neither it nor the last round.
 - That with `l2` of 0, marking a column as one-way changes no tree that already keeps to the mark.
 - That a fit with no one-way column is the same to the last bit as in earlier versions. That's
   compared with recorded fits under all four losses.

@@ -11,8 +11,7 @@ import ./src/model
 import ./src/options as settings
 import ./src/rows { counted }
 import ./src/stopping as early_stopping {
-  Scores, apply_tree, is_first_lowest, is_time_to_stop, mean_loss, mean_loss_of, never_overran,
-  predictions_of, weigh,
+  Scores, apply_tree, mean_loss_of, predictions_of, row_losses, score, weigh,
 }
 import ./src/tree
 
@@ -51,7 +50,7 @@ pub type Source = fit_error.Source
 pub type RowError = rows.RowError
 
 // `held_out_losses` has the weighted mean loss before any tree, and after each round that was
-// tried.
+// tried. If one row's loss is huge, these may be too coarse to show which round was best.
 pub data Fitted { model: Model, held_out_losses: List<F64> }
 
 // Grows trees on the training rows until the held-out rows stop improving, and keeps those up to
@@ -64,13 +63,18 @@ pub fn fit(
   options: Options = Options {},
   stopping: Stopping = Stopping {},
 ) -> Fitted fails FitError {
+  // It keeps the trees of the best round, and stops at the first round that it should.
   claim if succeeds {
-    is_first_lowest(result.held_out_losses, result.model.trees.size)
+    result.model.trees.size == Booster.new(columns, training, loss, options)
+      .best_round(result.held_out_losses.size - 1, counted(held_out), loss)
   }
 
   claim if succeeds {
-    is_time_to_stop(result.held_out_losses, stopping)
-      and never_overran(result.held_out_losses, stopping)
+    result.held_out_losses.size > 0 and every round in 0..result.held_out_losses.size {
+      Booster.new(columns, training, loss, options)
+          .stops_at(round, counted(held_out), loss, stopping)
+        == (round == result.held_out_losses.size - 1)
+    }
   }
 
   // The losses are those of the model's own predictions, and of the rounds that weren't kept.
@@ -78,6 +82,14 @@ pub fn fit(
     identical(
       result.held_out_losses[result.model.trees.size],
       mean_loss_of(result.model.start, result.model.trees, held_out, loss),
+    )
+  }
+
+  claim if succeeds {
+    identical(
+      Booster.new(columns, training, loss, options)
+        .losses_at(result.model.trees.size, counted(held_out), loss),
+      row_losses(result.model.start, result.model.trees, counted(held_out), loss),
     )
   }
 
@@ -113,7 +125,7 @@ pub fn fit(
   var predictions = List.filled(held_out.size, booster.start)
   prove identical(predictions, predictions_of(booster.start, booster.trees, held_out))
   var scores = Scores.new(
-    mean_loss(loss, held_out, weight, predictions, proof_only((booster.start, booster.trees)))
+    score(loss, held_out, weight, predictions, proof_only((booster.start, booster.trees)))
   )
   while not scores.should_stop(stopping) {
     invariant identical(first.after(booster.trees.size, loss), some(booster))
@@ -123,7 +135,19 @@ pub fn fit(
     }
 
     invariant scores.losses.size == booster.trees.size + 1
-    invariant never_overran(scores.losses, stopping)
+    invariant scores.best_round == first.best_round(booster.trees.size, counted(held_out), loss)
+    invariant identical(
+      scores.best_by_row,
+      first.losses_at(scores.best_round, counted(held_out), loss),
+    )
+    invariant identical(
+      scores.best_by_row,
+      row_losses(booster.start, booster.trees[..scores.best_round], counted(held_out), loss),
+    )
+    invariant every round in 0..booster.trees.size {
+      not first.stops_at(round, counted(held_out), loss, stopping)
+    }
+
     invariant identical(predictions, predictions_of(booster.start, booster.trees, held_out))
     invariant first.scores(scores.losses, held_out, loss)
     invariant identical(
@@ -135,7 +159,7 @@ pub fn fit(
     apply_tree(booster.trees[booster.trees.size - 1], held_out, edit predictions)
     prove identical(predictions, predictions_of(booster.start, booster.trees, held_out))
     scores.add(
-      mean_loss(loss, held_out, weight, predictions, proof_only((booster.start, booster.trees)))
+      score(loss, held_out, weight, predictions, proof_only((booster.start, booster.trees)))
     )
   }
 

@@ -2,7 +2,7 @@
 // proofs.
 
 import ./boost { Stopping, fit, fit_rounds, fit_table }
-import ./src/booster { only_counted_rows_matter }
+import ./src/booster { Booster, only_counted_rows_matter }
 import ./src/division { AtLeastTwo, rows_in, set_after, turn_after }
 import ./src/fit_error { Source }
 import ./src/loss { Logistic, Loss, Poisson }
@@ -10,7 +10,7 @@ import ./src/model { Model, highest_sum, lowest_sum, sum_of_leaves }
 import ./src/options { Options }
 import ./src/rows { Cell, Column, Example, counted }
 import ./src/shares { gain_is_positive, shares_add_up, total_gain }
-import ./src/stopping { is_time_to_stop, mean_loss_of, never_overran }
+import ./src/stopping { beats, is_unchanged, mean_loss_of, row_losses, total_change }
 import ./src/sums { float_sum }
 import ./src/tree { Tree, range_is_finite }
 
@@ -33,9 +33,9 @@ pub proof fn held_out_rows_change_no_tree(
   }
 }
 
-// Each loss that `fit` reports is that of a model with that many trees, so none does better than
-// the one that it returns, and each one with fewer trees does worse.
-pub proof fn no_round_beats_the_model(
+// Each loss that `fit` reports is that of a model with that many trees, and none that has more
+// trees than the one that it returns beats that one.
+pub proof fn no_later_round_beats_the_model(
   columns: [Column],
   training: [Example],
   held_out: [Example],
@@ -47,11 +47,40 @@ pub proof fn no_round_beats_the_model(
   claim if fit(columns, training, held_out, loss, options, stopping) returns fitted
       and round < fitted.held_out_losses.size
       and fit_rounds(columns, training, loss, round, options) returns rival {
-    kept_loss = mean_loss_of(fitted.model.start, fitted.model.trees, held_out, loss)
-    rival_loss = mean_loss_of(rival.start, rival.trees, held_out, loss)
-    identical(fitted.held_out_losses[round], rival_loss)
-      and kept_loss <= rival_loss
-      and if round < fitted.model.trees.size { kept_loss < rival_loss }
+    kept = row_losses(fitted.model.start, fitted.model.trees, counted(held_out), loss)
+    identical(fitted.held_out_losses[round], mean_loss_of(rival.start, rival.trees, held_out, loss))
+      and if round > fitted.model.trees.size {
+        not beats(row_losses(rival.start, rival.trees, counted(held_out), loss), kept)
+      }
+  }
+
+  if fit(columns, training, held_out, loss, options, stopping) returns fitted
+      and Booster.new(columns, training, loss, options) returns first {
+    best_round_keeps_the_lead(first, fitted.held_out_losses.size - 1, counted(held_out), loss)
+  }
+}
+
+proof fn best_round_keeps_the_lead(first: Booster, last: Int, held_out: [Example], loss: any Loss) {
+  spec best = first.best_round(last, held_out, loss)
+
+  claim every later in best + 1..last + 1 {
+    not beats(first.losses_at(later, held_out, loss), first.losses_at(best, held_out, loss))
+  }
+
+  if last > 0 { best_round_keeps_the_lead(first, last - 1, held_out, loss) }
+}
+
+// If no row does worse, then a round wins just when some row does better, however large the losses
+// of the others are.
+pub proof fn no_loss_hides_a_gain(by_row: [F64], rival: [F64]) {
+  require by_row.size == rival.size
+  require every row, loss in by_row { is_unchanged(loss, rival[row]) or loss < rival[row] }
+
+  claim beats(by_row, rival) == any row, loss in by_row { not is_unchanged(loss, rival[row]) }
+  claim total_change(by_row, rival) <= 0.0
+
+  if by_row.size > 0 {
+    no_loss_hides_a_gain(by_row[..by_row.size - 1], rival[..rival.size - 1])
   }
 }
 
@@ -75,24 +104,6 @@ pub proof fn rows_of_weight_0_change_no_fit(
   }
 
   only_counted_rows_matter(columns, training, other_training, loss, options)
-  if fit(columns, training, held_out, loss, options, stopping) returns one
-      and fit(columns, other_training, other_held_out, loss, options, stopping) returns other {
-    (losses, other_losses) = (one.held_out_losses, other.held_out_losses)
-    stops_once(losses, other_losses, stopping)
-    stops_once(other_losses, losses, stopping)
-  }
-}
-
-// A fit can't go on past the round at which another with the same losses stopped.
-proof fn stops_once(losses: [F64], longer: [F64], stopping: Stopping) {
-  require losses.size > 0, is_time_to_stop(losses, stopping), never_overran(longer, stopping)
-  require every round in 0..min(losses.size, longer.size) {
-    identical(losses[round], longer[round])
-  }
-
-  claim longer.size <= losses.size
-
-  if longer.size > losses.size { stops_once(losses, longer[..longer.size - 1], stopping) }
 }
 
 pub proof fn rows_of_weight_0_change_no_refit(

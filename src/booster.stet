@@ -13,7 +13,7 @@ import ./model { Model, assemble }
 import ./options { Options }
 import ./rows { Column, Example, check_row, counted, is_counted, row_fits }
 import ./start { best_constant, checked_slopes }
-import ./stopping { mean_loss_of, predictions_of }
+import ./stopping { Stopping, beats, is_time_to_stop, mean_loss_of, predictions_of, row_losses }
 import ./totals { Bounds }
 import ./tree { Tree }
 
@@ -205,6 +205,34 @@ pub spec fn Booster.scores(self, losses: [F64], held_out: [Example], loss: any L
     @after(round, loss) is some(later)
       and identical(reported, mean_loss_of(later.start, later.trees, held_out, loss))
   }
+}
+
+// The best of the rounds up to `last`. A round takes the lead only by beating the one that has it.
+pub spec fn Booster.best_round(self, last: Int, held_out: [Example], loss: any Loss) -> Int {
+  claim 0 <= result <= max(last, 0)
+
+  if last <= 0 { return 0 }
+  best = @best_round(last - 1, held_out, loss)
+  if beats(@losses_at(last, held_out, loss), @losses_at(best, held_out, loss)) {
+    last
+  } else {
+    best
+  }
+}
+
+pub spec fn Booster.losses_at(self, round: Int, held_out: [Example], loss: any Loss) -> [F64] {
+  later = @after(round, loss) else return []
+  row_losses(later.start, later.trees, held_out, loss)
+}
+
+pub spec fn Booster.stops_at(
+  self,
+  round: Int,
+  held_out: [Example],
+  loss: any Loss,
+  stopping: Stopping,
+) -> Bool {
+  is_time_to_stop(round, @best_round(round, held_out, loss), stopping)
 }
 
 pub spec fn Booster.tree_of_round(self, round: Int, loss: any Loss) -> Tree? {
