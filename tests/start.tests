@@ -1,6 +1,7 @@
 // Fits whose starting value is hard to find, or doesn't exist.
 
-import boost { Example, Loss, Options, Slopes, fit_table }
+import boost { Example, Loss, Options, Slopes, Stopping, fit_rounds, fit_table }
+import random
 import ./tables { house, is_within, sale, sale_columns }
 
 // Tukey's biweight, which is flat for errors beyond the cutoff.
@@ -48,4 +49,45 @@ test "a few targets of 0 don't hold the model at 0" {
   for place in 0..=931 by 19 { sales[place].target = 0.0 }
   model = fit_table(sale_columns(:numbers), sales, Cauchy { width: 1.0 }, Options { l2: 0.0 }).model
   expect is_within(0.03, model.predict(house(100.0, "Hove")), 400.0)
+}
+
+fn start_of(rows: [Example], loss: any Loss) -> F64 {
+  fit_rounds([], rows, loss, 0, Options { min_leaf_rows: 1 }).start
+}
+
+test "if most of the weight is in one cluster, that's where the start is" (seed: u32) {
+  var rng = random.new(seed)
+  width = F64(10).powi(rng.between(-6, 6))
+  level = rng.normal() * width * F64(10).powi(rng.below(7))
+  offset_scale = [0.0, level][rng.below(2)]
+  var rows = List.filled_by(rng.between(1, 30), _ => {
+    offset = offset_scale * rng.normal()
+    target = offset + level + width * (rng.float() - 0.5) / 2.0
+    Example { cells: [], target, offset, weight: 1.0 + rng.float() }
+  })
+
+  // There may be more of these, but they weigh at most a quarter as much.
+  (stray_count, stray_weight) = (rng.below(60), F64(rows.size) / 240.0)
+  stray_level = [0.0, level * rng.normal()][rng.below(2)]
+  for _ in 0..stray_count {
+    target = stray_level + [0.0, 0.0, level * rng.normal()][rng.below(3)]
+    rows.insert(rng.below(rows.size + 1), Example { cells: [], target, weight: stray_weight })
+  }
+
+  expect (start_of(rows, Tukey { cutoff: width }) - level).abs() <= width
+  expect (start_of(rows, Cauchy { width }) - level).abs() <= width
+}
+
+fn start_of_sales(shift: F64, loss: any Loss) -> F64 {
+  fit_table(sale_columns(:numbers), shifted_sales(shift), loss, stopping: Stopping {
+    max_rounds: 0,
+  }).model.start
+}
+
+// These are from the search alone. Under Cauchy, the median would be very slightly better.
+test "a start that's already sensible is kept" {
+  expect [
+    start_of_sales(-300.0, Tukey { cutoff: 100.0 }),
+    start_of_sales(0.0, Cauchy { width: 1.0 }),
+  ] == [37.439380209685034, 320.24086901827263]
 }
