@@ -22,7 +22,7 @@ None.
 9. Every leaf holds at least the least weight, but for rounding in adding up its own rows.
 10. With every weight 1, every offset 0 and no one-way column, the model and the held-out losses are
     those from before rows had weights and offsets, to the last bit. That gives way where a huge
-    held-out loss or rounding picked the best round.
+    held-out loss or rounding picked the best round, or the start was senseless.
 11. In a fit from one table, no row is both trained on and held out.
 12. A fit from one table gives the model and the held-out losses that `fit` gives for the same
     training and held-out rows, to the last bit.
@@ -45,8 +45,11 @@ None.
 - `min_leaf_rows`, leaves' row counts, bins and rare categories go by number of rows, not by weight.
 - Wherever fitting uses a row's prediction, that's the model's, with the row's offset added last.
   The model keeps no offsets.
-- The model starts from the constant at which the training rows' weighted slopes cancel out, given
+- The model starts from a constant at which the training rows' weighted slopes cancel out, given
   their offsets. A loss may overflow at other constants, but its slopes at 0 can't add up to a NaN.
+- It starts from the weighted median of target less offset instead, if two things hold. The median
+  row pulls over twice as hard on some prediction between the two as on that constant. And the
+  training rows that do better at the median gain over 1.1 times what the others lose.
 - A threshold is halfway between two neighboring training values, and a number equal to it goes
   left.
 - If a column has more distinct values than bins, every bin is used, and they're as even as its ties

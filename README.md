@@ -132,6 +132,12 @@ should go. A NaN, an infinity or a cell of the wrong kind is an error that names
 For your own, give a type the trait `Loss`, with its `value` and its `slopes` (the first and second
 derivatives) at a target and a prediction. src/loss.stet says what to do if it has no curvature.
 
+A model starts from a constant at which the training rows' slopes cancel out. Under a loss that
+levels off for large errors, such as Tukey's biweight or Cauchy's, they can do so far from most
+targets. If the weighted median of the targets, less their offsets, is then clearly better, it's
+used instead. **Only those two starts are tried.** If the targets are in several distant clusters,
+the start may not be in the best one, and the trees may never reach rows where the loss is flat.
+
 | Setting | Default | Meaning |
 |-|-|-|
 | `Options.learning_rate` | 0.1 | The part of each tree's correction that's applied, over 0 and up to 1 |

@@ -8,12 +8,75 @@ import ./loss { Loss, Slopes }
 // A sum of floats depends on how it's divided, so this doesn't follow the number of cores.
 pub const parts_in_a_sum = 16
 
-// Returns the prediction at which the rows' weighted slopes cancel out. It bisects, since Newton's
+// To replace the balance point, the median has to gain this many times what it loses. A loss that
+// levels off has many shallow dips among the targets, and any of those will do.
+const clear_lead = 1.1
+
+// Returns the balance point, unless the loss has leveled off there and the median is clearly
+// better. A convex loss never levels off, so its `value` isn't needed here.
+pub fn best_constant(loss: any Loss, goals: Goals) -> F64 fails FitError {
+  claim if succeeds { result.is_finite() }
+
+  balance = balance_point(loss, goals)
+  row = median_row(goals)
+  (target, offset) = (goals.targets[row], goals.offsets.at(row))
+  median = target - offset
+  if median.is_finite()
+      and has_leveled_off(loss, target, balance + offset)
+      and is_clearly_better(loss, goals, median, balance) {
+    check_slopes_at(loss, goals, median)
+    return median
+  }
+
+  balance
+}
+
+// Returns the row that's halfway through the weight, in order of target less offset.
+fn median_row(goals: Goals) -> Size {
+  var ranked =
+    List.filled_by(goals.targets.size, row => (goals.targets[row] - goals.offsets.at(row), row))
+  parallel.sort_by(edit ranked, pair => pair.0)
+
+  var at = 0, weight_left = goals.total_weight() / 2.0
+  loop {
+    row = ranked[at].1
+    weight_left -= goals.weights.at(row)
+    at += 1
+    if weight_left <= 0.0 or at == ranked.size { return row }
+  }
+}
+
+// Whether the target pulls on some nearer prediction over twice as hard as it does on this one.
+fn has_leveled_off(loss: any Loss, target: F64, prediction: F64) -> Bool {
+  var error = prediction - target
+  side = error.sign()
+  pull = max(side * loss.slopes(target, prediction).slope, 0.0)
+  while error.is_finite() and target + error != target {
+    error /= 2.0
+    if side * loss.slopes(target, target + error).slope > 2.0 * pull { return true }
+  }
+
+  false
+}
+
+fn is_clearly_better(loss: any Loss, goals: Goals, prediction: F64, rival: F64) -> Bool {
+  var gained = 0.0, lost = 0.0
+  for row, target in goals.targets {
+    offset = goals.offsets.at(row)
+    change = goals.weights.at(row)
+      * (loss.value(target, prediction + offset) - loss.value(target, rival + offset))
+    if change < 0.0 { gained -= change } else { lost += change }
+  }
+
+  gained > clear_lead * lost
+}
+
+// Returns a prediction at which the rows' weighted slopes cancel out. It bisects, since Newton's
 // method can run away on a loss whose curvature fades.
 //
 // The search tries predictions that are far from the targets, where a sound loss may overflow. So
 // it goes only by the sign of the total slope, and the slopes are checked where it ends.
-pub fn best_constant(loss: any Loss, goals: Goals) -> F64 fails FitError {
+fn balance_point(loss: any Loss, goals: Goals) -> F64 fails FitError {
   claim if succeeds { result.is_finite() }
 
   slope_at_zero = total_slope(loss, goals, 0.0)
