@@ -1,6 +1,8 @@
 // Fits whose starting value is hard to find, or doesn't exist.
 
-import boost { Example, Loss, Options, Slopes, Stopping, fit_rounds, fit_table }
+import boost {
+  Column, Example, Logistic, Loss, Options, Poisson, Slopes, Stopping, fit_rounds, fit_table,
+}
 import random
 import ./tables { house, is_within, sale, sale_columns }
 
@@ -90,4 +92,30 @@ test "a start that's already sensible is kept" {
     start_of_sales(-300.0, Tukey { cutoff: 100.0 }),
     start_of_sales(0.0, Cauchy { width: 1.0 }),
   ] == [37.439380209685034, 320.24086901827263]
+}
+
+const place_column: List<Column> = [Column { name: "place" }]
+
+// Rows 4 and 9 are held out.
+fn events_at(places: [Int]) -> List<Example> {
+  List.filled_by(500, place => Example {
+    cells: [:number(F64(place))],
+    target: if places.has(place) { 1.0 } else { 0.0 },
+  })
+}
+
+test "with no events to learn from, a fit fails" {
+  rows = events_at([4, 9])
+  weightless = List.filled(each(0, 1), Example { cells: [:number(0.0)], target: 1.0, weight: 0.0 })
+  expect fit_table(place_column, weightless + rows, Logistic {}) fails :no_minimum
+  expect fit_table(place_column, weightless + rows, Poisson {}) fails :no_minimum
+
+  swapped = rows.map(row => Example { ..row, target: 1.0 - row.target })
+  expect fit_table(place_column, swapped, Logistic {}) fails :no_minimum
+}
+
+test "one event is enough" {
+  rows = events_at([3, 4, 9])
+  expect is_within(1e-12, fit_table(place_column, rows, Logistic {}).model.start, -F64(399).ln())
+  expect is_within(1e-12, fit_table(place_column, rows, Poisson {}).model.start, -F64(400).ln())
 }
