@@ -1,7 +1,8 @@
 // Fits whose starting value is hard to find, or doesn't exist.
 
 import boost {
-  Column, Example, Logistic, Loss, Options, Poisson, Slopes, Stopping, fit_rounds, fit_table,
+  Column, Example, Logistic, Loss, Options, Poisson, Slopes, Squared, Stopping, fit_rounds,
+  fit_table,
 }
 import random
 import ./tables { house, is_within, sale, sale_columns }
@@ -118,4 +119,27 @@ test "one event is enough" {
   rows = events_at([3, 4, 9])
   expect is_within(1e-12, fit_table(place_column, rows, Logistic {}).model.start, -F64(399).ln())
   expect is_within(1e-12, fit_table(place_column, rows, Poisson {}).model.start, -F64(400).ln())
+}
+
+fn has_no_start(rows: [Example], loss: any Loss) -> Bool {
+  _ = start_of(rows, loss) catch :no_minimum { return true }
+  false
+}
+
+test "there's no start just when every target that counts is at one end of its range" (seed: u32) {
+  var rng = random.new(seed)
+  (usual, offset) = (F64(rng.below(2)), [0.0, 40.0, -40.0, 800.0, -800.0][rng.below(5)])
+  rows = List.filled_by(rng.between(1, 6), at => Example {
+    cells: [],
+    target: if rng.chance(0.7) { usual } else { [0.0, 1e-9, 0.5, 1.0][rng.below(4)] },
+    weight: if at > 0 and rng.chance(0.3) { 0.0 } else { F64(10).powi(rng.between(-9, 9)) },
+    offset: offset + rng.normal(),
+  })
+
+  targets = rows.filter(row => row.weight > 0.0).map(row => row.target)
+  (are_all_0, are_all_1) =
+    (targets.all(target => target == 0.0), targets.all(target => target == 1.0))
+  expect has_no_start(rows, Logistic {}) == (are_all_0 or are_all_1)
+  expect has_no_start(rows, Poisson {}) == are_all_0
+  expect not has_no_start(rows, Squared {})
 }
