@@ -50,6 +50,8 @@ None.
 - It starts from the weighted median of target less offset instead, if two things hold. The median
   row pulls over twice as hard on some prediction between the two as on that constant. And the
   training rows that do better at the median gain over 1.1 times what the others lose.
+- Fitting fails with `no_minimum` if the training rows of weight over 0 all have one target, and the
+  loss's `has_minimum` is false of it: 0 under `Poisson`, and 0 or 1 under `Logistic`.
 - A threshold is halfway between two neighboring training values, and a number equal to it goes
   left.
 - If a column has more distinct values than bins, every bin is used, and they're as even as its ties

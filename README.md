@@ -138,6 +138,11 @@ targets. If the weighted median of the targets, less their offsets, is then clea
 used instead. **Only those two starts are tried.** If the targets are in several distant clusters,
 the start may not be in the best one, and the trees may never reach rows where the loss is flat.
 
+No start is best if every training target is 0 under `Logistic` or `Poisson`, or 1 under `Logistic`,
+so the fit fails with `no_minimum`. If events are rare, check that they aren't all held out. A loss
+of your own that has such targets should say so in `has_minimum`, or it starts where its slopes
+round to 0.
+
 | Setting | Default | Meaning |
 |-|-|-|
 | `Options.learning_rate` | 0.1 | The part of each tree's correction that's applied, over 0 and up to 1 |

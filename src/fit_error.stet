@@ -46,7 +46,8 @@ FitError is Shown {
       :bad_loss_value(row, prediction) =>
         "held-out row {row}: the loss at {prediction} isn't finite"
       :no_curvature => "the loss has no curvature at any row, so nothing says how far to step"
-      :no_minimum => "the loss keeps falling however far the prediction moves"
+      :no_minimum => "no start is best, since the loss keeps falling however far the prediction "
+        + "moves, as it can when the training targets are all 0, or all 1"
       :overflow =>
         "a sum or a step is too large for a float, so scale the targets or the weights, or raise l2"
     }

@@ -21,6 +21,10 @@ pub trait Loss {
   // Whether the loss makes sense for a target, which is already known to be finite.
   pure accepts(self, _target: F64) -> Bool { true }
 
+  // Whether some prediction is best for a target that it accepts. If the loss just keeps falling,
+  // its slopes can't show that, since they round to 0 as they fade.
+  pure has_minimum(self, _target: F64) -> Bool { true }
+
   // The furthest that one tree may move a prediction, before the learning rate is applied. A loss
   // whose curvature fades away needs one, since a step is the slope divided by the curvature.
   pure max_step(self) -> Positive { F64.infinity() }
@@ -72,6 +76,8 @@ pub Logistic is Loss {
 
   fn accepts(self, target: F64) -> Bool { 0.0 <= target <= 1.0 }
 
+  fn has_minimum(self, target: F64) -> Bool { 0.0 < target < 1.0 }
+
   fn max_step(self) -> Positive { max_log_step }
 }
 
@@ -87,6 +93,8 @@ pub Poisson is Loss {
   }
 
   fn accepts(self, target: F64) -> Bool { target >= 0.0 }
+
+  fn has_minimum(self, target: F64) -> Bool { target > 0.0 }
 
   fn max_step(self) -> Positive { max_log_step }
 }

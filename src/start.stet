@@ -17,6 +17,9 @@ const clear_lead = 1.1
 pub fn best_constant(loss: any Loss, goals: Goals) -> F64 fails FitError {
   claim if succeeds { result.is_finite() }
 
+  first = goals.targets[0]
+  if not loss.has_minimum(first) and goals.targets.all(other => other == first) { fail :no_minimum }
+
   balance = balance_point(loss, goals)
   row = median_row(goals)
   (target, offset) = (goals.targets[row], goals.offsets.at(row))

@@ -22,9 +22,9 @@ test "the other losses start at their own best constants" {
   expect (start_of(Huber { width: 1.0 }, [1.0, 2.0, 1e9]) - 2.0).abs() < 1e-12
 }
 
-test "targets that are all no or all yes still have a finite start" {
-  expect -1000.0 < start_of(Logistic {}, [0.0, 0.0]) < -30.0
-  expect 30.0 < start_of(Logistic {}, [1.0, 1.0]) < 1000.0
+test "targets that are all no or all yes have no start" {
+  expect start_of(Logistic {}, [0.0, -0.0]) fails :no_minimum
+  expect start_of(Logistic {}, [1.0, 1.0]) fails :no_minimum
 }
 
 // A loss that grows exponentially for predictions that are over the target, under it, or both. It

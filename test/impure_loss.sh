@@ -17,6 +17,7 @@ Mine is Loss {
   fn slopes(self, _target: F64, _prediction: F64) -> Slopes { Slopes { slope: $2, curvature: 1.0 } }
   fn accepts(self, target: F64) -> Bool { target < $3 }
   fn max_step(self) -> Positive { 1.0 + $4 }
+  fn has_minimum(self, target: F64) -> Bool { target < $5 }
 }
 
 fn main() { _ = boost.fit_rounds([], [], Mine {}, 1) }
@@ -33,8 +34,9 @@ expect_refused() {
 }
 
 drawn='F64(Random.below(2))'
-check_loss 1.0 1.0 1.0 1.0
-expect_refused "$drawn" 1.0 1.0 1.0
-expect_refused 1.0 "$drawn" 1.0 1.0
-expect_refused 1.0 1.0 "$drawn" 1.0
-expect_refused 1.0 1.0 1.0 "$drawn"
+check_loss 1.0 1.0 1.0 1.0 1.0
+expect_refused "$drawn" 1.0 1.0 1.0 1.0
+expect_refused 1.0 "$drawn" 1.0 1.0 1.0
+expect_refused 1.0 1.0 "$drawn" 1.0 1.0
+expect_refused 1.0 1.0 1.0 "$drawn" 1.0
+expect_refused 1.0 1.0 1.0 1.0 "$drawn"

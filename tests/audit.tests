@@ -9,7 +9,7 @@ import json
 import math
 import random
 import ./tables {
-  as_counts, as_yes_or_no, columns, leaves, maybe_adjusted, random_examples,
+  as_counts, as_yes_or_no, has_no_start, columns, leaves, maybe_adjusted, random_examples,
   randomly_marked_columns,
 }
 
@@ -211,6 +211,11 @@ fn fit_and_audit(
   max_step: F64 = F64.infinity(),
   relative_slack: F64 = 0.0,
 ) {
+  if has_no_start(training, loss) {
+    expect boost.fit_rounds(marked, training, loss, rounds, options) fails :no_minimum
+    return
+  }
+
   model = boost.fit_rounds(marked, training, loss, rounds, options)
   audit_start(model.start, training, loss)
 

@@ -1,10 +1,10 @@
 import boost {
-  Cell, Column, Example, FitError, Huber, Logistic, Model, Options, Poisson, Squared, Stopping,
-  Tree, fit, fit_rounds,
+  Cell, Column, Example, FitError, Huber, Logistic, Loss, Model, Options, Poisson, Squared,
+  Stopping, Tree, fit, fit_rounds,
 }
 import json
 import random
-import ./tables { as_counts, as_yes_or_no, random_examples, randomly_marked_columns }
+import ./tables { as_counts, as_yes_or_no, has_no_start, random_examples, randomly_marked_columns }
 
 const one_column: List<Column> = [Column { name: "x" }]
 
@@ -46,7 +46,7 @@ test "a new category isn't treated as missing, even if missing values are the la
 }
 
 test "a logistic model survives targets that are all the same, or perfectly separated" {
-  (low, high) = each((0.0, 0.0), (1.0, 1.0), (0.0, 1.0))
+  (low, high) = each((1e-12, 1e-12), (1.0 - 1e-12, 1.0 - 1e-12), (0.0, 1.0))
   rows = [
     Example { cells: [:number(0.0)], target: low },
     Example { cells: [:number(1.0)], target: high },
@@ -65,6 +65,19 @@ test "huge outliers are split off from either end of a column" {
   expect (model.predict(ordinary[0].cells) - 0.5).abs() < 1e-12
 }
 
+fn expect_fit_if_it_can_start(
+  columns: [Column],
+  rows: [Example],
+  loss: any Loss,
+  options: Options,
+) {
+  if has_no_start(rows, loss) {
+    expect fit_rounds(columns, rows, loss, 2, options) fails :no_minimum
+  } else {
+    expect fit_rounds(columns, rows, loss, 2, options) succeeds
+  }
+}
+
 test "ordinary rows are fitted under any settings that are allowed" (options: Options, seed: u32) {
   var rng = random.new(seed)
   (columns, rows) = (randomly_marked_columns(edit rng), random_examples(edit rng, 20))
@@ -78,8 +91,8 @@ test "ordinary rows are fitted under any settings that are allowed" (options: Op
 
   expect fit_rounds(columns, rows, Squared {}, 2, settings) succeeds
   expect fit_rounds(columns, rows, Huber { width: 1.0 }, 2, settings) succeeds
-  expect fit_rounds(columns, as_yes_or_no(rows), Logistic {}, 2, settings) succeeds
-  expect fit_rounds(columns, as_counts(rows), Poisson {}, 2, settings) succeeds
+  expect_fit_if_it_can_start(columns, as_yes_or_no(rows), Logistic {}, settings)
+  expect_fit_if_it_can_start(columns, as_counts(rows), Poisson {}, settings)
 }
 
 const wild = [0.0, -0.0, 5e-324, 1e-160, 1.0, -1.0, 1e17, 1e154, -1e154, 1e308, -1e308]
@@ -172,6 +185,11 @@ test "an error says where the trouble is" {
     (
       FitError.bad_offset(:held_out, 0, F64.infinity()),
       "held-out row 0: its offset is Infinity, but has to be finite",
+    ),
+    (
+      FitError.no_minimum,
+      "no start is best, since the loss keeps falling however far the prediction moves, as it can "
+        + "when the training targets are all 0, or all 1",
     ),
     (FitError.too_few_rows(20, 4), "min_leaf_rows is 20, but training has only 4"),
     (

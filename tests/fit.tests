@@ -4,8 +4,8 @@ import boost {
 }
 import random
 import ./tables {
-  as_counts, as_yes_or_no, columns, maybe_adjusted, random_examples, randomly_marked_columns, house,
-  is_within, sale, sale_columns,
+  as_counts, as_yes_or_no, has_no_start, columns, maybe_adjusted, random_examples,
+  randomly_marked_columns, house, is_within, sale, sale_columns,
 }
 
 // These overfit a small table within a few rounds.
@@ -26,6 +26,11 @@ fn expect_best_round(edit rng: random.Rng, examples: [Example], loss: any Loss) 
   marked = if rng.chance(0.5) { columns } else { randomly_marked_columns(edit rng) }
   (training, held_out) = (examples[..40], examples[40..])
   stopping = Stopping { max_rounds: rng.below(10), patience: 1 + rng.below(4) }
+  if has_no_start(training, loss) {
+    expect fit(marked, training, held_out, loss, eager, stopping) fails :no_minimum
+    return
+  }
+
   fitted = fit(marked, training, held_out, loss, eager, stopping)
 
   var best = 0

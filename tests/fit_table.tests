@@ -5,8 +5,8 @@ import boost {
 import json
 import random
 import ./tables {
-  as_counts, as_yes_or_no, maybe_adjusted, random_examples, randomly_marked_columns, sale,
-  sale_columns,
+  as_counts, as_yes_or_no, has_no_start, maybe_adjusted, random_examples, randomly_marked_columns,
+  sale, sale_columns,
 }
 
 const one_column: List<Column> = [Column { name: "x" }]
@@ -190,6 +190,11 @@ fn expect_same_as_by_hand(edit rng: random.Rng, rows: [Example], loss: any Loss)
   stopping = Stopping { max_rounds: rng.below(6), patience: 1 + rng.below(3) }
   n = 2 + rng.below(8)
   (training, held_out) = by_hand(rows, n)
+  if has_no_start(training, loss) {
+    expect fit_table(columns, rows, loss, options, stopping, n) fails :no_minimum
+    return
+  }
+
   expected = exact_text(fit(columns, training, held_out, loss, options, stopping))
   expect exact_text(fit_table(columns, rows, loss, options, stopping, n)) == expected
 

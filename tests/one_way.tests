@@ -5,8 +5,8 @@ import boost {
 import json
 import random
 import ./tables {
-  as_counts, as_yes_or_no, columns, maybe_adjusted, house, is_within, leaves, random_examples,
-  randomly_marked_columns, sale, sale_columns,
+  as_counts, as_yes_or_no, has_no_start, columns, maybe_adjusted, house, is_within, leaves,
+  random_examples, randomly_marked_columns, sale, sale_columns,
 }
 
 test "a prediction only moves the way that its column is marked" (seed: u32) {
@@ -60,6 +60,11 @@ fn keeps_to(tree: Tree, column: Size, kind: Kind) -> Bool {
 }
 
 fn expect_true_marks_are_free(rows: [Example], loss: any Loss, options: Options) {
+  if has_no_start(rows, loss) {
+    expect fit_rounds(columns, rows, loss, 1, options) fails :no_minimum
+    return
+  }
+
   unmarked = fit_rounds(columns, rows, loss, 1, options)
   var marked = copy columns
   for at in 0..3 {

@@ -121,7 +121,7 @@ test "one event is enough" {
   expect is_within(1e-12, fit_table(place_column, rows, Poisson {}).model.start, -F64(400).ln())
 }
 
-fn has_no_start(rows: [Example], loss: any Loss) -> Bool {
+fn fails_to_start(rows: [Example], loss: any Loss) -> Bool {
   _ = start_of(rows, loss) catch :no_minimum { return true }
   false
 }
@@ -139,7 +139,7 @@ test "there's no start just when every target that counts is at one end of its r
   targets = rows.filter(row => row.weight > 0.0).map(row => row.target)
   (are_all_0, are_all_1) =
     (targets.all(target => target == 0.0), targets.all(target => target == 1.0))
-  expect has_no_start(rows, Logistic {}) == (are_all_0 or are_all_1)
-  expect has_no_start(rows, Poisson {}) == are_all_0
-  expect not has_no_start(rows, Squared {})
+  expect fails_to_start(rows, Logistic {}) == (are_all_0 or are_all_1)
+  expect fails_to_start(rows, Poisson {}) == are_all_0
+  expect not fails_to_start(rows, Squared {})
 }

@@ -1,6 +1,6 @@
 // Makes small, noisy tables with many ties, gaps and rare categories, and the README's sales.
 
-import boost { Cell, Column, Example, Kind, Tree }
+import boost { Cell, Column, Example, Kind, Loss, Tree }
 import random
 
 pub const columns: List<Column> = [
@@ -49,6 +49,12 @@ pub fn as_yes_or_no(examples: [Example]) -> List<Example> {
 
 pub fn as_counts(examples: [Example]) -> List<Example> {
   examples.map(example => Example { ..example, target: (example.target / 2.0).exp().floor() })
+}
+
+// Whether the targets that were drawn happen to be all no, all yes or all counts of 0.
+pub fn has_no_start(training: [Example], loss: any Loss) -> Bool {
+  first = training[0].target
+  not loss.has_minimum(first) and training.all(example => example.target == first)
 }
 
 // Gives the rows weights and offsets, in half of all calls.

@@ -5,7 +5,7 @@ import boost {
 import json
 import random
 import ./tables {
-  as_counts, as_yes_or_no, maybe_adjusted, random_examples, randomly_marked_columns,
+  as_counts, as_yes_or_no, has_no_start, maybe_adjusted, random_examples, randomly_marked_columns,
 }
 
 const one_column: List<Column> = [Column { name: "x" }]
@@ -99,6 +99,12 @@ fn expect_no_change(edit rng: random.Rng, examples: [Example], loss: any Loss) {
 
   (training, held_out) = (examples[10..], examples[..10])
   (more_training, more_held_out) = (padded(edit rng, training), padded(edit rng, held_out))
+  if has_no_start(training, loss) {
+    expect fit(columns, training, held_out, loss, options, stopping) fails :no_minimum
+    expect fit(columns, more_training, more_held_out, loss, options, stopping) fails :no_minimum
+    return
+  }
+
   plain = fit(columns, training, held_out, loss, options, stopping)
   other = fit(columns, more_training, more_held_out, loss, options, stopping)
   expect json.encode_deep(other.model) == json.encode_deep(plain.model)
