@@ -163,6 +163,11 @@ On four cores, bench/main.stet fits 100 trees to a million rows of 20 columns in
 900 MB, most of which is the rows themselves. A prediction from that model takes about 10 µs.
 Weights and offsets add about 15% to that fit, and a `min_leaf_weight` over 0 about doubles it.
 
+A wide table costs little more than a tall one with as many cells, if its columns have few values.
+bench/shapes.stet fits 100 trees to 1,000 rows of 20,000 columns of 0s and 1s in about 5 seconds and
+600 MB. Each node tries every bin of every column, so for many columns of many values, lower
+`max_bins`.
+
 ## What's proved
 These hold of every call that returns, for the floats that it really computes. That a fit does
 return, and doesn't fail on good rows or on rows of weight 0, is only tested. Nothing here says that
@@ -230,6 +235,7 @@ say that a loss's value and slopes are right.
 - That with `l2` of 0, marking a column as one-way changes no tree that already keeps to the mark.
 - That a fit with no one-way column is the same to the last bit as in earlier versions. That's
   compared with recorded fits under all four losses.
+- That a wide table's time and memory go by its number of cells.
 - That bins are as even as ties allow, which is compared with a plain search of all the cuts.
 - That the shares add up to 1 when the total gain is outside the range above.
 - Which of two equal splits wins, and where new categories and unseen missing values go.

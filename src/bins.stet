@@ -16,6 +16,14 @@ pub type Scale = limits(List<F64>) | names(List<Text>)
 // `bins` has an item for each training row that's counted.
 pub data BinnedColumn { scale: Scale, bins: List<u8> }
 
+// A histogram has a slot for each of the scale's bins, and then one for missing values.
+pub fn Scale.slot_count(self) -> Size {
+  match self {
+    :limits(limits) => limits.size + 2
+    :names(names) => names.size + 2
+  }
+}
+
 pub fn bin_column(
   examples: [Example],
   column: Size,

@@ -7,7 +7,8 @@ import parallel
 import ./bins { BinnedColumn, bin_column }
 import ./fit_error { FitError, Source }
 import ./goals { Goals }
-import ./grow { Entry, Grower }
+import ./grow { Grower }
+import ./histograms { Entry }
 import ./loss { Loss, Slopes }
 import ./model { Model, assemble }
 import ./options { Options }

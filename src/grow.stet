@@ -6,21 +6,13 @@ import parallel
 import ./bins { BinnedColumn, missing_bin }
 import ./fit_error { FitError }
 import ./goals { PerRow }
-import ./loss { Slopes }
+import ./histograms { Counter, Entry, Histograms }
 import ./options { Options }
 import ./rows { Column, Example, Kind }
-import ./splits { Choice, Histogram, Sides, best_choice }
-import ./start { parts_in_a_sum }
+import ./splits { Choice, Proposal, Sides, best_proposal }
 import ./totals { Bounds, Totals }
 import ./tree { Leaf, Split, Tree }
 import ./weights { BinWeights, Weight }
-
-// A training row's number, and its weighted slopes in this round.
-pub data Entry { row: Size, slopes: Slopes }
-
-// Fewer rows than this aren't worth a set of histograms of their own.
-const min_part_size = 4096
-const prefetch_distance = 16
 
 // A float has about 16 digits, so a part that's a billionth of a sum can be got back to about 7.
 const max_curvature_spread = 1e9
@@ -28,12 +20,12 @@ const max_curvature_spread = 1e9
 // Two Weights of the same rows differ by less than this part, for up to billions of rows.
 const weight_rounding = 1e-12
 
-// `bins_by_row` has the same bins as `binned`, a row at a time. Counting reads all of a row's bins,
-// and partitioning reads one column's.
+// `counter` has the same bins as `binned`, a row at a time. Counting reads all of a row's bins, and
+// partitioning reads one column's.
 pub type Grower {
   pub readonly columns: List<Column>,
   binned: List<BinnedColumn>,
-  bins_by_row: List<u8>,
+  counter: Counter,
   weights: PerRow,
   pub readonly options: Options,
   pub readonly training: ProofOnly<List<Example>>,
@@ -57,16 +49,12 @@ pub fn Grower.new(
 ) -> Grower {
   proved require are_bins_of(binned, columns, training)
 
-  var bins_by_row = List<u8>()
-  for row in 0..row_count {
-    for column in binned { bins_by_row.push(column.bins[row]) }
-  }
-
-  Grower { columns, binned, bins_by_row, weights, options, training }
+  counter = Counter.new(binned, row_count)
+  Grower { columns, binned, counter, weights, options, training }
 }
 
 // A node that has yet to be grown. It has a histogram for each column, unless no levels are left.
-data Bud { histograms: List<Histogram>, can_subtract: Bool, levels_left: Size }
+data Bud { histograms: Histograms, can_subtract: Bool, levels_left: Size }
 
 // Leaves the entries grouped by leaf, from left to right.
 pub fn Grower.grow(self, edit entries: [Entry], bounds: Bounds) -> Tree fails FitError {
@@ -80,7 +68,7 @@ pub fn Grower.grow(self, edit entries: [Entry], bounds: Bounds) -> Tree fails Fi
 
   var spare = copy entries
   root = Bud {
-    histograms: @histograms_of(entries),
+    histograms: @counter.count(entries),
     can_subtract: @can_subtract(entries),
     levels_left: @options.max_depth,
   }
@@ -123,11 +111,11 @@ fn Grower.grow_node(
 
   (can_subtract, levels_left) = (bud.can_subtract, bud.levels_left - 1)
   (left_histograms, right_histograms) = if levels_left == 0 {
-    (List<Histogram>(), List<Histogram>())
+    (List<Totals>(), List<Totals>())
   } else if can_subtract {
-    @divide(bud.histograms, entries[..middle], entries[middle..])
+    @counter.divide(bud.histograms, entries[..middle], entries[middle..])
   } else {
-    (@histograms_of(entries[..middle]), @histograms_of(entries[middle..]))
+    (@counter.count(entries[..middle]), @counter.count(entries[middle..]))
   }
 
   // Only a threshold puts a one-way column's numbers on both sides.
@@ -231,7 +219,7 @@ fn Grower.leaf(self, entries: [Entry], bounds: Bounds) -> Tree fails FitError {
 fn Grower.best_split(
   self,
   entries: [Entry],
-  histograms: [Histogram],
+  histograms: [Totals],
   bounds: Bounds,
 ) -> (Size, Choice)? fails FitError {
   claim if succeeds and result is some((column, choice)) {
@@ -244,38 +232,36 @@ fn Grower.best_split(
   // Weighing a column takes a pass over the rows. With no least weight, only the winner needs it,
   // to find its larger side.
   has_least_weight = @options.min_leaf_weight > 0.0
-  choices = parallel.filled_by(@columns.size, column => {
+  proposals = parallel.filled_by(@columns.size, column => {
     if has_least_weight {
-      @best_choice_on(column, histograms[column], @weigh(entries, column), bounds)
+      @propose(column, histograms, @weigh(entries, column), bounds)
     } else {
-      @best_choice_on(column, histograms[column], none, bounds)
+      @propose(column, histograms, none, bounds)
     }
   })
 
-  prove every at, found in choices {
-    if found is some(choice) {
-      0.0 < choice.gain < F64.infinity()
-        and choice.test.suits(@columns[at].kind)
-        and choice.routes_like_its_test(@binned[at].scale)
-    }
+  prove every found in proposals {
+    if found is some(proposal) { 0.0 < proposal.cut.gain < F64.infinity() }
   }
 
-  column = try choices.find_max_by(choice => choice?.gain else 0.0)
-  choice = try choices[column]
-  if has_least_weight or @weights is :same(_) { return (column, choice) }
-  (column, try @best_choice_on(column, histograms[column], @weigh(entries, column), bounds))
+  column = try proposals.find_max_by(proposal => proposal?.cut.gain else 0.0)
+  var best = try proposals[column]
+  if not has_least_weight and @weights is :varied(_) {
+    best = try @propose(column, histograms, @weigh(entries, column), bounds)
+  }
+
+  (column, best.choice(@binned[column].scale, proof_only(@columns[column].kind)))
 }
 
-// This can't go in the closure above. The release of a program that imports this package doesn't
-// find the proof of best_choice's `proved require` there (test/importer.sh).
-fn Grower.best_choice_on(
+fn Grower.propose(
   self,
   column: Size,
-  histogram: Histogram,
+  histograms: [Totals],
   weights: read BinWeights?,
   bounds: Bounds,
-) -> Choice? fails FitError {
-  best_choice(histogram, weights, @columns[column].kind, @binned[column].scale, bounds, @options)
+) -> Proposal? fails FitError {
+  histogram = @counter.histogram(histograms, column)
+  best_proposal(histogram, weights, @columns[column].kind, @binned[column].scale, bounds, @options)
 }
 
 fn Grower.weight_of(self, entries: [Entry]) -> F64 {
@@ -301,57 +287,6 @@ fn Grower.can_subtract(self, entries: [Entry]) -> Bool {
   }
 
   total <= max_curvature_spread * (least + @options.l2)
-}
-
-// Returns the two sides' histograms. Only the smaller side is counted, and the other is the rest.
-fn Grower.divide(
-  self,
-  whole: [Histogram],
-  left: [Entry],
-  right: [Entry],
-) -> (List<Histogram>, List<Histogram>) {
-  is_left_smaller = left.size < right.size
-  smaller = @histograms_of(if is_left_smaller { left } else { right })
-  larger = List.filled_by(whole.size, column => without(whole[column], smaller[column]))
-  if is_left_smaller { (smaller, larger) } else { (larger, smaller) }
-}
-
-fn without(whole: Histogram, part: Histogram) -> Histogram {
-  var rest = [Totals {}; 256]
-  for bin, edit totals in rest { totals = whole[bin].minus(part[bin]) }
-  rest
-}
-
-// The number of parts depends only on the rows, so the sums are the same on any number of cores.
-fn Grower.histograms_of(self, entries: [Entry]) -> List<Histogram> {
-  part_size = max(entries.size.ceil_div(parts_in_a_sum), min_part_size)
-  var parts = parallel.map(entries.chunks(part_size).list(), part => {
-    count_bins(part, @bins_by_row, @binned.size)
-  })
-
-  var histograms = parts.remove(0)
-  histograms.parallel_each((column, edit histogram) => {
-    for part in parts {
-      for bin, edit totals in histogram { totals = totals.plus(part[column][bin]) }
-    }
-  })
-
-  histograms
-}
-
-fn count_bins(entries: [Entry], bins_by_row: [u8], width: Size) -> List<Histogram> {
-  var histograms = List.filled(width, [Totals {}; 256])
-  for at, entry in entries {
-    if entries.get(at + prefetch_distance) is some(later) {
-      bins_by_row.prefetch(later.row * width)
-    }
-
-    slopes = entry.slopes
-    bins = bins_by_row[entry.row * width..][..width]
-    for column, edit histogram in histograms { histogram[bins[column]].add_row(slopes) }
-  }
-
-  histograms
 }
 
 // Moves the entries that go left to the front, and returns how many there are. Each side stays in

@@ -1,3 +1,5 @@
+import ./loss { Slopes }
+
 const anywhere = Bounds { low: -F64.infinity(), high: F64.infinity() }
 
 // Four rows, which have each combination of two columns' two values.

@@ -8,9 +8,6 @@ import ./totals { Bounds, Totals }
 import ./tree { Test }
 import ./weights { Balance, BinWeights }
 
-// The totals of a node's rows in each bin of one column.
-pub type Histogram = [Totals; 256]
-
 // `goes_left` says of each bin what `test` says of the values in it.
 pub data Choice { gain: F64, sides: Sides, test: Test, goes_left: [Bool; 256] }
 
@@ -18,32 +15,33 @@ pub data Choice { gain: F64, sides: Sides, test: Test, goes_left: [Bool; 256] }
 pub data Sides { left_step: F64, right_step: F64, is_left_larger: Bool }
 
 // A way to divide a list of bins: the first `bin_count` go left.
-data Cut { gain: F64, sides: Sides, bin_count: Size, missing_goes_left: Bool }
+pub data Cut { gain: F64, sides: Sides, bin_count: Size, missing_goes_left: Bool }
+
+// A column's best cut, and the bins that it divides. Only the winning column's becomes a Choice,
+// which is far larger.
+pub data Proposal { cut: Cut, order: List<Int> }
 
 // A gain is the difference of two savings, so one that's this small a part of them is rounding.
 const rounding_noise = 1e-12
 
-// Returns none if no split gains anything and leaves enough rows and weight on both sides. Without
-// `weights`, the larger side is the one with more rows.
-pub fn best_choice(
-  histogram: Histogram,
+// `histogram` has the totals of a node's rows in each of the scale's slots. Returns none if no
+// split gains anything and leaves enough rows and weight on both sides. Without `weights`, the
+// larger side is the one with more rows.
+pub fn best_proposal(
+  histogram: [Totals],
   weights: read BinWeights?,
   kind: Kind,
   scale: Scale,
   bounds: Bounds,
   options: Options,
-) -> Choice? fails FitError {
-  proved require scale.suits(kind)
+) -> Proposal? fails FitError {
+  require histogram.size == scale.slot_count()
   require weights is not none or options.min_leaf_weight == 0.0
 
-  claim if succeeds and result is some(choice) {
-    0.0 < choice.gain < F64.infinity()
-      and choice.test.suits(kind)
-      and choice.routes_like_its_test(scale)
-  }
+  claim if succeeds and result is some(proposal) { 0.0 < proposal.cut.gain < F64.infinity() }
 
   var order = List<Int>()
-  for bin in 0..missing_bin {
+  for bin in 0..histogram.size - 1 {
     if histogram[bin].row_count > 0 { order.push(bin) }
   }
 
@@ -54,17 +52,26 @@ pub fn best_choice(
 
   balance = weights.map(by_bin => Balance.new(by_bin, order))
   cut = try best_cut(histogram, balance, kind, order, bounds, options)
-  if cut.bin_count == order.size { return by_presence(cut) }
+  Proposal { cut, order }
+}
+
+pub fn Proposal.choice(self, scale: Scale, kind: ProofOnly<Kind>) -> Choice {
+  proved require scale.suits(kind)
+
+  claim identical(result.gain, @cut.gain)
+  claim result.test.suits(kind) and result.routes_like_its_test(scale)
+
+  if @cut.bin_count == @order.size { return by_presence(@cut) }
   match scale {
-    :limits(limits) => by_limit(cut, order, limits)
-    :names(names) => by_names(cut, order, names)
+    :limits(limits) => by_limit(@cut, @order, limits)
+    :names(names) => by_names(@cut, @order, names)
   }
 }
 
 // Tries each place in `order`, with the missing values on each side. The first wins a tie.
 // Without `inline`, a fit to a small table takes about a tenth longer.
 inline fn best_cut(
-  histogram: Histogram,
+  histogram: [Totals],
   balance: Balance?,
   kind: Kind,
   order: [Int],
@@ -73,14 +80,14 @@ inline fn best_cut(
 ) -> Cut? fails FitError {
   claim if succeeds and result is some(cut) { 0.0 < cut.gain < F64.infinity() }
 
-  missing = histogram[missing_bin]
+  missing = histogram[histogram.size - 1]
   var all = missing
   for bin in order { all = all.plus(histogram[bin]) }
   unsplit_saving = all.saving(all.best_step(bounds, options), options)
 
   // What's beyond each place is added up too. Taking the rest from `all` would leave only rounding
   // error, if those rows have far less curvature than the others.
-  var beyond = [Totals {}; 256]
+  var beyond = List.filled(order.size, Totals {})
   for at in reverse 1..order.size { beyond[at - 1] = beyond[at].plus(histogram[order[at]]) }
 
   var best: Cut? = none, passed = Totals {}

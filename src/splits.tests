@@ -12,16 +12,14 @@ fn choose(
   options: Options = exact,
   kind: Kind = :numbers,
 ) -> Choice? {
-  var histogram = [Totals {}; 256]
-  for (bin, slope) in rows { histogram[bin].add_row(Slopes { slope, curvature: 1.0 }) }
-  best_choice(
-    histogram,
-    none,
-    if scale is :names(_) { :categories } else { kind },
-    scale,
-    anywhere,
-    options,
-  )
+  var histogram = List.filled(scale.slot_count(), Totals {})
+  for (bin, slope) in rows {
+    histogram[min(bin, histogram.size - 1)].add_row(Slopes { slope, curvature: 1.0 })
+  }
+
+  column_kind = if scale is :names(_) { Kind.categories } else { kind }
+  proposal = try best_proposal(histogram, none, column_kind, scale, anywhere, options)
+  proposal.choice(scale, proof_only(column_kind))
 }
 
 fn missing_goes_left(choice: Choice?) -> Bool? { choice.map(found => found.goes_left[missing_bin]) }

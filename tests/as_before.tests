@@ -1,7 +1,10 @@
 // The answers here were recorded from earlier versions of the package. No table has a one-way
 // column, since those are no longer fitted as they were.
 
-import boost { Example, Huber, Logistic, Loss, Model, Options, Poisson, Squared, Stopping, fit }
+import boost {
+  Column, Example, Huber, Logistic, Loss, Model, Options, Poisson, Squared, Stopping, fit,
+  fit_rounds,
+}
 import codec
 import json
 import random
@@ -67,6 +70,25 @@ test "fits with weights, other settings and early stopping are as they always we
   ]
 
   expect found.join(" ") == expected
+}
+
+test "a wide table of unlike columns is fitted as it always was too" {
+  (row_count, expected) = each((300, "e72ad0e09e39"), (4500, "8c33e02ba087"))
+  var rng = random.new(1)
+
+  // This puts 35 tables side by side, and adds up their targets.
+  var wide_columns = List<Column>()
+  var rows = List.filled(row_count, Example { cells: [], target: 0.0 })
+  for _ in 0..35 {
+    wide_columns.extend(columns)
+    for at, more in random_examples(edit rng, row_count) {
+      rows[at].cells.extend(more.cells)
+      rows[at].target += more.target
+    }
+  }
+
+  model = fit_rounds(wide_columns, rows, Squared {}, 3)
+  expect codec.hex(sha256.sha256(json.encode_deep(model))[..6]) == expected
 }
 
 test "a model that was saved then loads, predicts the same, and is saved in the same form" {
