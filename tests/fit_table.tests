@@ -1,6 +1,6 @@
 import boost {
-  Column, Example, Fitted, Huber, Logistic, Loss, Options, Poisson, Slopes, Squared, Stopping, fit,
-  fit_table,
+  Column, Example, FitError, Fitted, Huber, Logistic, Loss, Options, Poisson, Slopes, Squared,
+  Stopping, fit, fit_rounds, fit_table,
 }
 import json
 import random
@@ -218,4 +218,23 @@ test "any table is fitted as if by hand, and rows of weight 0 change nothing" (s
     :logistic => expect_same_as_by_hand(edit rng, as_yes_or_no(rows), Logistic {})
     :poisson => expect_same_as_by_hand(edit rng, as_counts(rows), Poisson {})
   }
+}
+
+fn error_of(call: fn() fails FitError) -> Text {
+  call() catch error { return "{error}" }
+  "no error"
+}
+
+test "a huge minimum of rows per leaf gets the usual error" {
+  least = each((1 << 56) + 1, Int.max_value())
+  (columns, sales) = (sale_columns(:increasing), List.filled_by(1000, sale))
+  options = Options { min_leaf_rows: least }
+  opening = "min_leaf_rows is {least}, but training has only"
+  expect error_of(() => { _ = fit_table(columns, sales, Squared {}, options) }) == "{opening} 800"
+  expect error_of(() => {
+    _ = fit(columns, sales[..900], sales[900..], Squared {}, options)
+  }) == "{opening} 900"
+
+  expect error_of(() => { _ = fit_rounds(columns, sales, Squared {}, 1, options) })
+    == "{opening} 1000"
 }
