@@ -1,6 +1,6 @@
 import boost {
-  Cell, Column, Example, FitError, Huber, Logistic, Loss, Model, Options, Poisson, Squared,
-  Stopping, Tree, fit, fit_rounds,
+  AtLeastTwo, Cell, Column, Example, FitError, Huber, Logistic, Loss, Model, Options, Poisson,
+  Squared, Stopping, Tree, fit, fit_rounds, fit_table,
 }
 import json
 import random
@@ -93,6 +93,34 @@ test "ordinary rows are fitted under any settings that are allowed" (options: Op
   expect fit_rounds(columns, rows, Huber { width: 1.0 }, 2, settings) succeeds
   expect_fit_if_it_can_start(columns, as_yes_or_no(rows), Logistic {}, settings)
   expect_fit_if_it_can_start(columns, as_counts(rows), Poisson {}, settings)
+}
+
+test "any settings that are allowed give a model, or the error that they call for" (
+  options: Options,
+  stopping: Stopping,
+  hold_out_every: AtLeastTwo,
+) {
+  var rng = random.new(1)
+  rows = random_examples(edit rng, 20)
+  training_count = rows.size - rows.size / hold_out_every
+  has_too_few = training_count < options.min_leaf_rows
+  has_too_little = F64(training_count) < options.min_leaf_weight
+
+  // With a tiny learning rate, every round could be a little better than the last.
+  soon = Stopping { ..stopping, max_rounds: min(stopping.max_rounds, 3) }
+  _ = fit_table(tables.columns, rows, Squared {}, options, soon, hold_out_every) catch error {
+    expect match error {
+      :no_held_out_rows => training_count == rows.size
+      :too_few_rows(needed, found) =>
+        has_too_few and needed == options.min_leaf_rows and found == training_count
+      :too_little_weight(needed, _) => has_too_little and needed == options.min_leaf_weight
+      else => false
+    }
+
+    return
+  }
+
+  expect training_count < rows.size and not has_too_few and not has_too_little
 }
 
 const wild = [0.0, -0.0, 5e-324, 1e-160, 1.0, -1.0, 1e17, 1e154, -1e154, 1e308, -1e308]
