@@ -10,7 +10,7 @@ pub type FitError =
   | bad_target(source: Source, row: Size)
   | bad_weight(source: Source, row: Size, weight: F64)
   | bad_offset(source: Source, row: Size, offset: F64)
-  | too_few_rows(needed: Size, found: Size)
+  | too_few_rows(needed: Int, found: Size)
   | too_little_weight(needed: F64, found: F64)
   | no_held_out_rows
   | bad_slopes(row: Size, prediction: F64)
