@@ -118,7 +118,12 @@ pub fn renumbered(take error: FitError, training: [Example]) -> FitError {
 
 // Its errors have to be `renumbered`.
 pub fn Booster.add_tree(edit self, loss: any Loss) fails FitError {
+  spec limit = loss.max_step() * (old @grower).options.learning_rate
+
   claim if succeeds { @trees.size == (old @trees).size + 1 }
+  claim if succeeds and every tree in old @trees { tree.moves_at_most(limit) } {
+    every tree in @trees { tree.moves_at_most(limit) }
+  }
 
   var entries = parallel.filled_by(@goals.targets.size, row => {
     Entry { row, slopes: checked_slopes(loss, @goals, row, @predictions[row]) }
@@ -134,6 +139,8 @@ pub fn Booster.add_tree(edit self, loss: any Loss) fails FitError {
 
   tree = @grower.grow(edit entries, Bounds { low: -reach, high: reach })
   _ = add_leaves(tree, entries, edit @predictions)
+
+  // Going by the entries' order gives each row the leaf that a prediction would.
   prove every row, example in @grower.training {
     identical(@predictions[row], (old @predictions)[row] + tree.leaf_value(example.cells))
   }
