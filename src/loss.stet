@@ -6,7 +6,8 @@ pub data Slopes { slope: F64, curvature: F64 }
 pub type Positive = F64 where it > 0.0
 
 pub trait Loss {
-  // What a prediction costs. The held-out rows' weighted mean of this picks the best round.
+  // What a prediction costs. The held-out rows' costs pick the best round. If the loss levels off
+  // for large errors, the training rows' costs also pick between two starts.
   pure value(self, target: F64, prediction: F64) -> F64
 
   // Both have to be finite, and the curvature can't be negative. Where the loss is a straight line,
