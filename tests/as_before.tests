@@ -11,13 +11,18 @@ import random
 import sha256
 import ./tables { as_counts, as_yes_or_no, columns, maybe_adjusted, random_examples }
 
-// A hash of every bit of the model and the held-out losses.
-fn fingerprint(edit rng: random.Rng, examples: [Example], loss: any Loss) -> Text {
-  (training, held_out) = (examples[100..], examples[..100])
+fn short_hash(text: Str) -> Text { codec.hex(sha256.sha256(text)[..6]) }
+
+// Fits the rows with the first 100 held out, and hashes the model and the held-out losses. This is
+// the text that was recorded, so it can't be `exact_text`.
+fn fingerprint(rows: [Example], loss: any Loss, options: Options, stopping: Stopping) -> Text {
+  fitted = fit(columns, rows[100..], rows[..100], loss, options, stopping)
+  short_hash("{json.encode_deep(fitted.model)} {fitted.held_out_losses}")
+}
+
+fn after_five_rounds(edit rng: random.Rng, examples: [Example], loss: any Loss) -> Text {
   options = Options { learning_rate: 0.3, min_leaf_rows: 2, l2: F64(rng.below(2)) }
-  stopping = Stopping { max_rounds: 5 }
-  fitted = fit(columns, training, held_out, loss, options, stopping)
-  codec.hex(sha256.sha256("{json.encode_deep(fitted.model)} {fitted.held_out_losses}")[..6])
+  fingerprint(examples, loss, options, Stopping { max_rounds: 5 })
 }
 
 test "rows with no weight or offset are fitted as they always were, to the last bit" {
@@ -29,17 +34,16 @@ test "rows with no weight or offset are fitted as they always were, to the last 
   var rng = random.new(1)
   examples = random_examples(edit rng, row_count)
   found = [
-    fingerprint(edit rng, examples, Squared {}),
-    fingerprint(edit rng, examples, Huber { width: 1.0 }),
-    fingerprint(edit rng, as_yes_or_no(examples), Logistic {}),
-    fingerprint(edit rng, as_counts(examples), Poisson {}),
+    after_five_rounds(edit rng, examples, Squared {}),
+    after_five_rounds(edit rng, examples, Huber { width: 1.0 }),
+    after_five_rounds(edit rng, as_yes_or_no(examples), Logistic {}),
+    after_five_rounds(edit rng, as_counts(examples), Poisson {}),
   ]
 
   expect found.join(" ") == expected
 }
 
-// Unlike `fingerprint`, this runs until the held-out rows stop it.
-fn full_fingerprint(edit rng: random.Rng, examples: [Example], loss: any Loss) -> Text {
+fn after_stopping_early(edit rng: random.Rng, examples: [Example], loss: any Loss) -> Text {
   rows = maybe_adjusted(edit rng, examples)
   options = Options {
     learning_rate: 0.7,
@@ -49,8 +53,7 @@ fn full_fingerprint(edit rng: random.Rng, examples: [Example], loss: any Loss) -
     min_leaf_weight: F64(rng.below(2)),
   }
 
-  fitted = fit(columns, rows[100..], rows[..100], loss, options, Stopping { patience: 2 })
-  codec.hex(sha256.sha256("{json.encode_deep(fitted.model)} {fitted.held_out_losses}")[..6])
+  fingerprint(rows, loss, options, Stopping { patience: 2 })
 }
 
 test "fits with weights, other settings and early stopping are as they always were too" {
@@ -63,10 +66,10 @@ test "fits with weights, other settings and early stopping are as they always we
   var rng = random.new(1)
   examples = random_examples(edit rng, row_count)
   found = [
-    full_fingerprint(edit rng, examples, Squared {}),
-    full_fingerprint(edit rng, examples, Huber { width: 1.0 }),
-    full_fingerprint(edit rng, as_yes_or_no(examples), Logistic {}),
-    full_fingerprint(edit rng, as_counts(examples), Poisson {}),
+    after_stopping_early(edit rng, examples, Squared {}),
+    after_stopping_early(edit rng, examples, Huber { width: 1.0 }),
+    after_stopping_early(edit rng, as_yes_or_no(examples), Logistic {}),
+    after_stopping_early(edit rng, as_counts(examples), Poisson {}),
   ]
 
   expect found.join(" ") == expected
@@ -88,7 +91,7 @@ test "a wide table of unlike columns is fitted as it always was too" {
   }
 
   model = fit_rounds(wide_columns, rows, Squared {}, 3)
-  expect codec.hex(sha256.sha256(json.encode_deep(model))[..6]) == expected
+  expect short_hash(json.encode_deep(model)) == expected
 }
 
 test "a model that was saved then loads, predicts the same, and is saved in the same form" {

@@ -8,8 +8,9 @@ import boost {
 import json
 import math
 import random
+import ./helpers { is_close, leaves }
 import ./tables {
-  as_counts, as_yes_or_no, has_no_start, columns, leaves, maybe_adjusted, random_examples,
+  as_counts, as_yes_or_no, columns, has_no_start, maybe_adjusted, random_examples,
   randomly_marked_columns,
 }
 
@@ -104,8 +105,6 @@ fn best_gain(rows: [Row], rules: Rules) -> F64 {
 
   best
 }
-
-fn is_close(a: F64, b: F64, slack: F64 = 0.0) -> Bool { (a - b).abs() <= 1e-9 + slack }
 
 // Returns how much further off a step and a gain may be, where the numbers are too large to be
 // right to 1e-9. That depends only on the node's own rows, however large those of other nodes are.

@@ -4,9 +4,11 @@ import boost {
 }
 import json
 import random
-import ./tables { as_counts, as_yes_or_no, has_no_start, random_examples, randomly_marked_columns }
-
-const one_column: List<Column> = [Column { name: "x" }]
+import ./helpers { exact, stump }
+import ./tables {
+  as_counts, as_yes_or_no, at, has_no_start, one_column, random_examples, randomly_marked_columns,
+  series,
+}
 
 fn depth(tree: Tree) -> Int {
   if tree is :split(split) { 1 + max(depth(split.left), depth(split.right)) } else { 0 }
@@ -14,8 +16,8 @@ fn depth(tree: Tree) -> Int {
 
 test "the deepest tree reads back from JSON" {
   // With alternating targets, each split takes just one row off an end.
-  rows = List.filled_by(40, x => Example { cells: [:number(F64(x))], target: F64(x % 2) })
-  options = Options { max_depth: 24, min_leaf_rows: 1, l2: 0.0, learning_rate: 1.0 }
+  rows = List.filled_by(40, x => at(F64(x), F64(x % 2)))
+  options = Options { ..exact, max_depth: 24 }
   model = fit_rounds(one_column, rows, Squared {}, 3, options)
   expect model.trees.any(tree => depth(tree) == 24)
   expect json.decode<Model>(json.encode_deep(model)) == model
@@ -39,26 +41,21 @@ test "a category that's new is treated as a rare one, and not as missing" {
 test "a new category isn't treated as missing, even if missing values are the larger side" {
   known = List.filled(2, Example { cells: [:category("known")], target: 0.0 })
   gaps = List.filled(6, Example { cells: [:missing], target: 8.0 })
-  options = Options { learning_rate: 1.0, l2: 0.0, min_leaf_rows: 1 }
   model =
-    fit_rounds([Column { name: "kind", kind: :categories }], known + gaps, Squared {}, 1, options)
+    fit_rounds([Column { name: "kind", kind: :categories }], known + gaps, Squared {}, 1, exact)
   expect model.predict([:category("new")]) == 0.0
 }
 
 test "a logistic model survives targets that are all the same, or perfectly separated" {
   (low, high) = each((1e-12, 1e-12), (1.0 - 1e-12, 1.0 - 1e-12), (0.0, 1.0))
-  rows = [
-    Example { cells: [:number(0.0)], target: low },
-    Example { cells: [:number(1.0)], target: high },
-  ]
-  options = Options { learning_rate: 1.0, l2: 0.0, min_leaf_rows: 1 }
-  model = fit(one_column, rows, rows, Logistic {}, options).model
+  rows = series([low, high])
+  model = fit(one_column, rows, rows, Logistic {}, exact).model
   expect rows.all(row => (boost.probability(model.predict(row.cells)) - row.target).abs() < 1e-9)
 }
 
 test "huge outliers are split off from either end of a column" {
-  ordinary = List.filled_by(100, x => Example { cells: [:number(F64(x))], target: F64(x % 2) })
-  outliers = List.filled(20, Example { cells: [:number(each(-1.0, 100.0))], target: 1e17 })
+  ordinary = List.filled_by(100, x => at(F64(x), F64(x % 2)))
+  outliers = List.filled(20, at(each(-1.0, 100.0), 1e17))
   options = Options { learning_rate: 1.0, l2: 0.0, max_depth: 1 }
   model = fit_rounds(one_column, ordinary + outliers, Huber { width: 1.0 }, 1, options)
   expect (model.predict(outliers[0].cells) / 1e17 - 1.0).abs() < 1e-12
@@ -181,10 +178,9 @@ test "leaves that are finite one by one, but not in total, don't make a predicti
     target: 1e308 * (a + b),
   })
 
-  options = Options { learning_rate: 1.0, l2: 0.0, min_leaf_rows: 1, max_depth: 1 }
   loss = Huber { width: 0.1 }
-  expect fit_rounds(columns, rows, loss, 1, options) succeeds
-  expect fit_rounds(columns, rows, loss, 2, options) fails :overflow
+  expect fit_rounds(columns, rows, loss, 1, stump) succeeds
+  expect fit_rounds(columns, rows, loss, 2, stump) fails :overflow
 }
 
 // The proof that they do covers total gains from 1e-50 to 1e50.

@@ -1,11 +1,12 @@
 import boost {
-  Column, Example, Huber, Logistic, Loss, Model, Options, Poisson, Squared, Stopping, fit,
-  fit_rounds, fit_table,
+  Example, Huber, Logistic, Loss, Model, Options, Poisson, Squared, Stopping, fit, fit_rounds,
+  fit_table,
 }
 import random
+import ./helpers { exact, is_within }
 import ./tables {
-  as_counts, as_yes_or_no, has_no_start, columns, maybe_adjusted, random_examples,
-  randomly_marked_columns, house, is_within, sale, sale_columns,
+  as_counts, as_yes_or_no, at, columns, has_no_start, house, maybe_adjusted, one_column,
+  random_examples, randomly_marked_columns, sale, sale_columns,
 }
 
 // These overfit a small table within a few rounds.
@@ -59,10 +60,7 @@ test "the model is the one from the best round, as grown with no held-out rows" 
   }
 }
 
-const one_column: List<Column> = [Column { name: "x" }]
-const halves = Options { learning_rate: 0.5, l2: 0.0, min_leaf_rows: 1 }
-
-fn at(x: F64, target: F64) -> Example { Example { cells: [:number(x)], target } }
+const halves = Options { ..exact, learning_rate: 0.5 }
 
 // At x = 1, round after round predicts 8, 12, 14, 15, 15.5 and so on.
 fn fit_two_rows(held_out: [Example]) -> boost.Fitted {

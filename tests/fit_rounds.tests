@@ -1,15 +1,8 @@
 import boost {
-  Cell, Column, Example, Logistic, Loss, Options, Poisson, Positive, Slopes, Squared, Stopping,
-  fit_rounds,
+  Cell, Example, Logistic, Loss, Options, Poisson, Positive, Slopes, Squared, Stopping, fit_rounds,
 }
-
-const one_column: List<Column> = [Column { name: "x" }]
-const exact = Options { learning_rate: 1.0, l2: 0.0, min_leaf_rows: 1 }
-
-// The rows have x = 0, 1, 2 and so on.
-fn series(targets: [F64]) -> List<Example> {
-  List.filled_by(targets.size, x => Example { cells: [:number(F64(x))], target: targets[x] })
-}
+import ./helpers { exact }
+import ./tables { one_column, series }
 
 test "each tree corrects a part of the error that's left" {
   (rounds, expected) = each((0, 8.0), (1, 12.0), (2, 14.0), (3, 15.0))

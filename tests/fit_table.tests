@@ -1,20 +1,12 @@
 import boost {
-  Column, Example, FitError, Fitted, Huber, Logistic, Loss, Options, Poisson, Slopes, Squared,
-  Stopping, fit, fit_rounds, fit_table,
+  Example, Fitted, Huber, Logistic, Loss, Options, Poisson, Slopes, Squared, Stopping, fit,
+  fit_rounds, fit_table,
 }
-import json
 import random
+import ./helpers { are_close, error_of, exact_text, one_round, stump }
 import ./tables {
-  as_counts, as_yes_or_no, has_no_start, maybe_adjusted, random_examples, randomly_marked_columns,
-  sale, sale_columns,
-}
-
-const one_column: List<Column> = [Column { name: "x" }]
-const stump = Options { learning_rate: 1.0, l2: 0.0, max_depth: 1, min_leaf_rows: 1 }
-const one_round = Stopping { max_rounds: 1 }
-
-fn at(x: F64, target: F64, weight: F64 = 1.0, offset: F64 = 0.0) -> Example {
-  Example { cells: [:number(x)], target, weight, offset }
+  as_counts, as_yes_or_no, at, has_no_start, maybe_adjusted, one_column, predictions_at,
+  random_examples, randomly_marked_columns, sale, sale_columns,
 }
 
 const four_rows: List<Example> = [at(1.0, 0.0), at(1.0, 2.0), at(2.0, 10.0), at(2.0, 8.0)]
@@ -33,33 +25,24 @@ fn fit_stump(rows: [Example], hold_out_every: boost.AtLeastTwo) -> Fitted {
   fit_table(one_column, rows, Squared {}, stump, one_round, hold_out_every)
 }
 
-fn are_near(found: [F64], expected: [F64]) -> Bool {
-  found.size == expected.size
-    and every index, number in found { (number - expected[index]).abs() < 1e-9 }
-}
-
-fn predictions(fitted: Fitted, xs: [F64]) -> List<F64> {
-  xs.map(x => fitted.model.predict([:number(x)]))
-}
-
 test "every second row, or every fourth, can be held out" {
   (hold_out_every, start, losses, predicted) =
     each((2, 5.0, [4.5, 2.0], [0.0, 10.0]), (4, 4.0, [8.0, 2.0], [1.0, 10.0]))
 
   fitted = fit_stump(four_rows, hold_out_every)
-  expect are_near([fitted.model.start], [start]) and fitted.model.trees.size == 1
-  expect are_near(fitted.held_out_losses, losses)
-  expect are_near(predictions(fitted, [1.0, 2.0]), predicted)
+  expect are_close([fitted.model.start], [start]) and fitted.model.trees.size == 1
+  expect are_close(fitted.held_out_losses, losses)
+  expect are_close(predictions_at(fitted.model, [1.0, 2.0]), predicted)
 }
 
 test "every fifth row is held out by default" {
   fitted = fit_table(one_column, seven_rows, Squared {}, stump, one_round)
-  expect are_near([fitted.model.start], [6.0])
+  expect are_close([fitted.model.start], [6.0])
   expect fitted.model.trees[0] is :split(split)
     and split.test == :at_most(2.0)
     and [split.left, split.right].all(side => side is :leaf(leaf) and leaf.row_count == 3)
-  expect are_near(fitted.held_out_losses, [8.0, 2.0])
-  expect are_near(predictions(fitted, [2.0, 2.1]), [0.0, 12.0])
+  expect are_close(fitted.held_out_losses, [8.0, 2.0])
+  expect are_close(predictions_at(fitted.model, [2.0, 2.1]), [0.0, 12.0])
 }
 
 test "the held-out rows pick the best round, with their weights and offsets" {
@@ -68,7 +51,7 @@ test "the held-out rows pick the best round, with their weights and offsets" {
 
   rows = [at(1.0, 0.0), at(1.0, 0.0, weight), at(2.0, 10.0), at(2.0, 4.0, offset: offset)]
   fitted = fit_stump(rows, 2)
-  expect are_near(fitted.held_out_losses, losses) and fitted.model.trees.size == tree_count
+  expect are_close(fitted.held_out_losses, losses) and fitted.model.trees.size == tree_count
 }
 
 test "a table can be too short for either set" {
@@ -106,13 +89,7 @@ test "an error names a row's set, and gives its place in the table" {
   expect fit_with(6, at(3.0, 99.0), Flawed {}) fails :bad_slopes(6, _)
 }
 
-fn message(rows: [Example], loss: any Loss, hold_out_every: boost.AtLeastTwo) -> Text {
-  _ = fit_table(one_column, rows, loss, stump, Stopping { max_rounds: 2 }, hold_out_every) catch e {
-    return "{e}"
-  }
-
-  "no error"
-}
+const two_rounds = Stopping { max_rounds: 2 }
 
 test "each kind of bad row is found at every place" {
   (n, place) = (each(2, 3, 7), each(0..8))
@@ -127,7 +104,8 @@ test "each kind of bad row is found at every place" {
   var rows = copy seven_rows
   rows.insert(place, row)
   set = if (place + 1) % n == 0 { "held-out" } else { "training" }
-  expect message(rows, Squared {}, n) == "{set} row {place}: {reason}"
+  expect error_of(() => fit_table(one_column, rows, Squared {}, stump, two_rounds, n))
+    == "{set} row {place}: {reason}"
 }
 
 test "rows of weight 0 have places too" {
@@ -141,7 +119,9 @@ test "rows of weight 0 have places too" {
 
   // The start is 49.5, so the slopes only break in the second round.
   rows = [absent, good, absent, good, absent, trained_on, held_out]
-  expect message(rows, Flawed { sound_up_to: 60.0 }, 2).starts_with(expected)
+  loss = Flawed { sound_up_to: 60.0 }
+  expect error_of(() => fit_table(one_column, rows, loss, stump, two_rounds, 2))
+    .starts_with(expected)
 }
 
 test "a row of weight 0 doesn't help to make a table long enough" {
@@ -156,11 +136,6 @@ test "a row of weight 0 doesn't help to make a table long enough" {
 
 test "as in `fit`, a bad held-out row is reported before a bad training row" {
   expect fit_stump(List.filled(2, at(F64.nan(), 0.0)), 2) fails :bad_row(:held_out, 1, _)
-}
-
-// Unlike `==`, this tells 0 from -0.
-fn exact_text(fitted: Fitted) -> Text {
-  "{json.encode_deep(fitted.model)} {fitted.held_out_losses.map(loss => loss.bits())}"
 }
 
 // Returns the training rows and the held-out rows of a table that has no rows of weight 0.
@@ -220,21 +195,14 @@ test "any table is fitted as if by hand, and rows of weight 0 change nothing" (s
   }
 }
 
-fn error_of(call: fn() fails FitError) -> Text {
-  call() catch error { return "{error}" }
-  "no error"
-}
-
 test "a huge minimum of rows per leaf gets the usual error" {
   least = each((1 << 56) + 1, Int.max_value())
   (columns, sales) = (sale_columns(:increasing), List.filled_by(1000, sale))
   options = Options { min_leaf_rows: least }
   opening = "min_leaf_rows is {least}, but training has only"
-  expect error_of(() => { _ = fit_table(columns, sales, Squared {}, options) }) == "{opening} 800"
-  expect error_of(() => {
-    _ = fit(columns, sales[..900], sales[900..], Squared {}, options)
-  }) == "{opening} 900"
+  expect error_of(() => fit_table(columns, sales, Squared {}, options)) == "{opening} 800"
+  expect error_of(() => fit(columns, sales[..900], sales[900..], Squared {}, options))
+    == "{opening} 900"
 
-  expect error_of(() => { _ = fit_rounds(columns, sales, Squared {}, 1, options) })
-    == "{opening} 1000"
+  expect error_of(() => fit_rounds(columns, sales, Squared {}, 1, options)) == "{opening} 1000"
 }

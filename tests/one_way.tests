@@ -4,9 +4,10 @@ import boost {
 }
 import json
 import random
+import ./helpers { is_within, leaves }
 import ./tables {
-  as_counts, as_yes_or_no, has_no_start, columns, maybe_adjusted, house, is_within, leaves,
-  random_examples, randomly_marked_columns, sale, sale_columns,
+  as_counts, as_yes_or_no, columns, has_no_start, house, maybe_adjusted, random_examples,
+  randomly_marked_columns, sale, sale_columns,
 }
 
 test "a prediction only moves the way that its column is marked" (seed: u32) {

@@ -5,7 +5,8 @@ import boost {
   fit_table,
 }
 import random
-import ./tables { house, is_within, sale, sale_columns }
+import ./helpers { is_within }
+import ./tables { house, sale, sale_columns }
 
 // Tukey's biweight, which is flat for errors beyond the cutoff.
 data Tukey { cutoff: F64 }

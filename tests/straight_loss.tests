@@ -1,9 +1,8 @@
 // Fits under a loss that's made of straight lines, and is written as src/loss.stet says to.
 
-import boost { Column, Example, Loss, Options, Slopes, fit_rounds }
+import boost { Example, Loss, Options, Slopes, fit_rounds }
 import random
-
-const one_column: List<Column> = [Column { name: "x" }]
+import ./tables { at, one_column }
 
 // The model predicts the value that this part of the targets are under.
 data Quantile { part: F64, width: F64 }
@@ -24,7 +23,7 @@ Quantile is Loss {
 }
 
 test "a prediction may be exactly on a target" {
-  rows = List.filled_by(41, x => Example { cells: [:number(F64(x))], target: -F64(x) })
+  rows = List.filled_by(41, x => at(F64(x), -F64(x)))
   model = fit_rounds(one_column, rows, Quantile { part: 0.5, width: 0.1 }, 1)
   expect model.start == -20.0 and model.shares == [1.0]
 }
@@ -49,7 +48,7 @@ test "each group gets its own quantile, at any scale and with any ties" (seed: u
 
   var rows = List<Example>()
   for x, targets in groups {
-    for target in targets { rows.push(Example { cells: [:number(F64(x))], target }) }
+    for target in targets { rows.push(at(F64(x), target)) }
   }
 
   model = fit_rounds(one_column, rows, loss, 150, Options { learning_rate: 1.0, l2: 0.0 })

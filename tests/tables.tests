@@ -1,7 +1,25 @@
-// Makes small, noisy tables with many ties, gaps and rare categories, and the README's sales.
+// Makes the tests' rows: tables of one column, small and noisy ones with many ties, gaps and rare
+// categories, and the README's sales.
 
-import boost { Cell, Column, Example, Kind, Loss, Tree }
+import boost { Cell, Column, Example, Kind, Loss, Model }
 import random
+
+pub const one_column: List<Column> = [Column { name: "x" }]
+
+// A row for `one_column`.
+pub fn at(x: F64, target: F64, weight: F64 = 1.0, offset: F64 = 0.0) -> Example {
+  Example { cells: [:number(x)], target, weight, offset }
+}
+
+// The rows have x = 0, 1, 2 and so on.
+pub fn series(targets: [F64]) -> List<Example> {
+  List.filled_by(targets.size, x => at(F64(x), targets[x]))
+}
+
+// What a model of `one_column` predicts for each x.
+pub fn predictions_at(model: Model, xs: [F64]) -> List<F64> {
+  xs.map(x => model.predict([:number(x)]))
+}
 
 pub const columns: List<Column> = [
   Column { name: "coarse" },
@@ -77,15 +95,4 @@ pub fn sale(n: Int) -> Example {
   area = F64(40 + n * 7 % 101)
   (town, rate) = if n % 3 == 0 { ("Hove", 4.0) } else { ("Ely", 3.0) }
   Example { cells: house(area, town), target: area * rate }
-}
-
-pub fn is_within(part: F64, found: F64, expected: F64) -> Bool {
-  (found - expected).abs() <= part * expected.abs()
-}
-
-pub fn leaves(tree: Tree) -> List<F64> {
-  match tree {
-    :leaf(leaf) => [leaf.value]
-    :split(split) => leaves(split.left) + leaves(split.right)
-  }
 }

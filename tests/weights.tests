@@ -1,22 +1,10 @@
-import boost { Cell, Column, Example, Model, Options, Poisson, Squared, Stopping, fit, fit_rounds }
-
-const one_column: List<Column> = [Column { name: "x" }]
-const stump = Options { learning_rate: 1.0, l2: 0.0, max_depth: 1, min_leaf_rows: 1 }
-const one_round = Stopping { max_rounds: 1 }
-
-fn at(x: F64, target: F64, weight: F64 = 1.0) -> Example {
-  Example { cells: [:number(x)], target, weight }
-}
-
-fn is_close(a: F64, b: F64) -> Bool { (a - b).abs() <= 1e-9 }
+import boost { Cell, Column, Example, Model, Options, Poisson, Squared, fit, fit_rounds }
+import ./helpers { are_close, is_close, one_round, stump }
+import ./tables { at, one_column, predictions_at }
 
 // Whether those are the predictions for x = 1, 2 and so on.
 fn predicts(model: Model, expected: [F64]) -> Bool {
-  for x, value in expected {
-    if not is_close(model.predict([:number(F64(x + 1))]), value) { return false }
-  }
-
-  true
+  are_close(predictions_at(model, List.filled_by(expected.size, x => F64(x + 1))), expected)
 }
 
 const three_rows: List<Example> = [at(1.0, 0.0, 3.0), at(1.0, 4.0), at(2.0, 10.0, 5.0)]

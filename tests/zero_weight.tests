@@ -1,18 +1,11 @@
 import boost {
-  Column, Example, Huber, Logistic, Loss, Options, Poisson, Slopes, Squared, Stopping, fit,
-  fit_rounds,
+  Example, Huber, Logistic, Loss, Options, Poisson, Slopes, Squared, Stopping, fit, fit_rounds,
 }
-import json
 import random
+import ./helpers { exact_text, is_close, stump }
 import ./tables {
-  as_counts, as_yes_or_no, has_no_start, maybe_adjusted, random_examples, randomly_marked_columns,
-}
-
-const one_column: List<Column> = [Column { name: "x" }]
-const stump = Options { learning_rate: 1.0, l2: 0.0, max_depth: 1, min_leaf_rows: 1 }
-
-fn at(x: F64, target: F64, weight: F64 = 1.0, offset: F64 = 0.0) -> Example {
-  Example { cells: [:number(x)], target, weight, offset }
+  as_counts, as_yes_or_no, at, has_no_start, maybe_adjusted, one_column, random_examples,
+  randomly_marked_columns,
 }
 
 test "rows of weight 0 don't move a threshold, or count toward a leaf's rows" {
@@ -22,7 +15,7 @@ test "rows of weight 0 don't move a threshold, or count toward a leaf's rows" {
     == fit_rounds(one_column, rows, Squared {}, 1, stump)
 
   model = fit_rounds(one_column, padded, Squared {}, 1, Options { ..stump, min_leaf_rows: 2 })
-  expect model.trees[0] is :leaf(_) and (model.predict([:number(1.0)]) - 6.0).abs() < 1e-9
+  expect model.trees[0] is :leaf(_) and is_close(model.predict([:number(1.0)]), 6.0)
 
   four = Options { ..stump, min_leaf_rows: 4 }
   expect fit_rounds(one_column, padded, Squared {}, 1, four) fails :too_few_rows(4, 3)
@@ -107,9 +100,7 @@ fn expect_no_change(edit rng: random.Rng, examples: [Example], loss: any Loss) {
 
   plain = fit(columns, training, held_out, loss, options, stopping)
   other = fit(columns, more_training, more_held_out, loss, options, stopping)
-  expect json.encode_deep(other.model) == json.encode_deep(plain.model)
-  expect other.held_out_losses.map(mean => mean.bits())
-    == plain.held_out_losses.map(mean => mean.bits())
+  expect exact_text(other) == exact_text(plain)
 }
 
 test "rows of weight 0 change nothing, to the last bit" (seed: u32) {
