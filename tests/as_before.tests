@@ -1,15 +1,13 @@
 // The answers here were recorded from earlier versions of the package. No table has a one-way
 // column, since those are no longer fitted as they were.
 
-import boost {
-  Column, Example, Huber, Logistic, Loss, Model, Options, Poisson, Squared, Stopping, fit,
-  fit_rounds,
-}
+import boost { Column, Example, Loss, Model, Options, Squared, Stopping, fit, fit_rounds }
 import codec
 import json
 import random
 import sha256
-import ./tables { as_counts, as_yes_or_no, columns, maybe_adjusted, random_examples }
+import ./losses { BuiltIn }
+import ./tables { columns, maybe_adjusted, random_examples }
 
 fn short_hash(text: Str) -> Text { codec.hex(sha256.sha256(text)[..6]) }
 
@@ -33,13 +31,7 @@ test "rows with no weight or offset are fitted as they always were, to the last 
 
   var rng = random.new(1)
   examples = random_examples(edit rng, row_count)
-  found = [
-    after_five_rounds(edit rng, examples, Squared {}),
-    after_five_rounds(edit rng, examples, Huber { width: 1.0 }),
-    after_five_rounds(edit rng, as_yes_or_no(examples), Logistic {}),
-    after_five_rounds(edit rng, as_counts(examples), Poisson {}),
-  ]
-
+  found = BuiltIn.all.map(loss => after_five_rounds(edit rng, loss.suited(examples), loss))
   expect found.join(" ") == expected
 }
 
@@ -65,13 +57,7 @@ test "fits with weights, other settings and early stopping are as they always we
 
   var rng = random.new(1)
   examples = random_examples(edit rng, row_count)
-  found = [
-    after_stopping_early(edit rng, examples, Squared {}),
-    after_stopping_early(edit rng, examples, Huber { width: 1.0 }),
-    after_stopping_early(edit rng, as_yes_or_no(examples), Logistic {}),
-    after_stopping_early(edit rng, as_counts(examples), Poisson {}),
-  ]
-
+  found = BuiltIn.all.map(loss => after_stopping_early(edit rng, loss.suited(examples), loss))
   expect found.join(" ") == expected
 }
 

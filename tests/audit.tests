@@ -3,16 +3,14 @@
 
 import boost {
   Cell, Column, Example, Huber, Kind, Logistic, Loss, Model, Options, Poisson, Slopes, Split,
-  Squared, Tree,
+  Squared, Tree, fit_rounds,
 }
 import json
 import math
 import random
 import ./helpers { is_close, leaves }
-import ./tables {
-  as_counts, as_yes_or_no, columns, has_no_start, maybe_adjusted, random_examples,
-  randomly_marked_columns,
-}
+import ./losses { BuiltIn, fit_if_it_can_start }
+import ./tables { columns, maybe_adjusted, random_examples, randomly_marked_columns }
 
 data Row { cells: List<Cell>, weight: F64, slopes: Slopes }
 
@@ -210,12 +208,10 @@ fn fit_and_audit(
   max_step: F64 = F64.infinity(),
   relative_slack: F64 = 0.0,
 ) {
-  if has_no_start(training, loss) {
-    expect boost.fit_rounds(marked, training, loss, rounds, options) fails :no_minimum
-    return
-  }
+  model = fit_if_it_can_start(training, loss, () => {
+    fit_rounds(marked, training, loss, rounds, options)
+  }) else return
 
-  model = boost.fit_rounds(marked, training, loss, rounds, options)
   audit_start(model.start, training, loss)
 
   reach = max_step * options.learning_rate
@@ -287,14 +283,14 @@ test "the same holds with one-way columns" (seed: u32) {
 test "the same holds under Logistic" (seed: u32) {
   var rng = random.new(seed)
   (marked, options) = (randomly_marked_columns(edit rng), random_options(edit rng))
-  training = as_yes_or_no(small_table(edit rng))
+  training = BuiltIn.logistic.suited(small_table(edit rng))
   fit_and_audit(marked, training, Logistic {}, 3, options, max_step: 3.0)
 }
 
 test "the same holds under Poisson" (seed: u32) {
   var rng = random.new(seed)
   (marked, options) = (randomly_marked_columns(edit rng), random_options(edit rng))
-  training = as_counts(small_table(edit rng))
+  training = BuiltIn.poisson.suited(small_table(edit rng))
   fit_and_audit(marked, training, Poisson {}, 3, options, max_step: 3.0)
 }
 

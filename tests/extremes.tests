@@ -1,14 +1,12 @@
 import boost {
-  AtLeastTwo, Cell, Column, Example, FitError, Huber, Logistic, Loss, Model, Options, Poisson,
-  Squared, Stopping, Tree, fit, fit_rounds, fit_table,
+  AtLeastTwo, Cell, Column, Example, FitError, Huber, Logistic, Model, Options, Squared, Stopping,
+  Tree, fit, fit_rounds, fit_table,
 }
 import json
 import random
 import ./helpers { exact, stump }
-import ./tables {
-  as_counts, as_yes_or_no, at, has_no_start, one_column, random_examples, randomly_marked_columns,
-  series,
-}
+import ./losses { BuiltIn, fit_if_it_can_start }
+import ./tables { at, one_column, random_examples, randomly_marked_columns, series }
 
 fn depth(tree: Tree) -> Int {
   if tree is :split(split) { 1 + max(depth(split.left), depth(split.right)) } else { 0 }
@@ -62,19 +60,6 @@ test "huge outliers are split off from either end of a column" {
   expect (model.predict(ordinary[0].cells) - 0.5).abs() < 1e-12
 }
 
-fn expect_fit_if_it_can_start(
-  columns: [Column],
-  rows: [Example],
-  loss: any Loss,
-  options: Options,
-) {
-  if has_no_start(rows, loss) {
-    expect fit_rounds(columns, rows, loss, 2, options) fails :no_minimum
-  } else {
-    expect fit_rounds(columns, rows, loss, 2, options) succeeds
-  }
-}
-
 test "ordinary rows are fitted under any settings that are allowed" (options: Options, seed: u32) {
   var rng = random.new(seed)
   (columns, rows) = (randomly_marked_columns(edit rng), random_examples(edit rng, 20))
@@ -86,10 +71,12 @@ test "ordinary rows are fitted under any settings that are allowed" (options: Op
     min_leaf_weight: min(options.min_leaf_weight, F64(rows.size)),
   }
 
-  expect fit_rounds(columns, rows, Squared {}, 2, settings) succeeds
-  expect fit_rounds(columns, rows, Huber { width: 1.0 }, 2, settings) succeeds
-  expect_fit_if_it_can_start(columns, as_yes_or_no(rows), Logistic {}, settings)
-  expect_fit_if_it_can_start(columns, as_counts(rows), Poisson {}, settings)
+  for loss in BuiltIn.all {
+    suited = loss.suited(rows)
+    expect fit_if_it_can_start(suited, loss, () => {
+      fit_rounds(columns, suited, loss, 2, settings)
+    }) succeeds
+  }
 }
 
 test "any settings that are allowed give a model, or the error that they call for" (

@@ -1,12 +1,12 @@
 import boost {
-  Example, Huber, Logistic, Loss, Model, Options, Poisson, Squared, Stopping, fit, fit_rounds,
-  fit_table,
+  Example, Huber, Loss, Model, Options, Poisson, Squared, Stopping, fit, fit_rounds, fit_table,
 }
 import random
 import ./helpers { exact, is_within }
+import ./losses { BuiltIn, fit_if_it_can_start }
 import ./tables {
-  as_counts, as_yes_or_no, at, columns, has_no_start, house, maybe_adjusted, one_column,
-  random_examples, randomly_marked_columns, sale, sale_columns,
+  at, columns, house, maybe_adjusted, one_column, random_examples, randomly_marked_columns, sale,
+  sale_columns,
 }
 
 // These overfit a small table within a few rounds.
@@ -23,16 +23,16 @@ fn mean_loss(model: Model, examples: [Example], loss: any Loss) -> F64 {
   total / weight
 }
 
-fn expect_best_round(edit rng: random.Rng, examples: [Example], loss: any Loss) {
+test "the model is the one from the best round, as grown with no held-out rows" (seed: u32) {
+  var rng = random.new(seed)
+  (loss, plain) = (each(BuiltIn.all), random_examples(edit rng, 41 + rng.below(30)))
+  examples = loss.suited(maybe_adjusted(edit rng, plain))
   marked = if rng.chance(0.5) { columns } else { randomly_marked_columns(edit rng) }
   (training, held_out) = (examples[..40], examples[40..])
   stopping = Stopping { max_rounds: rng.below(10), patience: 1 + rng.below(4) }
-  if has_no_start(training, loss) {
-    expect fit(marked, training, held_out, loss, eager, stopping) fails :no_minimum
-    return
-  }
-
-  fitted = fit(marked, training, held_out, loss, eager, stopping)
+  fitted = fit_if_it_can_start(training, loss, () => {
+    fit(marked, training, held_out, loss, eager, stopping)
+  }) else return
 
   var best = 0
   for round, reported in fitted.held_out_losses {
@@ -44,20 +44,6 @@ fn expect_best_round(edit rng: random.Rng, examples: [Example], loss: any Loss) 
   }
 
   expect fitted.model == fit_rounds(marked, training, loss, best, eager)
-}
-
-type LossName = squared | huber | logistic | poisson
-
-test "the model is the one from the best round, as grown with no held-out rows" (seed: u32) {
-  var rng = random.new(seed)
-  plain = random_examples(edit rng, 41 + rng.below(30))
-  examples = maybe_adjusted(edit rng, plain)
-  match each(LossName.all) {
-    :squared => expect_best_round(edit rng, examples, Squared {})
-    :huber => expect_best_round(edit rng, examples, Huber { width: 1.0 })
-    :logistic => expect_best_round(edit rng, as_yes_or_no(examples), Logistic {})
-    :poisson => expect_best_round(edit rng, as_counts(examples), Poisson {})
-  }
 }
 
 const halves = Options { ..exact, learning_rate: 0.5 }

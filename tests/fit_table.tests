@@ -1,12 +1,12 @@
 import boost {
-  Example, Fitted, Huber, Logistic, Loss, Options, Poisson, Slopes, Squared, Stopping, fit,
-  fit_rounds, fit_table,
+  Example, Fitted, Loss, Options, Slopes, Squared, Stopping, fit, fit_rounds, fit_table,
 }
 import random
 import ./helpers { are_close, error_of, exact_text, one_round, stump }
+import ./losses { BuiltIn, fit_if_it_can_start }
 import ./tables {
-  as_counts, as_yes_or_no, at, has_no_start, maybe_adjusted, one_column, predictions_at,
-  random_examples, randomly_marked_columns, sale, sale_columns,
+  at, maybe_adjusted, one_column, predictions_at, random_examples, randomly_marked_columns, sale,
+  sale_columns,
 }
 
 const four_rows: List<Example> = [at(1.0, 0.0), at(1.0, 2.0), at(2.0, 10.0), at(2.0, 8.0)]
@@ -159,19 +159,21 @@ test "the README's sales are fitted just as if they were divided by hand" {
     == exact_text(fit(columns, training, held_out, Squared {}))
 }
 
-fn expect_same_as_by_hand(edit rng: random.Rng, rows: [Example], loss: any Loss) {
+test "any table is fitted as if by hand, and rows of weight 0 change nothing" (seed: u32) {
+  var rng = random.new(seed)
+  (loss, plain) = (each(BuiltIn.all), random_examples(edit rng, 40 + rng.below(30)))
+  rows = loss.suited(maybe_adjusted(edit rng, plain))
   columns = randomly_marked_columns(edit rng)
   options = Options { learning_rate: 0.5, max_depth: 3, min_leaf_rows: 1 + rng.below(3) }
   stopping = Stopping { max_rounds: rng.below(6), patience: 1 + rng.below(3) }
   n = 2 + rng.below(8)
   (training, held_out) = by_hand(rows, n)
-  if has_no_start(training, loss) {
-    expect fit_table(columns, rows, loss, options, stopping, n) fails :no_minimum
-    return
-  }
+  fitted = fit_if_it_can_start(training, loss, () => {
+    fit_table(columns, rows, loss, options, stopping, n)
+  }) else return
 
   expected = exact_text(fit(columns, training, held_out, loss, options, stopping))
-  expect exact_text(fit_table(columns, rows, loss, options, stopping, n)) == expected
+  expect exact_text(fitted) == expected
 
   var padded = copy rows
   for row in rows.first_items(1 + rng.below(20)) {
@@ -179,20 +181,6 @@ fn expect_same_as_by_hand(edit rng: random.Rng, rows: [Example], loss: any Loss)
   }
 
   expect exact_text(fit_table(columns, padded, loss, options, stopping, n)) == expected
-}
-
-type LossName = squared | huber | logistic | poisson
-
-test "any table is fitted as if by hand, and rows of weight 0 change nothing" (seed: u32) {
-  var rng = random.new(seed)
-  plain = random_examples(edit rng, 40 + rng.below(30))
-  rows = maybe_adjusted(edit rng, plain)
-  match each(LossName.all) {
-    :squared => expect_same_as_by_hand(edit rng, rows, Squared {})
-    :huber => expect_same_as_by_hand(edit rng, rows, Huber { width: 1.0 })
-    :logistic => expect_same_as_by_hand(edit rng, as_yes_or_no(rows), Logistic {})
-    :poisson => expect_same_as_by_hand(edit rng, as_counts(rows), Poisson {})
-  }
 }
 
 test "a huge minimum of rows per leaf gets the usual error" {

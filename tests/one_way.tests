@@ -5,9 +5,9 @@ import boost {
 import json
 import random
 import ./helpers { is_within, leaves }
+import ./losses { BuiltIn, fit_if_it_can_start }
 import ./tables {
-  as_counts, as_yes_or_no, columns, has_no_start, house, maybe_adjusted, random_examples,
-  randomly_marked_columns, sale, sale_columns,
+  columns, house, maybe_adjusted, random_examples, randomly_marked_columns, sale, sale_columns,
 }
 
 test "a prediction only moves the way that its column is marked" (seed: u32) {
@@ -61,12 +61,9 @@ fn keeps_to(tree: Tree, column: Size, kind: Kind) -> Bool {
 }
 
 fn expect_true_marks_are_free(rows: [Example], loss: any Loss, options: Options) {
-  if has_no_start(rows, loss) {
-    expect fit_rounds(columns, rows, loss, 1, options) fails :no_minimum
-    return
-  }
+  unmarked = fit_if_it_can_start(rows, loss, () => { fit_rounds(columns, rows, loss, 1, options) })
+    else return
 
-  unmarked = fit_rounds(columns, rows, loss, 1, options)
   var marked = copy columns
   for at in 0..3 {
     for kind in [Kind.increasing, :decreasing] {
@@ -84,10 +81,7 @@ test "a mark changes nothing in a tree that would have kept to it anyway" (seed:
   plain = random_examples(edit rng, 60)
   rows = maybe_adjusted(edit rng, plain)
   options = Options { l2: 0.0, max_depth: 2 + rng.below(3), min_leaf_rows: 2 + rng.below(6) }
-  expect_true_marks_are_free(rows, Squared {}, options)
-  expect_true_marks_are_free(rows, Huber { width: 1.0 }, options)
-  expect_true_marks_are_free(as_yes_or_no(rows), Logistic {}, options)
-  expect_true_marks_are_free(as_counts(rows), Poisson {}, options)
+  for loss in BuiltIn.all { expect_true_marks_are_free(loss.suited(rows), loss, options) }
 }
 
 // The sales' targets are `high` for an area over 130 in Hove, and a tenth of that otherwise.

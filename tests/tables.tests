@@ -1,7 +1,7 @@
 // Makes the tests' rows: tables of one column, small and noisy ones with many ties, gaps and rare
 // categories, and the README's sales.
 
-import boost { Cell, Column, Example, Kind, Loss, Model }
+import boost { Cell, Column, Example, Kind, Model }
 import random
 
 pub const one_column: List<Column> = [Column { name: "x" }]
@@ -55,24 +55,6 @@ pub fn random_examples(edit rng: random.Rng, count: Size) -> List<Example> {
 
     Example { cells, target: target + rng.normal() }
   })
-}
-
-// These two change the targets to suit Logistic and Poisson.
-pub fn as_yes_or_no(examples: [Example]) -> List<Example> {
-  examples.map(example => Example {
-    ..example,
-    target: if example.target > 3.0 { 1.0 } else { 0.0 },
-  })
-}
-
-pub fn as_counts(examples: [Example]) -> List<Example> {
-  examples.map(example => Example { ..example, target: (example.target / 2.0).exp().floor() })
-}
-
-// Whether the targets that were drawn happen to be all no, all yes or all counts of 0.
-pub fn has_no_start(training: [Example], loss: any Loss) -> Bool {
-  first = training[0].target
-  not loss.has_minimum(first) and training.all(example => example.target == first)
 }
 
 // Gives the rows weights and offsets, in half of all calls.

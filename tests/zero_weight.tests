@@ -1,12 +1,8 @@
-import boost {
-  Example, Huber, Logistic, Loss, Options, Poisson, Slopes, Squared, Stopping, fit, fit_rounds,
-}
+import boost { Example, Loss, Options, Poisson, Slopes, Squared, Stopping, fit, fit_rounds }
 import random
 import ./helpers { exact_text, is_close, stump }
-import ./tables {
-  as_counts, as_yes_or_no, at, has_no_start, maybe_adjusted, one_column, random_examples,
-  randomly_marked_columns,
-}
+import ./losses { BuiltIn, fit_if_it_can_start }
+import ./tables { at, maybe_adjusted, one_column, random_examples, randomly_marked_columns }
 
 test "rows of weight 0 don't move a threshold, or count toward a leaf's rows" {
   rows = [at(1.0, 0.0, 3.0), at(1.0, 4.0), at(2.0, 10.0, 5.0)]
@@ -92,27 +88,23 @@ fn expect_no_change(edit rng: random.Rng, examples: [Example], loss: any Loss) {
 
   (training, held_out) = (examples[10..], examples[..10])
   (more_training, more_held_out) = (padded(edit rng, training), padded(edit rng, held_out))
-  if has_no_start(training, loss) {
-    expect fit(columns, training, held_out, loss, options, stopping) fails :no_minimum
-    expect fit(columns, more_training, more_held_out, loss, options, stopping) fails :no_minimum
-    return
-  }
+  plain = fit_if_it_can_start(training, loss, () => {
+    fit(columns, training, held_out, loss, options, stopping)
+  })
 
-  plain = fit(columns, training, held_out, loss, options, stopping)
-  other = fit(columns, more_training, more_held_out, loss, options, stopping)
-  expect exact_text(other) == exact_text(plain)
+  other = fit_if_it_can_start(training, loss, () => {
+    fit(columns, more_training, more_held_out, loss, options, stopping)
+  })
+
+  expect other.map(exact_text) == plain.map(exact_text)
 }
 
 test "rows of weight 0 change nothing, to the last bit" (seed: u32) {
   var rng = random.new(seed)
   plain = random_examples(edit rng, 14 + rng.below(40))
   examples = maybe_adjusted(edit rng, plain)
-  match rng.below(4) {
-    0 => expect_no_change(edit rng, examples, Squared {})
-    1 => expect_no_change(edit rng, examples, Huber { width: 1.0 })
-    2 => expect_no_change(edit rng, as_yes_or_no(examples), Logistic {})
-    else => expect_no_change(edit rng, as_counts(examples), Poisson {})
-  }
+  loss = BuiltIn.all[rng.below(4)]
+  expect_no_change(edit rng, loss.suited(examples), loss)
 }
 
 test "the same holds of rows that are counted in several parts" {
