@@ -1,3 +1,5 @@
+// How `fit` uses its held-out rows: to pick the best round, and to stop.
+
 import boost {
   Example, Huber, Loss, Model, Options, Poisson, Squared, Stopping, fit, fit_rounds, fit_table,
 }

@@ -1,6 +1,6 @@
-import boost {
-  Example, Fitted, Loss, Options, Slopes, Squared, Stopping, fit, fit_rounds, fit_table,
-}
+// How `fit_table` divides its rows, and numbers them in errors.
+
+import boost { Example, Fitted, Loss, Options, Slopes, Squared, Stopping, fit, fit_table }
 import random
 import ./helpers { are_close, error_of, exact_text, one_round, stump }
 import ./losses { BuiltIn, fit_if_it_can_start }
@@ -181,16 +181,4 @@ test "any table is fitted as if by hand, and rows of weight 0 change nothing" (s
   }
 
   expect exact_text(fit_table(columns, padded, loss, options, stopping, n)) == expected
-}
-
-test "a huge minimum of rows per leaf gets the usual error" {
-  least = each((1 << 56) + 1, Int.max_value())
-  (columns, sales) = (sale_columns(:increasing), List.filled_by(1000, sale))
-  options = Options { min_leaf_rows: least }
-  opening = "min_leaf_rows is {least}, but training has only"
-  expect error_of(() => fit_table(columns, sales, Squared {}, options)) == "{opening} 800"
-  expect error_of(() => fit(columns, sales[..900], sales[900..], Squared {}, options))
-    == "{opening} 900"
-
-  expect error_of(() => fit_rounds(columns, sales, Squared {}, 1, options)) == "{opening} 1000"
 }

@@ -1,3 +1,5 @@
+// Rows with an offset.
+
 import boost { Column, Poisson, Squared, Stopping, fit, fit_rounds }
 import ./helpers { is_close, stump }
 import ./tables { at, one_column }

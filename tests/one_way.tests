@@ -1,3 +1,5 @@
+// Columns that are marked as increasing or decreasing.
+
 import boost {
   Column, Example, Huber, Kind, Logistic, Loss, Model, Options, Poisson, Squared, Tree, fit_rounds,
   fit_table,

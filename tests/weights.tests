@@ -1,3 +1,5 @@
+// Rows with a weight over 0, and the least weight of a leaf.
+
 import boost { Cell, Column, Example, Model, Options, Poisson, Squared, fit, fit_rounds }
 import ./helpers { are_close, is_close, one_round, stump }
 import ./tables { at, one_column, predictions_at }

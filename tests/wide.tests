@@ -1,3 +1,5 @@
+// Tables of many columns.
+
 import boost { Cell, Column, Example, Kind, Options, Squared, fit_rounds }
 import random
 import sim

@@ -1,3 +1,5 @@
+// Rows of weight 0, which are checked and are otherwise as if they weren't there.
+
 import boost { Example, Loss, Options, Poisson, Slopes, Squared, Stopping, fit, fit_rounds }
 import random
 import ./helpers { exact_text, is_close, stump }
