@@ -1,9 +1,9 @@
 // What a fit refuses, and what it then says. The errors that only come from held-out rows, weights,
 // offsets, one table or a caller's loss are tested with those.
 
-import boost { FitError, Logistic, Options, Squared, fit, fit_rounds, fit_table }
+import boost { Example, FitError, Logistic, Options, Squared, fit, fit_rounds, fit_table }
 import ./helpers { error_of, exact }
-import ./tables { one_column, sale, sale_columns, series }
+import ./tables { at, one_column, sale, sale_columns, series }
 
 test "an error says where the trouble is" {
   (error, message) = each(
@@ -40,6 +40,21 @@ test "there have to be enough rows for one leaf" {
   expect fit_rounds(one_column, [], Squared {}, 1, exact) fails :too_few_rows(1, 0)
   expect fit_rounds(one_column, series([0.0; 19]), Squared {}, 1) fails :too_few_rows(20, 19)
   expect fit_rounds(one_column, series([0.0; 20]), Squared {}, 1) succeeds
+}
+
+test "a bad row comes before too few rows, unless the list itself is too short" {
+  named_five = Example { cells: [:category("five")], target: 5.0 }
+  (row_count, weight_of_1, row_5, expected) = each(
+    (19, 1.0, named_five, "min_leaf_rows is 20, but training has only 19"),
+    (19, 1.0, at(5.0, 5.0, -1.0), "min_leaf_rows is 20, but training has only 18"),
+    (20, 0.0, at(5.0, 5.0), "min_leaf_rows is 20, but training has only 19"),
+    (20, 0.0, named_five, `training row 5: the column "x" has the wrong kind of value`),
+  )
+
+  var rows = series(List.filled_by(row_count, place => F64(place)))
+  rows[1].weight = weight_of_1
+  rows[5] = row_5
+  expect error_of(() => fit_rounds(one_column, rows, Squared {}, 1)) == expected
 }
 
 test "a huge minimum of rows per leaf gets the usual error" {

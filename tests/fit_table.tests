@@ -5,8 +5,8 @@ import random
 import ./helpers { are_close, error_of, exact_text, one_round, stump }
 import ./losses { BuiltIn, fit_if_it_can_start }
 import ./tables {
-  at, maybe_adjusted, one_column, predictions_at, random_examples, randomly_marked_columns, sale,
-  sale_columns,
+  at, maybe_adjusted, one_category, one_column, predictions_at, random_examples,
+  randomly_marked_columns, sale, sale_columns,
 }
 
 const four_rows: List<Example> = [at(1.0, 0.0), at(1.0, 2.0), at(2.0, 10.0), at(2.0, 8.0)]
@@ -52,6 +52,20 @@ test "the held-out rows pick the best round, with their weights and offsets" {
   rows = [at(1.0, 0.0), at(1.0, 0.0, weight), at(2.0, 10.0), at(2.0, 4.0, offset: offset)]
   fitted = fit_stump(rows, 2)
   expect are_close(fitted.held_out_losses, losses) and fitted.model.trees.size == tree_count
+}
+
+test "a pattern that repeats at a multiple of N rows is never learned" {
+  rows = List.filled_by(2000, n => Example {
+    cells: [:category("product {n % 10}")],
+    target: 100.0 * F64(n % 10 + 1),
+  })
+
+  by_fifths = fit_table(one_category, rows, Squared {}).model
+  expect by_fifths.trees.is_empty()
+  expect rows[..10].all(row => (by_fifths.predict(row.cells) - 500.0).abs() <= 0.001)
+
+  by_thirds = fit_table(one_category, rows, Squared {}, hold_out_every: 3).model
+  expect rows[..10].all(row => (by_thirds.predict(row.cells) - row.target).abs() <= 0.001)
 }
 
 test "a table can be too short for either set" {

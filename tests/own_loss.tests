@@ -1,9 +1,9 @@
 // Fits under losses that a caller writes. start.tests has those whose start is hard to find.
 
-import boost { Example, Loss, Options, Positive, Slopes, Squared, fit_rounds }
+import boost { Example, Loss, Options, Positive, Slopes, Squared, fit_rounds, fit_table }
 import random
 import ./helpers { exact }
-import ./tables { at, one_column, series }
+import ./tables { at, one_column, predictions_at, series }
 
 // The model predicts the value that this part of the targets are under. It's made of straight
 // lines, and is written as src/loss.stet says to.
@@ -133,4 +133,28 @@ test "a loss that only overflows far from the targets is fitted" {
   level = each(1000.0, 1100.0, -800.0)
   model = fit_rounds(one_column, series([level, level + 1.0]), Linex {}, 10, exact)
   expect (model.predict([:number(1.0)]) - (level + 1.0)).abs() < 1e-9
+}
+
+// Its curvature fades as a prediction rises past its target.
+data Gamma { furthest: Positive = F64.infinity() }
+
+Gamma is Loss {
+  fn value(self, target: F64, prediction: F64) -> F64 { prediction + target * (-prediction).exp() }
+
+  fn slopes(self, target: F64, prediction: F64) -> Slopes {
+    curvature = target * (-prediction).exp()
+    Slopes { slope: 1.0 - curvature, curvature }
+  }
+
+  fn max_step(self) -> Positive { @furthest }
+}
+
+test "a loss whose curvature fades keeps no trees unless it limits its steps" {
+  rows = List.filled_by(1000, n => if n % 2 == 0 { at(0.0, 1.0) } else { at(1.0, 1000.0) })
+  unlimited = fit_table(one_column, rows, Gamma {}).model
+  expect unlimited.trees.is_empty()
+  expect predictions_at(unlimited, [0.0, 1.0]).all(log => (log.exp() - 500.5).abs() <= 0.001)
+
+  limited = fit_table(one_column, rows, Gamma { furthest: 3.0 }).model
+  expect rows[..2].all(row => (limited.predict(row.cells).exp() - row.target).abs() <= 0.001)
 }

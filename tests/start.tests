@@ -6,7 +6,7 @@ import boost {
 }
 import random
 import ./helpers { is_within }
-import ./tables { house, sale, sale_columns }
+import ./tables { house, one_column, sale, sale_columns, series }
 
 // Tukey's biweight, which is flat for errors beyond the cutoff.
 data Tukey { cutoff: F64 }
@@ -82,6 +82,19 @@ test "if most of the weight is in one cluster, that's where the start is" (seed:
   expect (start_of(rows, Cauchy { width }) - level).abs() <= width
 }
 
+fn weighing(target: F64, weight: F64) -> Example { Example { cells: [], target, weight } }
+
+test "the median is only the start if it's clearly better" {
+  (weight, expected) = each((1.05, 0.0), (1.2, 10.0))
+  expect start_of([weighing(0.0, 1.0), weighing(10.0, weight)], Tukey { cutoff: 1.0 }) == expected
+}
+
+test "the lower target wins a tie for the median, in either order" {
+  (weight, expected) = each((1.0, 10.0), (1.2, 20.0))
+  (lower, higher) = (weighing(10.0, 1.0), weighing(20.0, weight))
+  expect start_of(each([lower, higher], [higher, lower]), Tukey { cutoff: 1.0 }) == expected
+}
+
 fn start_of_sales(shift: F64, loss: any Loss) -> F64 {
   fit_table(sale_columns(:numbers), shifted_sales(shift), loss, stopping: Stopping {
     max_rounds: 0,
@@ -143,4 +156,30 @@ test "there's no start just when every target that counts is at one end of its r
   expect fails_to_start(rows, Logistic {}) == (are_all_0 or are_all_1)
   expect fails_to_start(rows, Poisson {}) == are_all_0
   expect not fails_to_start(rows, Squared {})
+}
+
+// A caller's own Poisson loss, which doesn't say that a target of 0 has no minimum.
+data Counts {}
+
+Counts is Loss {
+  fn value(self, target: F64, prediction: F64) -> F64 { prediction.exp() - target * prediction }
+
+  fn slopes(self, target: F64, prediction: F64) -> Slopes {
+    Slopes { slope: prediction.exp() - target, curvature: prediction.exp() }
+  }
+}
+
+// This one does.
+data CarefulCounts {}
+
+CarefulCounts is Loss {
+  fn value(self, target: F64, prediction: F64) -> F64 { Counts {}.value(target, prediction) }
+  fn slopes(self, target: F64, prediction: F64) -> Slopes { Counts {}.slopes(target, prediction) }
+  fn has_minimum(self, target: F64) -> Bool { target != 0.0 }
+}
+
+test "a caller's loss with no minimum fails if it says so, or else starts where its slopes fade" {
+  rows = series([0.0; 20])
+  expect fit_rounds(one_column, rows, CarefulCounts {}, 0) fails :no_minimum
+  expect -746.0 < fit_rounds(one_column, rows, Counts {}, 0).start < -745.0
 }

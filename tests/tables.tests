@@ -5,6 +5,7 @@ import boost { Cell, Column, Example, Kind, Model }
 import random
 
 pub const one_column: List<Column> = [Column { name: "x" }]
+pub const one_category: List<Column> = [Column { name: "kind", kind: :categories }]
 
 // A row for `one_column`.
 pub fn at(x: F64, target: F64, weight: F64 = 1.0, offset: F64 = 0.0) -> Example {

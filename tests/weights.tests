@@ -2,7 +2,7 @@
 
 import boost { Cell, Column, Example, Model, Options, Poisson, Squared, fit, fit_rounds }
 import ./helpers { are_close, is_close, one_round, stump }
-import ./tables { at, one_column, predictions_at }
+import ./tables { at, one_category, one_column, predictions_at }
 
 // Whether those are the predictions for x = 1, 2 and so on.
 fn predicts(model: Model, expected: [F64]) -> Bool {
@@ -46,8 +46,7 @@ test "bins and rare categories go by number of rows" {
 
   common = Example { cells: [:category("common")], target: 0.0 }
   heavy = Example { cells: [:category("heavy")], target: 9.0, weight: 100.0 }
-  columns = [Column { name: "kind", kind: :categories }]
-  by_kind = fit_rounds(columns, [common, common, heavy], Squared {}, 1, options)
+  by_kind = fit_rounds(one_category, [common, common, heavy], Squared {}, 1, options)
   expect by_kind.trees[0] is :split(cut) and cut.test == :one_of(Set.of([Text("common")]))
 }
 
@@ -64,8 +63,7 @@ test "a new category goes there too, and takes the lower correction in a tie" {
   (weight, expected) = each((1.5, 0.0), (2.0, min(target, 0.0)), (2.5, target))
   pair = List.filled(2, Example { cells: [:category("pair")], target: 0.0 })
   single = Example { cells: [:category("single")], target, weight }
-  columns = [Column { name: "kind", kind: :categories }]
-  model = fit_rounds(columns, pair + [single], Squared {}, 1, stump)
+  model = fit_rounds(one_category, pair + [single], Squared {}, 1, stump)
   expect is_close(model.predict([each(Cell.category("new"), Cell.missing)]), expected)
 }
 
