@@ -2,14 +2,13 @@
 
 pub module
 
-import ./src/bins
 import ./src/booster { Booster, check_examples, renumbered }
 import ./src/division { divide, rows_in }
 import ./src/fit_error
 import ./src/loss as losses
 import ./src/model
-import ./src/options as settings
 import ./src/rows { counted }
+import ./src/settings
 import ./src/stopping as early_stopping {
   Scores, apply_tree, mean_loss_of, predictions_of, row_losses, score, weigh,
 }
@@ -32,10 +31,10 @@ pub type Poisson = losses.Poisson
 
 // Settings.
 pub type Options = settings.Options
-pub type Stopping = early_stopping.Stopping
+pub type Stopping = settings.Stopping
 pub type AtLeastOne = settings.AtLeastOne
-pub type AtLeastTwo = division.AtLeastTwo
-pub type BinCount = bins.BinCount
+pub type AtLeastTwo = settings.AtLeastTwo
+pub type BinCount = settings.BinCount
 
 // The model.
 pub type Model = model.Model

@@ -1,14 +1,14 @@
 // Laws that compare two calls, or follow from what a call claims. This file is only here for its
 // proofs.
 
-import ./boost { Stopping, fit, fit_rounds, fit_table }
+import ./boost { fit, fit_rounds, fit_table }
 import ./src/booster { Booster, only_counted_rows_matter }
-import ./src/division { AtLeastTwo, rows_in, set_after, turn_after }
+import ./src/division { rows_in, set_after, turn_after }
 import ./src/fit_error { Source }
 import ./src/loss { Logistic, Loss, Poisson }
 import ./src/model { Model, highest_sum, lowest_sum, sum_of_leaves }
-import ./src/options { Options }
 import ./src/rows { Cell, Column, Example, counted }
+import ./src/settings { AtLeastTwo, Options, Stopping }
 import ./src/shares { gain_is_positive, shares_add_up, total_gain }
 import ./src/stopping { beats, is_unchanged, mean_loss_of, row_losses, total_change }
 import ./src/sums { float_sum }

@@ -3,11 +3,10 @@
 import sorted/numbers { sort_floats }
 import ./even_cuts { even_cuts }
 import ./rows { Cell, Example, Kind, counted, map_counted }
+import ./settings { BinCount }
 
 // A bin's number is a byte, and the last one is kept for missing values.
 pub const missing_bin = 255
-
-pub type BinCount = Int where 2 <= it <= missing_bin
 
 // A number is in the bin of the first limit that it doesn't exceed, and a category is in the bin of
 // its name. In both cases, one more bin has the values that are left.

@@ -11,10 +11,10 @@ import ./grow { Grower }
 import ./histograms { Entry }
 import ./loss { Loss, Slopes }
 import ./model { Model, assemble }
-import ./options { Options }
 import ./rows { Column, Example, check_row, counted, is_counted, row_fits }
+import ./settings { Options, Stopping }
 import ./start { best_constant, checked_slopes }
-import ./stopping { Stopping, beats, is_time_to_stop, mean_loss_of, predictions_of, row_losses }
+import ./stopping { beats, is_time_to_stop, mean_loss_of, predictions_of, row_losses }
 import ./totals { Bounds }
 import ./tree { Tree }
 

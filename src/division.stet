@@ -2,8 +2,7 @@
 
 import ./fit_error { FitError, Source }
 import ./rows { Example }
-
-pub type AtLeastTwo = Int where it >= 2
+import ./settings { AtLeastTwo }
 
 // Some of a table's rows, and the place that each has in the table.
 pub data Part { rows: List<Example> = [], places: List<Size> = [] }

@@ -7,8 +7,8 @@ import ./bins { BinnedColumn, missing_bin }
 import ./fit_error { FitError }
 import ./goals { PerRow }
 import ./histograms { Counter, Entry, Histograms }
-import ./options { Options }
 import ./rows { Column, Example, Kind }
+import ./settings { Options }
 import ./splits { Choice, Proposal, Sides, best_proposal }
 import ./totals { Bounds, Totals }
 import ./tree { Leaf, Split, Tree }

@@ -2,8 +2,8 @@
 
 import ./bins { Scale, missing_bin }
 import ./fit_error { FitError }
-import ./options { Options }
 import ./rows { Cell, Kind }
+import ./settings { Options }
 import ./totals { Bounds, Totals }
 import ./tree { Test }
 import ./weights { Balance, BinWeights }

@@ -4,13 +4,10 @@ import parallel
 import ./fit_error { FitError }
 import ./loss { Loss }
 import ./model { sum_of_leaves }
-import ./options { AtLeastOne }
 import ./rows { Example, counted, is_counted }
+import ./settings { Stopping }
 import ./sums { float_sum }
 import ./tree { Tree }
-
-// Training ends after `max_rounds`, or after `patience` rounds in a row with no new best.
-pub data Stopping { max_rounds: Size = 1000, patience: AtLeastOne = 20 }
 
 // One round's held-out loss. `by_row` has the weight times the loss of each row that's counted.
 pub data Score { mean: F64, by_row: List<F64> }

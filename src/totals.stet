@@ -2,7 +2,7 @@
 
 import ./fit_error { FitError }
 import ./loss { Slopes }
-import ./options { Options }
+import ./settings { Options }
 
 pub data Totals { slope: F64 = 0.0, curvature: F64 = 0.0, row_count: Int = 0 }
 
