@@ -13,7 +13,7 @@ import ./loss { Loss, Slopes }
 import ./model { Model, assemble }
 import ./rows { Column, Example, check_row, counted, is_counted, row_fits }
 import ./settings { Options, Stopping }
-import ./start { best_constant, checked_slopes }
+import ./start { best_constant }
 import ./stopping { beats, is_time_to_stop, mean_loss_of, predictions_of, row_losses }
 import ./totals { Bounds }
 import ./tree { Tree }
@@ -126,7 +126,7 @@ pub fn Booster.add_tree(edit self, loss: any Loss) fails FitError {
   }
 
   var entries = parallel.filled_by(@goals.targets.size, row => {
-    Entry { row, slopes: checked_slopes(loss, @goals, row, @predictions[row]) }
+    Entry { row, slopes: @goals.checked_slopes(loss, row, @predictions[row]) }
   })
 
   reach = loss.max_step() * @grower.options.learning_rate

@@ -2,6 +2,8 @@
 
 import math
 import parallel
+import ./fit_error { FitError }
+import ./loss { Loss, Slopes }
 import ./rows { Example, is_counted, map_counted }
 
 pub data Goals { targets: List<F64>, weights: PerRow, offsets: PerRow }
@@ -36,4 +38,19 @@ pub fn Goals.total_weight(self) -> F64 {
     :same(weight) => F64(@targets.size) * weight
     :varied(weights) => math.exact_sum(weights)
   }
+}
+
+// Returns the loss's slopes at the row, times its weight.
+pub fn Goals.checked_slopes(self, loss: any Loss, row: Size, before_offset: F64) -> Slopes
+    fails FitError {
+  prediction = before_offset + @offsets.at(row)
+  slopes = loss.slopes(@targets[row], prediction)
+  if not (slopes.slope.is_finite() and slopes.curvature.is_finite() and slopes.curvature >= 0.0) {
+    fail :bad_slopes(row, prediction)
+  }
+
+  weight = @weights.at(row)
+  (slope, curvature) = (weight * slopes.slope, weight * slopes.curvature)
+  if not (slope.is_finite() and curvature.is_finite()) { fail :overflow }
+  Slopes { slope, curvature }
 }

@@ -3,7 +3,7 @@
 import parallel
 import ./bins { BinnedColumn, missing_bin }
 import ./loss { Slopes }
-import ./start { parts_in_a_sum }
+import ./sums { parts_in_a_sum }
 import ./totals { Totals }
 
 // A training row's number, and its weighted slopes in this round.

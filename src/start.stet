@@ -3,10 +3,8 @@
 import parallel
 import ./fit_error { FitError }
 import ./goals { Goals }
-import ./loss { Loss, Slopes }
-
-// A sum of floats depends on how it's divided, so this doesn't follow the number of cores.
-pub const parts_in_a_sum = 16
+import ./loss { Loss }
+import ./sums { parts_in_a_sum }
 
 // To replace the balance point, the median has to gain this many times what it loses. A loss that
 // levels off has many shallow dips among the targets, and any of those will do.
@@ -133,24 +131,9 @@ fn check_slopes_at(loss: any Loss, goals: Goals, prediction: F64) fails FitError
     goals.targets.size,
     parts_in_a_sum,
     0.0,
-    (edit sum, row) => { sum += checked_slopes(loss, goals, row, prediction).slope },
+    (edit sum, row) => { sum += goals.checked_slopes(loss, row, prediction).slope },
     (edit sum, take later) => { sum += later },
   )
 
   if not total.is_finite() { fail :overflow }
-}
-
-// Returns the loss's slopes at the row, times its weight.
-pub fn checked_slopes(loss: any Loss, goals: Goals, row: Size, before_offset: F64) -> Slopes
-    fails FitError {
-  prediction = before_offset + goals.offsets.at(row)
-  slopes = loss.slopes(goals.targets[row], prediction)
-  if not (slopes.slope.is_finite() and slopes.curvature.is_finite() and slopes.curvature >= 0.0) {
-    fail :bad_slopes(row, prediction)
-  }
-
-  weight = goals.weights.at(row)
-  (slope, curvature) = (weight * slopes.slope, weight * slopes.curvature)
-  if not (slope.is_finite() and curvature.is_finite()) { fail :overflow }
-  Slopes { slope, curvature }
 }

@@ -1,5 +1,5 @@
 import random
-import ./loss { Huber, Logistic, Poisson, Squared }
+import ./loss { Huber, Logistic, Poisson, Slopes, Squared }
 
 fn start_of(loss: any Loss, targets: [F64]) -> F64 {
   best_constant(loss, Goals { targets, weights: :same(1.0), offsets: :same(0.0) })
