@@ -15,12 +15,20 @@ pub type Scale = limits(List<F64>) | names(List<Text>)
 // `bins` has an item for each training row that's counted.
 pub data BinnedColumn { scale: Scale, bins: List<u8> }
 
-// A histogram has a slot for each of the scale's bins, and then one for missing values.
-pub fn Scale.slot_count(self) -> Size {
+// The bins that hold values are numbered from 0. This leaves out `missing_bin`.
+pub fn Scale.bin_count(self) -> Size {
   match self {
-    :limits(limits) => limits.size + 2
-    :names(names) => names.size + 2
+    :limits(limits) => limits.size + 1
+    :names(names) => names.size + 1
   }
+}
+
+// A histogram has only the slots that its scale needs. A bin of values has the slot of its own
+// number, and `missing_bin` has the one after those.
+pub fn Scale.slot_count(self) -> Size { @bin_count() + 1 }
+
+pub fn Scale.slot_of(self, bin: Size) -> Size {
+  if bin == missing_bin { @bin_count() } else { bin }
 }
 
 pub fn bin_column(

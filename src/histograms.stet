@@ -1,7 +1,7 @@
 // Adds up the slopes of a node's rows in each bin of each column.
 
 import parallel
-import ./bins { BinnedColumn, missing_bin }
+import ./bins { BinnedColumn }
 import ./loss { Slopes }
 import ./sums { parts_in_a_sum }
 import ./totals { Totals }
@@ -45,9 +45,8 @@ fn Band.new(columns: [BinnedColumn], row_count: Size) -> Band {
   for row in 0..row_count {
     var start = 0
     for column in columns {
-      (bin, end) = (column.bins[row], start + column.scale.slot_count())
-      slots_by_row.push(u16(if bin == missing_bin { end - 1 } else { start + bin }))
-      start = end
+      slots_by_row.push(u16(start + column.scale.slot_of(column.bins[row])))
+      start += column.scale.slot_count()
     }
   }
 

@@ -41,7 +41,7 @@ pub fn best_proposal(
   claim if succeeds and result is some(proposal) { 0.0 < proposal.cut.gain < F64.infinity() }
 
   var order = List<Int>()
-  for bin in 0..histogram.size - 1 {
+  for bin in 0..scale.bin_count() {
     if histogram[bin].row_count > 0 { order.push(bin) }
   }
 
@@ -51,7 +51,8 @@ pub fn best_proposal(
   }
 
   balance = weights.map(by_bin => Balance.new(by_bin, order))
-  cut = try best_cut(histogram, balance, kind, order, bounds, options)
+  missing = histogram[scale.slot_of(missing_bin)]
+  cut = try best_cut(histogram, missing, balance, kind, order, bounds, options)
   Proposal { cut, order }
 }
 
@@ -72,6 +73,7 @@ pub fn Proposal.choice(self, scale: Scale, kind: ProofOnly<Kind>) -> Choice {
 // Without `inline`, a fit to a small table takes about a tenth longer.
 inline fn best_cut(
   histogram: [Totals],
+  missing: Totals,
   balance: Balance?,
   kind: Kind,
   order: [Int],
@@ -80,7 +82,6 @@ inline fn best_cut(
 ) -> Cut? fails FitError {
   claim if succeeds and result is some(cut) { 0.0 < cut.gain < F64.infinity() }
 
-  missing = histogram[histogram.size - 1]
   var all = missing
   for bin in order { all = all.plus(histogram[bin]) }
   unsplit_saving = all.saving(all.best_step(bounds, options), options)

@@ -14,7 +14,7 @@ fn choose(
 ) -> Choice? {
   var histogram = List.filled(scale.slot_count(), Totals {})
   for (bin, slope) in rows {
-    histogram[min(bin, histogram.size - 1)].add_row(Slopes { slope, curvature: 1.0 })
+    histogram[scale.slot_of(bin)].add_row(Slopes { slope, curvature: 1.0 })
   }
 
   column_kind = if scale is :names(_) { Kind.categories } else { kind }
