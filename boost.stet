@@ -2,7 +2,8 @@
 
 pub module
 
-import ./src/booster { Booster, check_examples, renumbered }
+import ./src/booster { Booster, renumbered }
+import ./src/checks { check_held_out }
 import ./src/division { divide, rows_in }
 import ./src/fit_error
 import ./src/loss as losses
@@ -115,9 +116,8 @@ pub fn fit(
     Booster.new(columns, training, loss, options).leads_to(result.model, loss)
   }
 
-  check_examples(columns, held_out, :held_out, loss)
+  check_held_out(columns, held_out, loss)
   weight = weigh(held_out)
-  if weight == 0.0 { fail :no_held_out_rows }
 
   var booster = Booster.new(columns, training, loss, options)
   spec first = booster

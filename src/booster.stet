@@ -5,13 +5,14 @@ part proofs/booster
 
 import parallel
 import ./bins { BinnedColumn, bin_column }
-import ./fit_error { FitError, Source }
+import ./checks { check_training }
+import ./fit_error { FitError }
 import ./goals { Goals }
 import ./grow { Grower }
 import ./histograms { Entry }
 import ./loss { Loss, Slopes }
 import ./model { Model, assemble }
-import ./rows { Column, Example, check_row, counted, is_counted, row_fits }
+import ./rows { Column, Example, counted, is_counted, row_fits }
 import ./settings { Options, Stopping }
 import ./start { best_constant }
 import ./stopping { beats, is_time_to_stop, mean_loss_of, predictions_of, row_losses }
@@ -33,26 +34,6 @@ pub type Booster {
   claim every tree in @trees { tree.suits(@grower.columns) and tree.has_positive_gains() }
   claim every tree in @trees { tree.has_leaves_of(@grower.options.min_leaf_rows) }
 
-pub fn check_examples(columns: [Column], examples: [Example], source: Source, loss: any Loss)
-    fails FitError {
-  claim if succeeds {
-    every example in examples { row_fits(columns, example.cells) }
-  }
-
-  for row, example in examples {
-    check_row(columns, example.cells) catch reason { fail :bad_row(source, row, reason) }
-    if not example.target.is_finite() or not loss.accepts(example.target) {
-      fail :bad_target(source, row)
-    }
-
-    if not (0.0 <= example.weight < F64.infinity()) {
-      fail :bad_weight(source, row, example.weight)
-    }
-
-    if not example.offset.is_finite() { fail :bad_offset(source, row, example.offset) }
-  }
-}
-
 pub fn Booster.new(
   columns: [Column],
   training: [Example],
@@ -63,16 +44,9 @@ pub fn Booster.new(
     result.trees.is_empty() and identical(result.grower.training, counted(training))
   }
 
-  // A list that's too short is refused for that, whatever is in its rows.
-  if training.size >= options.min_leaf_rows { check_examples(columns, training, :training, loss) }
-
+  check_training(columns, training, loss, options)
   goals = Goals.new(training)
-  row_count = goals.targets.size
-
-  // Even a tree with no splits has a leaf to fill.
-  if row_count < options.min_leaf_rows { fail :too_few_rows(options.min_leaf_rows, row_count) }
-
-  total_weight = goals.total_weight()
+  (row_count, total_weight) = (goals.targets.size, goals.total_weight())
   if not total_weight.is_finite() { fail :overflow }
   if total_weight < options.min_leaf_weight {
     fail :too_little_weight(options.min_leaf_weight, total_weight)
