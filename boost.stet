@@ -2,17 +2,16 @@
 
 pub module
 
-import ./src/booster { Booster, renumbered }
+import ./src/booster { Booster, is_fitted_to, renumbered }
 import ./src/checks { check_held_out }
 import ./src/division { divide, rows_in }
 import ./src/fit_error
+import ./src/held_out { mean_loss_of, row_losses }
+import ./src/judge { Judge, are_mean_losses, best_of_rounds, row_losses_at, stops_at }
 import ./src/loss as losses
 import ./src/model
 import ./src/rows { counted }
 import ./src/settings
-import ./src/stopping as early_stopping {
-  Scores, apply_tree, mean_loss_of, predictions_of, row_losses, score, weigh,
-}
 import ./src/tree
 
 // The table.
@@ -63,106 +62,51 @@ pub fn fit(
   options: Options = Options {},
   stopping: Stopping = Stopping {},
 ) -> Fitted fails FitError {
+  spec first = Booster.new(columns, training, loss, options)
+  spec rows = counted(held_out)
+  spec kept = result.model
+  spec losses = result.held_out_losses
+
+  claim if succeeds {
+    first returns _ and is_fitted_to(kept, columns, training, loss, options)
+  }
+
+  // The held-out rows have no part in what's kept, but only in how much of it.
+  claim if succeeds { first.leads_to(kept, loss) }
+
   // It keeps the trees of the best round, and stops at the first round that it should.
   claim if succeeds {
-    result.model.trees.size == Booster.new(columns, training, loss, options)
-      .best_round(result.held_out_losses.size - 1, counted(held_out), loss)
+    kept.trees.size == best_of_rounds(first, losses.size - 1, rows, loss)
   }
 
   claim if succeeds {
-    result.held_out_losses.size > 0 and every round in 0..result.held_out_losses.size {
-      Booster.new(columns, training, loss, options)
-          .stops_at(round, counted(held_out), loss, stopping)
-        == (round == result.held_out_losses.size - 1)
+    losses.size > 0 and every round in 0..losses.size {
+      stops_at(first, round, rows, loss, stopping) == (round == losses.size - 1)
     }
   }
 
   // The losses are those of the model's own predictions, and of the rounds that weren't kept.
+  claim if succeeds { are_mean_losses(first, losses, held_out, loss) }
   claim if succeeds {
-    identical(
-      result.held_out_losses[result.model.trees.size],
-      mean_loss_of(result.model.start, result.model.trees, held_out, loss),
-    )
-  }
-
-  claim if succeeds {
-    identical(
-      Booster.new(columns, training, loss, options)
-        .losses_at(result.model.trees.size, counted(held_out), loss),
-      row_losses(result.model.start, result.model.trees, counted(held_out), loss),
-    )
-  }
-
-  claim if succeeds {
-    Booster.new(columns, training, loss, options).scores(result.held_out_losses, held_out, loss)
-  }
-
-  claim if succeeds { Booster.new(columns, training, loss, options) returns _ }
-  claim if succeeds { result.model.columns == columns }
-  claim if succeeds {
-    every tree in result.model.trees {
-      tree.counts(counted(training)) and tree.has_leaves_of(options.min_leaf_rows)
-    }
-  }
-
-  claim if succeeds {
-    every tree in result.model.trees { tree.moves_at_most(loss.max_step() * options.learning_rate) }
-  }
-
-  claim if succeeds { result.model.has_true_shares() }
-
-  // The held-out rows have no part in what's kept, but only in how much of it.
-  claim if succeeds {
-    Booster.new(columns, training, loss, options).leads_to(result.model, loss)
+    identical(losses[kept.trees.size], mean_loss_of(kept.start, kept.trees, held_out, loss))
+      and identical(
+        row_losses_at(first, kept.trees.size, rows, loss),
+        row_losses(kept.start, kept.trees, rows, loss),
+      )
   }
 
   check_held_out(columns, held_out, loss)
-  weight = weigh(held_out)
-
   var booster = Booster.new(columns, training, loss, options)
-  spec first = booster
-  var predictions = List.filled(held_out.size, booster.start)
-  prove identical(predictions, predictions_of(booster.start, booster.trees, held_out))
-  var scores = Scores.new(
-    score(loss, held_out, weight, predictions, proof_only((booster.start, booster.trees)))
-  )
-  while not scores.should_stop(stopping) {
-    invariant identical(first.after(booster.trees.size, loss), some(booster))
-    invariant first.grows(booster.trees, loss)
-    invariant every tree in booster.trees {
-      tree.moves_at_most(loss.max_step() * options.learning_rate)
-    }
-
-    invariant scores.losses.size == booster.trees.size + 1
-    invariant scores.best_round == first.best_round(booster.trees.size, counted(held_out), loss)
-    invariant identical(
-      scores.best_by_row,
-      first.losses_at(scores.best_round, counted(held_out), loss),
-    )
-    invariant identical(
-      scores.best_by_row,
-      row_losses(booster.start, booster.trees[..scores.best_round], counted(held_out), loss),
-    )
-    invariant every round in 0..booster.trees.size {
-      not first.stops_at(round, counted(held_out), loss, stopping)
-    }
-
-    invariant identical(predictions, predictions_of(booster.start, booster.trees, held_out))
-    invariant first.scores(scores.losses, held_out, loss)
-    invariant identical(
-      scores.losses[scores.best_round],
-      mean_loss_of(booster.start, booster.trees[..scores.best_round], held_out, loss),
-    )
+  var judge = Judge.new(held_out, booster, loss, stopping)
+  while not judge.should_stop() {
+    invariant first.becomes(booster, loss)
+    invariant judge.is_for(first, held_out, stopping) and judge.has_seen(booster, loss)
 
     booster.add_tree(loss) catch error { fail renumbered(error, training) }
-    apply_tree(booster.trees[booster.trees.size - 1], held_out, edit predictions)
-    prove identical(predictions, predictions_of(booster.start, booster.trees, held_out))
-    scores.add(
-      score(loss, held_out, weight, predictions, proof_only((booster.start, booster.trees)))
-    )
+    judge.add_round(booster, loss)
   }
 
-  Fitted { model: booster.model(scores.best_round), held_out_losses: scores.losses }
+  Fitted { model: booster.model(judge.best_round), held_out_losses: judge.mean_losses }
 }
 
 // Calls `fit` with every Nth row of one table held out, and the rest as the training rows. Rows of
@@ -202,32 +146,22 @@ pub fn fit_rounds(
   rounds: Size,
   options: Options = Options {},
 ) -> Model fails FitError {
-  claim if succeeds { Booster.new(columns, training, loss, options) returns _ }
-  claim if succeeds { result.columns == columns and result.trees.size == rounds }
-  claim if succeeds {
-    every tree in result.trees {
-      tree.counts(counted(training)) and tree.has_leaves_of(options.min_leaf_rows)
-    }
-  }
+  spec first = Booster.new(columns, training, loss, options)
 
   claim if succeeds {
-    every tree in result.trees { tree.moves_at_most(loss.max_step() * options.learning_rate) }
+    first returns _ and is_fitted_to(result, columns, training, loss, options)
   }
 
-  claim if succeeds { result.has_true_shares() }
+  claim if succeeds { result.trees.size == rounds }
   claim if succeeds {
-    Booster.new(columns, training, loss, options).after(rounds, loss) is some(last)
+    first.after(rounds, loss) is some(last)
       and identical(result.start, last.start)
       and identical(result.trees, last.trees)
   }
 
   var booster = Booster.new(columns, training, loss, options)
-  spec first = booster
   for round in 0..rounds {
-    invariant identical(first.after(round, loss), some(booster))
-    invariant every tree in booster.trees {
-      tree.moves_at_most(loss.max_step() * options.learning_rate)
-    }
+    invariant booster.trees.size == round and first.becomes(booster, loss)
 
     booster.add_tree(loss) catch error { fail renumbered(error, training) }
   }

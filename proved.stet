@@ -5,12 +5,13 @@ import ./boost { fit, fit_rounds, fit_table }
 import ./src/booster { Booster, only_counted_rows_matter }
 import ./src/division { rows_in, set_after, turn_after }
 import ./src/fit_error { Source }
+import ./src/held_out { mean_loss_of, row_losses }
+import ./src/judge { beats, best_of_rounds, is_unchanged, row_losses_at, total_change }
 import ./src/loss { Logistic, Loss, Poisson }
 import ./src/model { Model, highest_sum, lowest_sum, sum_of_leaves }
 import ./src/rows { Cell, Column, Example, counted }
 import ./src/settings { AtLeastTwo, Options, Stopping }
 import ./src/shares { gain_is_positive, shares_add_up, total_gain }
-import ./src/stopping { beats, is_unchanged, mean_loss_of, row_losses, total_change }
 import ./src/sums { float_sum }
 import ./src/tree { Tree, range_is_finite }
 
@@ -61,10 +62,13 @@ pub proof fn no_later_round_beats_the_model(
 }
 
 proof fn best_round_keeps_the_lead(first: Booster, last: Int, held_out: [Example], loss: any Loss) {
-  spec best = first.best_round(last, held_out, loss)
+  spec best = best_of_rounds(first, last, held_out, loss)
 
   claim every later in best + 1..last + 1 {
-    not beats(first.losses_at(later, held_out, loss), first.losses_at(best, held_out, loss))
+    not beats(
+      row_losses_at(first, later, held_out, loss),
+      row_losses_at(first, best, held_out, loss),
+    )
   }
 
   if last > 0 { best_round_keeps_the_lead(first, last - 1, held_out, loss) }

@@ -11,11 +11,10 @@ import ./goals { Goals }
 import ./grow { Grower }
 import ./histograms { Entry }
 import ./loss { Loss, Slopes }
-import ./model { Model, assemble }
+import ./model { Model, assemble, predictions_of }
 import ./rows { Column, Example, counted, is_counted, row_fits }
-import ./settings { Options, Stopping }
+import ./settings { Options }
 import ./start { best_constant }
-import ./stopping { beats, is_time_to_stop, mean_loss_of, predictions_of, row_losses }
 import ./totals { Bounds }
 import ./tree { Tree }
 
@@ -172,52 +171,41 @@ pub fn Booster.model(self, tree_count: Size) -> Model fails FitError {
 
 // The rest of this file defines terms for claims.
 
-// Whether the model's start and each of its trees are those that boosting from `first` gives.
+// What holds of every fitted model, however many trees it has.
+pub spec fn is_fitted_to(
+  model: Model,
+  columns: [Column],
+  training: [Example],
+  loss: any Loss,
+  options: Options,
+) -> Bool {
+  model.columns == columns and model.has_true_shares() and every tree in model.trees {
+    tree.counts(counted(training))
+      and tree.has_leaves_of(options.min_leaf_rows)
+      and tree.moves_at_most(loss.max_step() * options.learning_rate)
+  }
+}
+
+// Whether the model's start and each of its trees are those that boosting from this one gives.
 pub spec fn Booster.leads_to(self, model: Model, loss: any Loss) -> Bool {
   identical(model.start, @start) and @grows(model.trees, loss)
 }
 
-pub spec fn Booster.grows(self, trees: [Tree], loss: any Loss) -> Bool {
+// Whether `later` is what this one becomes by adding trees, each of which keeps to the loss's
+// limit.
+pub spec fn Booster.becomes(self, later: Booster, loss: any Loss) -> Bool {
+  identical(@after(later.trees.size, loss), some(later))
+    and @grows(later.trees, loss)
+    and every tree in later.trees {
+      tree.moves_at_most(loss.max_step() * @grower.options.learning_rate)
+    }
+}
+
+spec fn Booster.grows(self, trees: [Tree], loss: any Loss) -> Bool {
   every round, tree in trees { identical(some(tree), @tree_of_round(round, loss)) }
 }
 
-// Whether each of the losses is that of the held-out rows after that many rounds.
-pub spec fn Booster.scores(self, losses: [F64], held_out: [Example], loss: any Loss) -> Bool {
-  every round, reported in losses {
-    @after(round, loss) is some(later)
-      and identical(reported, mean_loss_of(later.start, later.trees, held_out, loss))
-  }
-}
-
-// The best of the rounds up to `last`. A round takes the lead only by beating the one that has it.
-pub spec fn Booster.best_round(self, last: Int, held_out: [Example], loss: any Loss) -> Int {
-  claim 0 <= result <= max(last, 0)
-
-  if last <= 0 { return 0 }
-  best = @best_round(last - 1, held_out, loss)
-  if beats(@losses_at(last, held_out, loss), @losses_at(best, held_out, loss)) {
-    last
-  } else {
-    best
-  }
-}
-
-pub spec fn Booster.losses_at(self, round: Int, held_out: [Example], loss: any Loss) -> [F64] {
-  later = @after(round, loss) else return []
-  row_losses(later.start, later.trees, held_out, loss)
-}
-
-pub spec fn Booster.stops_at(
-  self,
-  round: Int,
-  held_out: [Example],
-  loss: any Loss,
-  stopping: Stopping,
-) -> Bool {
-  is_time_to_stop(round, @best_round(round, held_out, loss), stopping)
-}
-
-pub spec fn Booster.tree_of_round(self, round: Int, loss: any Loss) -> Tree? {
+spec fn Booster.tree_of_round(self, round: Int, loss: any Loss) -> Tree? {
   (try @after(round + 1, loss)).trees.last()
 }
 

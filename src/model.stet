@@ -2,7 +2,7 @@
 
 import json { Json }
 import ./fit_error { FitError }
-import ./rows { Cell, Column, RowError, check_row, row_fits }
+import ./rows { Cell, Column, Example, RowError, check_row, row_fits }
 import ./shares { are_shares_of, shares_of_gain }
 import ./tree { Tree, range_is_finite }
 
@@ -93,6 +93,10 @@ pub fn Model.predict(self, cells: [Cell], offset: F64 = 0.0) -> F64 fails RowErr
 pub spec fn sum_of_leaves(start: F64, trees: [Tree], cells: [Cell]) -> F64 {
   last = trees.last() else return start
   sum_of_leaves(start, trees[..trees.size - 1], cells) + last.leaf_value(cells)
+}
+
+pub spec fn predictions_of(start: F64, trees: [Tree], examples: [Example]) -> [F64] {
+  examples.map(example => sum_of_leaves(start, trees, example.cells))
 }
 
 pub spec fn lowest_sum(start: F64, trees: [Tree]) -> F64 {
