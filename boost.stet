@@ -2,7 +2,8 @@
 
 pub module
 
-import ./src/booster { Booster, is_fitted_to, renumbered }
+import ./src/bad_row { BadRow }
+import ./src/booster { Booster, is_fitted_to }
 import ./src/checks { check_held_out }
 import ./src/division { divide, rows_in }
 import ./src/fit_error
@@ -95,23 +96,38 @@ pub fn fit(
       )
   }
 
+  fit_sets(columns, training, held_out, loss, options, stopping) catch BadRow(bad) {
+    fail bad.error(training)
+  }
+}
+
+// All that `fit` and `fit_table` have in common, which leaves out how they number a bad row.
+fn fit_sets(
+  columns: [Column],
+  training: [Example],
+  held_out: [Example],
+  loss: any Loss,
+  options: Options,
+  stopping: Stopping,
+) -> Fitted fails FitError | BadRow {
   check_held_out(columns, held_out, loss)
   var booster = Booster.new(columns, training, loss, options)
+  spec first = booster
   var judge = Judge.new(held_out, booster, loss, stopping)
   while not judge.should_stop() {
     invariant first.becomes(booster, loss)
     invariant judge.is_for(first, held_out, stopping) and judge.has_seen(booster, loss)
 
-    booster.add_tree(loss) catch error { fail renumbered(error, training) }
+    booster.add_tree(loss)
     judge.add_round(booster, loss)
   }
 
   Fitted { model: booster.model(judge.best_round), held_out_losses: judge.mean_losses }
 }
 
-// Calls `fit` with every Nth row of one table held out, and the rest as the training rows. Rows of
-// weight 0 aren't counted, and an error gives a row's place in the table. The table is copied only
-// if the caller goes on using it.
+// Is like `fit`, with every Nth row of one table held out, and the rest as the training rows. Rows
+// of weight 0 aren't counted, and an error gives a row's place in the table. The table is copied
+// only if the caller goes on using it.
 pub fn fit_table(
   columns: [Column],
   take examples: List<Example>,
@@ -133,8 +149,10 @@ pub fn fit_table(
   }
 
   sets = divide(examples, hold_out_every)
-  fit(columns, sets.training.rows, sets.held_out.rows, loss, options, stopping) catch error {
-    fail sets.placed(error)
+  fit_sets(
+    columns, sets.training.rows, sets.held_out.rows, loss, options, stopping,
+  ) catch BadRow(bad) {
+    fail bad.error(sets.training.rows, sets.places_of(bad.source))
   }
 }
 
@@ -159,14 +177,18 @@ pub fn fit_rounds(
       and identical(result.trees, last.trees)
   }
 
-  var booster = Booster.new(columns, training, loss, options)
-  for round in 0..rounds {
-    invariant booster.trees.size == round and first.becomes(booster, loss)
+  {
+    var booster = Booster.new(columns, training, loss, options)
+    for round in 0..rounds {
+      invariant booster.trees.size == round and first.becomes(booster, loss)
 
-    booster.add_tree(loss) catch error { fail renumbered(error, training) }
+      booster.add_tree(loss)
+    }
+
+    booster.model(rounds)
+  } catch BadRow(bad) {
+    fail bad.error(training)
   }
-
-  booster.model(rounds)
 }
 
 // Turns a prediction of a model that was fitted under Logistic into a probability.

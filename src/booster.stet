@@ -4,6 +4,7 @@
 part proofs/booster
 
 import parallel
+import ./bad_row { BadRow }
 import ./bins { BinnedColumn, bin_column }
 import ./checks { check_training }
 import ./fit_error { FitError }
@@ -12,7 +13,7 @@ import ./grow { Grower }
 import ./histograms { Entry }
 import ./loss { Loss, Slopes }
 import ./model { Model, assemble, predictions_of }
-import ./rows { Column, Example, counted, is_counted, row_fits }
+import ./rows { Column, Example, counted, row_fits }
 import ./settings { Options }
 import ./start { best_constant }
 import ./totals { Bounds }
@@ -38,7 +39,7 @@ pub fn Booster.new(
   training: [Example],
   loss: any Loss,
   options: Options,
-) -> Booster fails FitError {
+) -> Booster fails FitError | BadRow {
   claim if succeeds {
     result.trees.is_empty() and identical(result.grower.training, counted(training))
   }
@@ -51,7 +52,7 @@ pub fn Booster.new(
     fail :too_little_weight(options.min_leaf_weight, total_weight)
   }
 
-  start = best_constant(loss, goals) catch error { fail renumbered(error, training) }
+  start = best_constant(loss, goals)
   binned = bin_columns(columns, training, options)
   Booster {
     grower: Grower.new(
@@ -78,19 +79,7 @@ fn bin_columns(columns: [Column], training: [Example], options: Options) -> List
   )
 }
 
-// A Booster numbers only the rows that are counted. This gives an error the caller's number.
-pub fn renumbered(take error: FitError, training: [Example]) -> FitError {
-  :bad_slopes(row, prediction) = error else return error
-  var given_rows = List<Size>()
-  for given_row, example in training {
-    if is_counted(example) { given_rows.push(given_row) }
-  }
-
-  :bad_slopes(given_rows[row], prediction)
-}
-
-// Its errors have to be `renumbered`.
-pub fn Booster.add_tree(edit self, loss: any Loss) fails FitError {
+pub fn Booster.add_tree(edit self, loss: any Loss) fails FitError | BadRow {
   spec limit = loss.max_step() * (old @grower).options.learning_rate
 
   claim if succeeds { @trees.size == (old @trees).size + 1 }

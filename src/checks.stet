@@ -1,5 +1,6 @@
 // Checks the rows that a caller gives, before anything is fitted to them.
 
+import ./bad_row { BadRow, Flaw }
 import ./fit_error { FitError, Source }
 import ./loss { Loss }
 import ./rows { Column, Example, check_row, is_counted, row_fits }
@@ -7,7 +8,7 @@ import ./settings { Options }
 
 // Even a tree with no splits has a leaf to fill, so there have to be enough rows for one.
 pub fn check_training(columns: [Column], training: [Example], loss: any Loss, options: Options)
-    fails FitError {
+    fails FitError | BadRow {
   claim if succeeds {
     every example in training { row_fits(columns, example.cells) }
   }
@@ -21,27 +22,29 @@ pub fn check_training(columns: [Column], training: [Example], loss: any Loss, op
   if found < needed { fail :too_few_rows(needed, found) }
 }
 
-pub fn check_held_out(columns: [Column], held_out: [Example], loss: any Loss) fails FitError {
+pub fn check_held_out(columns: [Column], held_out: [Example], loss: any Loss)
+    fails FitError | BadRow {
   check_examples(columns, held_out, :held_out, loss)
   if not held_out.any(is_counted) { fail :no_held_out_rows }
 }
 
 fn check_examples(columns: [Column], examples: [Example], source: Source, loss: any Loss)
-    fails FitError {
+    fails BadRow {
   claim if succeeds {
     every example in examples { row_fits(columns, example.cells) }
   }
 
   for row, example in examples {
-    check_row(columns, example.cells) catch reason { fail :bad_row(source, row, reason) }
-    if not example.target.is_finite() or not loss.accepts(example.target) {
-      fail :bad_target(source, row)
+    if flaw_in(example, columns, loss) is some(flaw) {
+      fail BadRow { source, number: :among_all(row), flaw }
     }
-
-    if not (0.0 <= example.weight < F64.infinity()) {
-      fail :bad_weight(source, row, example.weight)
-    }
-
-    if not example.offset.is_finite() { fail :bad_offset(source, row, example.offset) }
   }
+}
+
+fn flaw_in(example: Example, columns: [Column], loss: any Loss) -> Flaw? {
+  check_row(columns, example.cells) catch reason { return :cells(reason) }
+  if not example.target.is_finite() or not loss.accepts(example.target) { return :target }
+  if not (0.0 <= example.weight < F64.infinity()) { return :weight(example.weight) }
+  if not example.offset.is_finite() { return :offset(example.offset) }
+  none
 }

@@ -1,6 +1,6 @@
 // Divides one table into training rows and held-out rows.
 
-import ./fit_error { FitError, Source }
+import ./fit_error { Source }
 import ./rows { Example }
 import ./settings { AtLeastTwo }
 
@@ -34,24 +34,10 @@ pub fn divide(take examples: List<Example>, hold_out_every: AtLeastTwo) -> Divis
   Division { training, held_out }
 }
 
-// Turns the number that an error gives a row within its set into the row's place in the table.
-pub fn Division.placed(self, error: FitError) -> FitError {
-  match error {
-    :bad_row(source, row, reason) => :bad_row(source, @place(source, row), reason)
-    :bad_target(source, row) => :bad_target(source, @place(source, row))
-    :bad_weight(source, row, weight) => :bad_weight(source, @place(source, row), weight)
-    :bad_offset(source, row, offset) => :bad_offset(source, @place(source, row), offset)
-    :bad_slopes(row, prediction) => :bad_slopes(@place(:training, row), prediction)
-    :bad_loss_value(row, prediction) => :bad_loss_value(@place(:held_out, row), prediction)
-    :too_few_rows(_, _) | :too_little_weight(_, _) | :no_held_out_rows => error
-    :no_curvature | :no_minimum | :overflow => error
-  }
-}
-
-fn Division.place(self, source: Source, row: Size) -> Size {
+pub fn Division.places_of(self, source: Source) -> [Size] {
   match source {
-    :training => @training.places[row]
-    :held_out => @held_out.places[row]
+    :training => @training.places
+    :held_out => @held_out.places
   }
 }
 

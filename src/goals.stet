@@ -2,6 +2,7 @@
 
 import math
 import parallel
+import ./bad_row { BadRow }
 import ./fit_error { FitError }
 import ./loss { Loss, Slopes }
 import ./rows { Example, is_counted, map_counted }
@@ -42,11 +43,15 @@ pub fn Goals.total_weight(self) -> F64 {
 
 // Returns the loss's slopes at the row, times its weight.
 pub fn Goals.checked_slopes(self, loss: any Loss, row: Size, before_offset: F64) -> Slopes
-    fails FitError {
+    fails FitError | BadRow {
   prediction = before_offset + @offsets.at(row)
   slopes = loss.slopes(@targets[row], prediction)
   if not (slopes.slope.is_finite() and slopes.curvature.is_finite() and slopes.curvature >= 0.0) {
-    fail :bad_slopes(row, prediction)
+    fail BadRow {
+      source: :training,
+      number: :among_counted_training(row),
+      flaw: :slopes(prediction),
+    }
   }
 
   weight = @weights.at(row)

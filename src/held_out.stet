@@ -1,6 +1,7 @@
 // Keeps the held-out rows' predictions up to date as trees are added, and works out their losses.
 
 import parallel
+import ./bad_row { BadRow }
 import ./fit_error { FitError }
 import ./loss { Loss }
 import ./model { predictions_of, sum_of_leaves }
@@ -57,7 +58,7 @@ fn add_leaves(tree: Tree, examples: [Example], edit predictions: [F64]) {
   })
 }
 
-pub fn HeldOut.round_loss(self, loss: any Loss) -> RoundLoss fails FitError {
+pub fn HeldOut.round_loss(self, loss: any Loss) -> RoundLoss fails FitError | BadRow {
   claim if succeeds {
     identical(result.mean, mean_loss_of(@start, @trees, @examples, loss))
       and identical(result.by_row, row_losses(@start, @trees, counted(@examples), loss))
@@ -80,7 +81,7 @@ pub fn HeldOut.round_loss(self, loss: any Loss) -> RoundLoss fails FitError {
       // The loss isn't to blame if it only overflowed once it was weighted.
       prediction = @predictions[row] + example.offset
       if loss.value(example.target, prediction).is_finite() { fail :overflow }
-      fail :bad_loss_value(row, prediction)
+      fail BadRow { source: :held_out, number: :among_all(row), flaw: :loss_value(prediction) }
     }
 
     total += value

@@ -1,6 +1,7 @@
 // Judges each round by the held-out rows, and decides when to stop. It only reads the Booster, so
 // those rows can't influence a tree.
 
+import ./bad_row { BadRow }
 import ./booster { Booster }
 import ./fit_error { FitError }
 import ./held_out { HeldOut, RoundLoss, mean_loss_of, row_losses }
@@ -27,7 +28,7 @@ const loss_rounding = 1e-15
 
 // Judges round 0, from a Booster that has no trees yet.
 pub fn Judge.new(examples: [Example], first: Booster, loss: any Loss, stopping: Stopping) -> Judge
-    fails FitError {
+    fails FitError | BadRow {
   from examples
   proved require first.trees.is_empty()
 
@@ -48,7 +49,7 @@ pub fn Judge.new(examples: [Example], first: Booster, loss: any Loss, stopping: 
 }
 
 // Judges the round that added the Booster's last tree.
-pub fn Judge.add_round(edit self, latest: Booster, loss: any Loss) fails FitError {
+pub fn Judge.add_round(edit self, latest: Booster, loss: any Loss) fails FitError | BadRow {
   claim @is_for(old @first, (old @held_out).examples, old @stopping)
   claim if succeeds and (old self).is_ready_for(latest, loss) { @has_seen(latest, loss) }
 

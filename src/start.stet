@@ -1,6 +1,7 @@
 // Finds the best prediction that ignores the columns, which is where boosting starts.
 
 import parallel
+import ./bad_row { BadRow }
 import ./fit_error { FitError }
 import ./goals { Goals }
 import ./loss { Loss }
@@ -12,7 +13,7 @@ const clear_lead = 1.1
 
 // Returns the balance point, unless the loss has leveled off there and the median is clearly
 // better. A convex loss never levels off, so its `value` isn't needed here.
-pub fn best_constant(loss: any Loss, goals: Goals) -> F64 fails FitError {
+pub fn best_constant(loss: any Loss, goals: Goals) -> F64 fails FitError | BadRow {
   claim if succeeds { result.is_finite() }
 
   first = goals.targets[0]
@@ -77,7 +78,7 @@ fn is_clearly_better(loss: any Loss, goals: Goals, prediction: F64, rival: F64) 
 //
 // The search tries predictions that are far from the targets, where a sound loss may overflow. So
 // it goes only by the sign of the total slope, and the slopes are checked where it ends.
-fn balance_point(loss: any Loss, goals: Goals) -> F64 fails FitError {
+fn balance_point(loss: any Loss, goals: Goals) -> F64 fails FitError | BadRow {
   claim if succeeds { result.is_finite() }
 
   slope_at_zero = total_slope(loss, goals, 0.0)
@@ -126,7 +127,7 @@ fn total_slope(loss: any Loss, goals: Goals, prediction: F64) -> F64 {
   )
 }
 
-fn check_slopes_at(loss: any Loss, goals: Goals, prediction: F64) fails FitError {
+fn check_slopes_at(loss: any Loss, goals: Goals, prediction: F64) fails FitError | BadRow {
   total = parallel.fold(
     goals.targets.size,
     parts_in_a_sum,

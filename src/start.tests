@@ -81,7 +81,11 @@ test "slopes that aren't finite, or that curve down, are refused" {
     Slopes { slope: 1.0, curvature: -1.0 },
   )
 
-  expect start_of(Fixed { slopes }, [0.0]) fails :bad_slopes(0, _)
+  expect start_of(Fixed { slopes }, [0.0]) fails BadRow {
+    number: :among_counted_training(0),
+    flaw: :slopes(_),
+    ..,
+  }
 }
 
 test "a total that overflows is refused, unless that's only on the way to the start" {
