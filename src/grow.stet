@@ -7,9 +7,9 @@ import ./bins { BinnedColumn, missing_bin }
 import ./fit_error { FitError }
 import ./goals { PerRow }
 import ./histograms { Counter, Entry, Histograms }
-import ./rows { Column, Example, Kind }
+import ./rows { Column, Example }
 import ./settings { Options }
-import ./splits { Choice, Proposal, Sides, best_proposal }
+import ./splits { Choice, Proposal, Ranking, best_proposal }
 import ./totals { Bounds, Totals }
 import ./tree { Leaf, Split, Tree }
 import ./weights { BinWeights, Weight }
@@ -118,13 +118,9 @@ fn Grower.grow_node(
     (@counter.count(entries[..middle]), @counter.count(entries[middle..]))
   }
 
-  // Only a threshold puts a one-way column's numbers on both sides.
-  kind = if choice.test is :at_most(_) { @columns[column].kind } else { Kind.numbers }
-
   // allow(deep-input): each level lowers `levels_left`, which starts at `max_depth`.
   (left, right) = @grow_both(
-    kind,
-    choice.sides,
+    choice.ranking,
     bounds,
     Bud { histograms: left_histograms, can_subtract, levels_left },
     edit entries[..middle],
@@ -146,8 +142,7 @@ fn Grower.grow_node(
 // The halves are parameters, since two closures can't both capture `entries`.
 fn Grower.grow_both(
   self,
-  kind: Kind,
-  sides: Sides,
+  ranking: Ranking?,
   bounds: Bounds,
   left: Bud,
   edit left_entries: [Entry],
@@ -158,8 +153,8 @@ fn Grower.grow_both(
 ) -> (Tree, Tree) fails FitError {
   claim if succeeds { @is_sound(result.0, bounds) and @is_sound(result.1, bounds) }
 
-  claim if succeeds and kind is :increasing { result.0.highest() <= result.1.lowest() }
-  claim if succeeds and kind is :decreasing { result.1.highest() <= result.0.lowest() }
+  claim if succeeds and ranking?.lower is :left { result.0.highest() <= result.1.lowest() }
+  claim if succeeds and ranking?.lower is :right { result.1.highest() <= result.0.lowest() }
 
   claim if succeeds {
     result.0.counts(@examples_of(old left_entries))
@@ -176,25 +171,23 @@ fn Grower.grow_both(
 
   decreases (max(left.levels_left, right.levels_left), 1)
 
-  if kind is :numbers | :categories {
-    return parallel.both_complete(
-      () => @grow_node(left, bounds, edit left_entries, edit left_spare),
-      () => @grow_node(right, bounds, edit right_entries, edit right_spare),
-    )
-  }
+  Ranking { lower, larger: larger_side, smaller_step } = ranking else return parallel.both_complete(
+    () => @grow_node(left, bounds, edit left_entries, edit left_spare),
+    () => @grow_node(right, bounds, edit right_entries, edit right_spare),
+  )
 
   // All the leaves of one side have to be at or below all those of the other. So the larger side is
   // grown first, as far as the smaller one's step, and the smaller gets the room that's left. A
   // limit halfway between them would part leaves that should be level, and no later tree could take
   // that jump back.
-  is_left_lower = kind is :increasing
-  if sides.is_left_larger {
-    room = bounds.beside((sides.right_step, sides.right_step), is_left_lower)
+  is_left_lower = lower is :left
+  if larger_side is :left {
+    room = bounds.beside((smaller_step, smaller_step), is_left_lower)
     larger = @grow_node(left, room, edit left_entries, edit left_spare)
     rest = bounds.beside(@range_of(larger), not is_left_lower)
     (larger, @grow_node(right, rest, edit right_entries, edit right_spare))
   } else {
-    room = bounds.beside((sides.left_step, sides.left_step), not is_left_lower)
+    room = bounds.beside((smaller_step, smaller_step), not is_left_lower)
     larger = @grow_node(right, room, edit right_entries, edit right_spare)
     rest = bounds.beside(@range_of(larger), is_left_lower)
     (@grow_node(left, rest, edit left_entries, edit left_spare), larger)
@@ -226,6 +219,7 @@ fn Grower.best_split(
     column < @columns.size
       and 0.0 < choice.gain < F64.infinity()
       and choice.test.suits(@columns[column].kind)
+      and choice.is_ranked_for(@columns[column].kind)
       and choice.routes_like_its_test(@binned[column].scale)
   }
 
@@ -234,7 +228,7 @@ fn Grower.best_split(
   has_least_weight = @options.min_leaf_weight > 0.0
   proposals = parallel.filled_by(@columns.size, column => {
     if has_least_weight {
-      @propose(column, histograms, @weigh(entries, column), bounds)
+      @propose(column, histograms, @weights_by_bin(entries, column), bounds)
     } else {
       @propose(column, histograms, none, bounds)
     }
@@ -245,12 +239,12 @@ fn Grower.best_split(
   }
 
   column = try proposals.find_max_by(proposal => proposal?.cut.gain else 0.0)
-  var best = try proposals[column]
-  if not has_least_weight and @weights is :varied(_) {
-    best = try @propose(column, histograms, @weigh(entries, column), bounds)
-  }
+  best = try proposals[column]
+  larger = best.larger_side(() => {
+    if @weights is :varied(_) { @weights_by_bin(entries, column) } else { none }
+  })
 
-  (column, best.choice(@binned[column].scale, proof_only(@columns[column].kind)))
+  (column, best.choice(larger, @columns[column].kind, @binned[column].scale))
 }
 
 fn Grower.propose(
@@ -270,7 +264,7 @@ fn Grower.weight_of(self, entries: [Entry]) -> F64 {
   weight.value()
 }
 
-fn Grower.weigh(self, entries: [Entry], column: Size) -> BinWeights {
+fn Grower.weights_by_bin(self, entries: [Entry], column: Size) -> BinWeights {
   bins = @binned[column].bins
   var by_bin = [Weight {}; 256]
   for entry in entries { by_bin[bins[entry.row]].add(@weights.at(entry.row)) }

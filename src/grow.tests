@@ -1,4 +1,5 @@
 import ./loss { Slopes }
+import ./rows { Kind }
 
 const anywhere = Bounds { low: -F64.infinity(), high: F64.infinity() }
 

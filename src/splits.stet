@@ -8,25 +8,37 @@ import ./totals { Bounds, Totals }
 import ./tree { Test }
 import ./weights { Balance, BinWeights }
 
-// `goes_left` says of each bin what `test` says of the values in it.
-pub data Choice { gain: F64, sides: Sides, test: Test, goes_left: [Bool; 256] }
+pub type Side = left | right
 
-// A cut's two sides, and the best step for each as one leaf. A test of categories may swap them.
-pub data Sides { left_step: F64, right_step: F64, is_left_larger: Bool }
+pub fn Side.other(self) -> Side {
+  if self is :left { :right } else { :left }
+}
 
-// A way to divide a list of bins: the first `bin_count` go left.
-pub data Cut { gain: F64, sides: Sides, bin_count: Size, missing_goes_left: Bool }
+// `goes_left` says of each bin what `test` says of the values in it. Only a threshold on a one-way
+// column has a `ranking`, since no other test puts that column's numbers on both sides.
+pub data Choice { gain: F64, test: Test, goes_left: [Bool; 256], ranking: Ranking? = none }
 
-// A column's best cut, and the bins that it divides. Only the winning column's becomes a Choice,
-// which is far larger.
-pub data Proposal { cut: Cut, order: List<Int> }
+// All the leaves of the `lower` side have to be at or below all those of the other. `smaller_step`
+// is the best step, as one leaf, for the side that isn't the `larger`.
+pub data Ranking { lower: Side, larger: Side, smaller_step: F64 }
+
+// A way to divide a list of bins: the first `bin_count` go left. `missing_side` is none if no row
+// here has a missing value.
+pub data Cut { gain: F64, bin_count: Size, missing_side: Side?, left: CutSide, right: CutSide }
+
+// One side of a cut, and its best step as one leaf.
+pub data CutSide { row_count: Int, step: F64 }
+
+// A column's best cut, the bins that it divides, and its left and right sides' weights if the
+// search needed those. Only the winning column's becomes a Choice, which is far larger.
+pub data Proposal { cut: Cut, order: List<Int>, side_weights: (F64, F64)? }
 
 // A gain is the difference of two savings, so one that's this small a part of them is rounding.
 const rounding_noise = 1e-12
 
 // `histogram` has the totals of a node's rows in each of the scale's slots. Returns none if no
-// split gains anything and leaves enough rows and weight on both sides. Without `weights`, the
-// larger side is the one with more rows.
+// split gains anything and leaves enough rows and weight on both sides. It only needs `weights` if
+// there's a least weight.
 pub fn best_proposal(
   histogram: [Totals],
   weights: read BinWeights?,
@@ -53,20 +65,50 @@ pub fn best_proposal(
   balance = weights.map(by_bin => Balance.new(by_bin, order))
   missing = histogram[scale.slot_of(missing_bin)]
   cut = try best_cut(histogram, missing, balance, kind, order, bounds, options)
-  Proposal { cut, order }
+  Proposal { cut, order, side_weights: balance.map(weighed => cut.side_weights(weighed)) }
 }
 
-pub fn Proposal.choice(self, scale: Scale, kind: ProofOnly<Kind>) -> Choice {
+fn Cut.side_weights(self, balance: Balance) -> (F64, F64) {
+  balance.sides(@bin_count - 1, @missing_side is :left)
+}
+
+// Returns the side with more weight, or the right in a tie. `weights_by_bin` takes a pass over the
+// rows, so it's only called if the search didn't weigh them. It gives none if they all weigh the
+// same.
+pub fn Proposal.larger_side(self, weights_by_bin: fn() -> BinWeights?) -> Side {
+  (left, right) = @side_weights
+    else weights_by_bin().map(by_bin => @cut.side_weights(Balance.new(by_bin, @order)))
+    else (F64(@cut.left.row_count), F64(@cut.right.row_count))
+  if left > right { :left } else { :right }
+}
+
+pub fn Proposal.choice(self, larger: Side, kind: Kind, scale: Scale) -> Choice {
   proved require scale.suits(kind)
 
-  claim identical(result.gain, @cut.gain)
+  claim identical(result.gain, @cut.gain) and result.is_ranked_for(kind)
   claim result.test.suits(kind) and result.routes_like_its_test(scale)
 
   if @cut.bin_count == @order.size { return by_presence(@cut) }
+
+  // If no row here has a missing value, a later one does best to follow the majority.
+  missing_side = @cut.missing_side else larger
   match scale {
-    :limits(limits) => by_limit(@cut, @order, limits)
-    :names(names) => by_names(@cut, @order, names)
+    :limits(limits) => Choice {
+      ..by_limit(@cut, @order, limits, missing_side),
+      ranking: @cut.ranking(kind, larger),
+    }
+    :names(names) => by_names(@cut, @order, names, missing_side, larger)
   }
+}
+
+fn Cut.ranking(self, kind: Kind, larger: Side) -> Ranking? {
+  lower: Side = match kind {
+    :increasing => :left
+    :decreasing => :right
+    :numbers | :categories => return none
+  }
+
+  Ranking { lower, larger, smaller_step: if larger is :left { @right.step } else { @left.step } }
 }
 
 // Tries each place in `order`, with the missing values on each side. The first wins a tie.
@@ -114,20 +156,21 @@ inline fn best_cut(
       gain = saving - unsplit_saving
       if not gain.is_finite() { fail :overflow }
       if gain > rounding_noise * saving.abs() and gain > (best?.gain else 0.0) {
-        sides = Sides { left_step, right_step, is_left_larger: left.row_count > right.row_count }
-        best = Cut { gain, sides, bin_count: at + 1, missing_goes_left }
+        best = Cut {
+          gain,
+          bin_count: at + 1,
+          missing_side: if missing.row_count == 0 {
+            none
+          } else if missing_goes_left {
+            :left
+          } else {
+            :right
+          },
+          left: CutSide { row_count: left.row_count, step: left_step },
+          right: CutSide { row_count: right.row_count, step: right_step },
+        }
       }
     }
-  }
-
-  if balance is some(weighed) and edit best is some(cut) {
-    (left, right) = weighed.sides(cut.bin_count - 1, cut.missing_goes_left)
-    cut.sides.is_left_larger = left > right
-  }
-
-  // If no row here has a missing value, a later one does best to follow the majority.
-  if missing.row_count == 0 and edit best is some(cut) {
-    cut.missing_goes_left = cut.sides.is_left_larger
   }
 
   best
@@ -144,10 +187,10 @@ fn goes_against(kind: Kind, left_step: F64, right_step: F64) -> Bool {
 fn by_presence(cut: Cut) -> Choice {
   var goes_left = [true; 256]
   goes_left[missing_bin] = false
-  Choice { gain: cut.gain, sides: cut.sides, test: :present, goes_left }
+  Choice { gain: cut.gain, test: :present, goes_left }
 }
 
-fn by_limit(cut: Cut, order: [Int], limits: [F64]) -> Choice {
+fn by_limit(cut: Cut, order: [Int], limits: [F64], missing_side: Side) -> Choice {
   proved require limits.size < missing_bin
 
   claim identical(result.gain, cut.gain)
@@ -158,26 +201,22 @@ fn by_limit(cut: Cut, order: [Int], limits: [F64]) -> Choice {
   last_left = (order[cut.bin_count - 1] + order[cut.bin_count] - 1) / 2
   var goes_left = [false; 256]
   goes_left[..last_left + 1].fill(true)
-  goes_left[missing_bin] = cut.missing_goes_left
-  Choice { gain: cut.gain, sides: cut.sides, test: :at_most(limits[last_left]), goes_left }
+  goes_left[missing_bin] = missing_side is :left
+  Choice { gain: cut.gain, test: :at_most(limits[last_left]), goes_left }
 }
 
-// A category that the test doesn't name goes right. So the sides are swapped if need be, to have
-// such a category join the rare ones, or the majority if this node has no rare ones.
-fn by_names(cut: Cut, order: [Int], names: [Text]) -> Choice {
+// A category that the test doesn't name should join the rare ones, or the majority if this node has
+// no rare ones. So the test names the cut's other side, which becomes the split's left.
+fn by_names(cut: Cut, order: [Int], names: [Text], missing_side: Side, larger: Side) -> Choice {
   proved require names.size < missing_bin
 
   claim identical(result.gain, cut.gain) and result.test is :one_of(_)
   claim result.routes_like_its_test(:names(names))
 
   rare_bin = names.size
-  is_swapped = if order.find(rare_bin) is some(at) {
-    at < cut.bin_count
-  } else {
-    cut.sides.is_left_larger
-  }
-
-  named = if is_swapped { order[cut.bin_count..] } else { order[..cut.bin_count] }
+  rare_side = order.find(rare_bin).map(at => if at < cut.bin_count { Side.left } else { :right })
+  named_side = (rare_side else larger).other()
+  named = if named_side is :left { order[..cut.bin_count] } else { order[cut.bin_count..] }
 
   var goes_left = [false; 256]
   for at, bin in named {
@@ -186,12 +225,17 @@ fn by_names(cut: Cut, order: [Int], names: [Text]) -> Choice {
     goes_left[bin] = true
   }
 
-  goes_left[missing_bin] = cut.missing_goes_left != is_swapped
-  Choice {
-    gain: cut.gain,
-    sides: cut.sides,
-    test: :one_of(Set.of(named.map(bin => names[bin]))),
-    goes_left,
+  goes_left[missing_bin] = missing_side == named_side
+  Choice { gain: cut.gain, test: :one_of(Set.of(named.map(bin => names[bin]))), goes_left }
+}
+
+// The rest of this file defines terms for claims.
+
+// Whether a threshold on a one-way column says which of its sides has to be the lower.
+pub spec fn Choice.is_ranked_for(self, kind: Kind) -> Bool {
+  if @test is :at_most(_) {
+    (if kind is :increasing { @ranking?.lower is :left })
+      and if kind is :decreasing { @ranking?.lower is :right }
   }
 }
 
