@@ -9,7 +9,7 @@ import ./goals { PerRow }
 import ./histograms { Counter, Entry, Histograms }
 import ./rows { Column, Example }
 import ./settings { Options }
-import ./splits { Choice, Proposal, Ranking, best_proposal }
+import ./splits { Choice, Proposal, Ranking, Side, best_proposal }
 import ./totals { Bounds, Totals }
 import ./tree { Leaf, Split, Tree }
 import ./weights { BinWeights, Weight }
@@ -56,14 +56,13 @@ pub fn Grower.new(
 // A node that has yet to be grown. It has a histogram for each column, unless no levels are left.
 data Bud { histograms: Histograms, can_subtract: Bool, levels_left: Size }
 
+// The two sides of a split. The left one has the node's first `middle` entries.
+data Fork { middle: Size, left: Bud, right: Bud }
+
 // Leaves the entries grouped by leaf, from left to right.
 pub fn Grower.grow(self, edit entries: [Entry], bounds: Bounds) -> Tree fails FitError {
   claim if succeeds {
-    @is_sound(result, bounds) and result.counts(@examples_of(old entries))
-  }
-
-  claim if succeeds {
-    is_permutation(entries, old entries) and @is_in_leaf_order(entries, result)
+    @is_sound(result, bounds) and @is_grown_from(result, old entries, entries)
   }
 
   var spare = copy entries
@@ -74,14 +73,6 @@ pub fn Grower.grow(self, edit entries: [Entry], bounds: Bounds) -> Tree fails Fi
   }
 
   @grow_node(root, bounds, edit entries, edit spare)
-}
-
-pub spec fn Grower.is_sound(self, tree: Tree, bounds: Bounds) -> Bool {
-  tree.suits(@columns)
-    and tree.has_leaves_of(@options.min_leaf_rows)
-    and tree.has_positive_gains()
-    and bounds.low <= tree.lowest()
-    and tree.highest() <= bounds.high
 }
 
 // `spare` is scratch space of the same size as `entries`.
@@ -96,11 +87,7 @@ fn Grower.grow_node(
   require entries.size >= @options.min_leaf_rows
 
   claim if succeeds {
-    @is_sound(result, bounds) and result.counts(@examples_of(old entries))
-  }
-
-  claim if succeeds {
-    is_permutation(entries, old entries) and @is_in_leaf_order(entries, result)
+    @is_sound(result, bounds) and @is_grown_from(result, old entries, entries)
   }
 
   decreases (bud.levels_left, 0)
@@ -108,28 +95,26 @@ fn Grower.grow_node(
   if bud.levels_left == 0 { return @leaf(entries, bounds) }
   (column, choice) = @best_split(entries, bud.histograms, bounds) else return @leaf(entries, bounds)
   middle = partition(edit entries, edit spare, @binned[column].bins, choice.goes_left)
-
-  (can_subtract, levels_left) = (bud.can_subtract, bud.levels_left - 1)
-  (left_histograms, right_histograms) = if levels_left == 0 {
-    (List<Totals>(), List<Totals>())
-  } else if can_subtract {
-    @counter.divide(bud.histograms, entries[..middle], entries[middle..])
-  } else {
-    (@counter.count(entries[..middle]), @counter.count(entries[middle..]))
-  }
+  spec parted = entries
+  fork = @fork(bud, entries, middle)
 
   // allow(deep-input): each level lowers `levels_left`, which starts at `max_depth`.
-  (left, right) = @grow_both(
-    choice.ranking,
-    bounds,
-    Bud { histograms: left_histograms, can_subtract, levels_left },
-    edit entries[..middle],
-    edit spare[..middle],
-    Bud { histograms: right_histograms, can_subtract, levels_left },
-    edit entries[middle..],
-    edit spare[middle..],
-  )
+  (left, right) = if choice.ranking is some(ranking) {
+    @grow_in_turn(fork, ranking, bounds, edit entries, edit spare)
+  } else {
+    @grow_together(
+      fork,
+      bounds,
+      edit entries[..middle],
+      edit spare[..middle],
+      edit entries[middle..],
+      edit spare[middle..],
+    )
+  }
 
+  prove is_permutation(entries[..middle], parted[..middle])
+  prove is_permutation(entries[middle..], parted[middle..])
+  prove is_permutation(entries, parted)
   missing_goes_left = choice.goes_left[missing_bin]
   spec goes_left = choice.goes_left
   split = Split { column, test: choice.test, missing_goes_left, gain: choice.gain, left, right }
@@ -139,63 +124,105 @@ fn Grower.grow_node(
   :split(split)
 }
 
+fn Grower.fork(self, bud: Bud, entries: [Entry], middle: Size) -> Fork {
+  claim result.middle == middle
+  claim result.left.levels_left < bud.levels_left and result.right.levels_left < bud.levels_left
+
+  (can_subtract, levels_left) = (bud.can_subtract, bud.levels_left - 1)
+  (left, right) = if levels_left == 0 {
+    (List<Totals>(), List<Totals>())
+  } else if can_subtract {
+    @counter.divide(bud.histograms, entries[..middle], entries[middle..])
+  } else {
+    (@counter.count(entries[..middle]), @counter.count(entries[middle..]))
+  }
+
+  Fork {
+    middle,
+    left: Bud { histograms: left, can_subtract, levels_left },
+    right: Bud { histograms: right, can_subtract, levels_left },
+  }
+}
+
 // The halves are parameters, since two closures can't both capture `entries`.
-fn Grower.grow_both(
+fn Grower.grow_together(
   self,
-  ranking: Ranking?,
+  fork: Fork,
   bounds: Bounds,
-  left: Bud,
   edit left_entries: [Entry],
   edit left_spare: [Entry],
-  right: Bud,
   edit right_entries: [Entry],
   edit right_spare: [Entry],
 ) -> (Tree, Tree) fails FitError {
   claim if succeeds { @is_sound(result.0, bounds) and @is_sound(result.1, bounds) }
+  claim if succeeds { @is_grown_from(result.0, old left_entries, left_entries) }
+  claim if succeeds { @is_grown_from(result.1, old right_entries, right_entries) }
 
-  claim if succeeds and ranking?.lower is :left { result.0.highest() <= result.1.lowest() }
-  claim if succeeds and ranking?.lower is :right { result.1.highest() <= result.0.lowest() }
+  decreases (max(fork.left.levels_left, fork.right.levels_left), 1)
 
-  claim if succeeds {
-    result.0.counts(@examples_of(old left_entries))
-      and result.1.counts(@examples_of(old right_entries))
-  }
-
-  claim if succeeds {
-    is_permutation(left_entries, old left_entries) and @is_in_leaf_order(left_entries, result.0)
-  }
-
-  claim if succeeds {
-    is_permutation(right_entries, old right_entries) and @is_in_leaf_order(right_entries, result.1)
-  }
-
-  decreases (max(left.levels_left, right.levels_left), 1)
-
-  Ranking { lower, larger: larger_side, smaller_step } = ranking else return parallel.both_complete(
-    () => @grow_node(left, bounds, edit left_entries, edit left_spare),
-    () => @grow_node(right, bounds, edit right_entries, edit right_spare),
+  parallel.both_complete(
+    () => @grow_node(fork.left, bounds, edit left_entries, edit left_spare),
+    () => @grow_node(fork.right, bounds, edit right_entries, edit right_spare),
   )
-
-  // All the leaves of one side have to be at or below all those of the other. So the larger side is
-  // grown first, as far as the smaller one's step, and the smaller gets the room that's left. A
-  // limit halfway between them would part leaves that should be level, and no later tree could take
-  // that jump back.
-  is_left_lower = lower is :left
-  if larger_side is :left {
-    room = bounds.beside((smaller_step, smaller_step), is_left_lower)
-    larger = @grow_node(left, room, edit left_entries, edit left_spare)
-    rest = bounds.beside(@range_of(larger), not is_left_lower)
-    (larger, @grow_node(right, rest, edit right_entries, edit right_spare))
-  } else {
-    room = bounds.beside((smaller_step, smaller_step), not is_left_lower)
-    larger = @grow_node(right, room, edit right_entries, edit right_spare)
-    rest = bounds.beside(@range_of(larger), is_left_lower)
-    (@grow_node(left, rest, edit left_entries, edit left_spare), larger)
-  }
 }
 
-fn Grower.range_of(self, tree: Tree) -> (F64, F64) {
-  tree.checked_range(@columns) else panic("a grown tree suits its columns")
+// All the leaves of one side have to be at or below all those of the other. So the larger side is
+// grown first, as far as the smaller one's step, and the smaller gets the room that's left. A limit
+// halfway between them would part leaves that should be level, and no later tree could take that
+// jump back.
+fn Grower.grow_in_turn(
+  self,
+  fork: Fork,
+  ranking: Ranking,
+  bounds: Bounds,
+  edit entries: [Entry],
+  edit spare: [Entry],
+) -> (Tree, Tree) fails FitError {
+  claim if succeeds { @is_sound(result.0, bounds) and @is_sound(result.1, bounds) }
+  claim if succeeds {
+    @is_grown_from(result.0, fork.part(:left, old entries), fork.part(:left, entries))
+      and @is_grown_from(result.1, fork.part(:right, old entries), fork.part(:right, entries))
+  }
+
+  claim if succeeds and ranking.lower is :left { result.0.highest() <= result.1.lowest() }
+  claim if succeeds and ranking.lower is :right { result.1.highest() <= result.0.lowest() }
+
+  decreases (max(fork.left.levels_left, fork.right.levels_left), 2)
+
+  (is_larger_lower, step) = (ranking.larger == ranking.lower, ranking.smaller_step)
+  room = if is_larger_lower { bounds.at_most(step) } else { bounds.at_least(step) }
+  larger = @grow_side(fork, ranking.larger, room, edit entries, edit spare)
+
+  (lowest, highest) = larger.checked_range(@columns) else panic("a grown tree suits its columns")
+  rest = if is_larger_lower { bounds.at_least(highest) } else { bounds.at_most(lowest) }
+  smaller = @grow_side(fork, ranking.larger.other(), rest, edit entries, edit spare)
+  if ranking.larger is :left { (larger, smaller) } else { (smaller, larger) }
+}
+
+fn Grower.grow_side(
+  self,
+  fork: Fork,
+  side: Side,
+  bounds: Bounds,
+  edit entries: [Entry],
+  edit spare: [Entry],
+) -> Tree fails FitError {
+  spec before = old entries
+
+  claim if succeeds {
+    fork.middle <= entries.size
+      and @is_sound(result, bounds)
+      and @is_grown_from(result, fork.part(side, before), fork.part(side, entries))
+      and identical(fork.part(side.other(), entries), fork.part(side.other(), before))
+  }
+
+  decreases (max(fork.left.levels_left, fork.right.levels_left), 1)
+
+  middle = fork.middle
+  match side {
+    :left => @grow_node(fork.left, bounds, edit entries[..middle], edit spare[..middle])
+    :right => @grow_node(fork.right, bounds, edit entries[middle..], edit spare[middle..])
+  }
 }
 
 fn Grower.leaf(self, entries: [Entry], bounds: Bounds) -> Tree fails FitError {
@@ -324,6 +351,26 @@ fn partition(
 }
 
 // The rest of this file defines terms for claims.
+
+pub spec fn Grower.is_sound(self, tree: Tree, bounds: Bounds) -> Bool {
+  tree.suits(@columns)
+    and tree.has_leaves_of(@options.min_leaf_rows)
+    and tree.has_positive_gains()
+    and bounds.low <= tree.lowest()
+    and tree.highest() <= bounds.high
+}
+
+// Whether the tree's leaves count the entries' rows, and growing it only put those in leaf order.
+pub spec fn Grower.is_grown_from(self, tree: Tree, before: [Entry], after: [Entry]) -> Bool {
+  tree.counts(@examples_of(before))
+    and is_permutation(after, before)
+    and @is_in_leaf_order(after, tree)
+}
+
+spec fn Fork.part(self, side: Side, entries: [Entry]) -> [Entry] {
+  middle = min(@middle, entries.size)
+  if side is :left { entries[..middle] } else { entries[middle..] }
+}
 
 pub spec fn Grower.example(self, row: Int) -> Example {
   @training.get(row) else Example { cells: [], target: 0.0 }

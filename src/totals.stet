@@ -9,14 +9,9 @@ pub data Totals { slope: F64 = 0.0, curvature: F64 = 0.0, row_count: Int = 0 }
 // The values that a leaf may take. Either end may be infinite.
 pub data Bounds { low: F64, high: F64 } where low <= high
 
-// Returns the part of the bounds that's at or below all of a range, or else at or above it.
-pub fn Bounds.beside(self, range: (F64, F64), is_below: Bool) -> Bounds {
-  if is_below {
-    Bounds { low: @low, high: min(@high, range.0) }
-  } else {
-    Bounds { low: max(@low, range.1), high: @high }
-  }
-}
+// These two return the part of the bounds that's on one side of a limit.
+pub fn Bounds.at_most(self, limit: F64) -> Bounds { Bounds { low: @low, high: min(@high, limit) } }
+pub fn Bounds.at_least(self, limit: F64) -> Bounds { Bounds { low: max(@low, limit), high: @high } }
 
 pub fn Totals.add_row(edit self, slopes: Slopes) {
   @slope += slopes.slope
