@@ -267,7 +267,7 @@ fn Grower.best_split(
 
   column = try proposals.find_max_by(proposal => proposal?.cut.gain else 0.0)
   best = try proposals[column]
-  larger = best.larger_side(() => {
+  larger = best.larger_side(@counter.histogram(histograms, column), () => {
     if @weights is :varied(_) { @weights_by_bin(entries, column) } else { none }
   })
 

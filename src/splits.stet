@@ -22,16 +22,20 @@ pub data Choice { gain: F64, test: Test, goes_left: [Bool; 256], ranking: Rankin
 // is the best step, as one leaf, for the side that isn't the `larger`.
 pub data Ranking { lower: Side, larger: Side, smaller_step: F64 }
 
-// A way to divide a list of bins: the first `bin_count` go left. `missing_side` is none if no row
-// here has a missing value.
-pub data Cut { gain: F64, bin_count: Size, missing_side: Side?, left: CutSide, right: CutSide }
+// A way to divide a list of bins: the first `bin_count` go left. Each step is the best for that
+// side as one leaf. The search makes many of these, so they hold only what it has at hand.
+pub data Cut {
+  gain: F64,
+  bin_count: Size,
+  missing_goes_left: Bool,
+  left_step: F64,
+  right_step: F64,
+}
 
-// One side of a cut, and its best step as one leaf.
-pub data CutSide { row_count: Int, step: F64 }
-
-// A column's best cut, the bins that it divides, and its left and right sides' weights if the
-// search needed those. Only the winning column's becomes a Choice, which is far larger.
-pub data Proposal { cut: Cut, order: List<Int>, side_weights: (F64, F64)? }
+// A column's best cut, and the bins that it divides. It has a `heavier` side only if the search had
+// to weigh them. A wide table makes many of these, and only the winning column's becomes a Choice,
+// which is far larger.
+pub data Proposal { cut: Cut, order: List<Int>, has_missing: Bool, heavier: Side? }
 
 // A gain is the difference of two savings, so one that's this small a part of them is rounding.
 const rounding_noise = 1e-12
@@ -65,21 +69,38 @@ pub fn best_proposal(
   balance = weights.map(by_bin => Balance.new(by_bin, order))
   missing = histogram[scale.slot_of(missing_bin)]
   cut = try best_cut(histogram, missing, balance, kind, order, bounds, options)
-  Proposal { cut, order, side_weights: balance.map(weighed => cut.side_weights(weighed)) }
-}
-
-fn Cut.side_weights(self, balance: Balance) -> (F64, F64) {
-  balance.sides(@bin_count - 1, @missing_side is :left)
+  heavier = balance.map(weighed => cut.heavier_side(weighed))
+  Proposal { cut, order, has_missing: missing.row_count > 0, heavier }
 }
 
 // Returns the side with more weight, or the right in a tie. `weights_by_bin` takes a pass over the
 // rows, so it's only called if the search didn't weigh them. It gives none if they all weigh the
 // same.
-pub fn Proposal.larger_side(self, weights_by_bin: fn() -> BinWeights?) -> Side {
-  (left, right) = @side_weights
-    else weights_by_bin().map(by_bin => @cut.side_weights(Balance.new(by_bin, @order)))
-    else (F64(@cut.left.row_count), F64(@cut.right.row_count))
+pub fn Proposal.larger_side(
+  self,
+  histogram: [Totals],
+  weights_by_bin: fn() -> BinWeights?,
+) -> Side {
+  if @heavier is some(side) { return side }
+  by_bin = weights_by_bin() else return @fuller_side(histogram)
+  @cut.heavier_side(Balance.new(by_bin, @order))
+}
+
+fn Cut.heavier_side(self, balance: Balance) -> Side {
+  (left, right) = balance.sides(@bin_count - 1, @missing_goes_left)
   if left > right { :left } else { :right }
+}
+
+// Returns the side with more rows.
+fn Proposal.fuller_side(self, histogram: [Totals]) -> Side {
+  all = histogram.sum(totals => totals.row_count)
+  left = if @cut.missing_goes_left {
+    all - @order[@cut.bin_count..].sum(bin => histogram[bin].row_count)
+  } else {
+    @order[..@cut.bin_count].sum(bin => histogram[bin].row_count)
+  }
+
+  if left > all - left { :left } else { :right }
 }
 
 pub fn Proposal.choice(self, larger: Side, kind: Kind, scale: Scale) -> Choice {
@@ -91,13 +112,13 @@ pub fn Proposal.choice(self, larger: Side, kind: Kind, scale: Scale) -> Choice {
   if @cut.bin_count == @order.size { return by_presence(@cut) }
 
   // If no row here has a missing value, a later one does best to follow the majority.
-  missing_side = @cut.missing_side else larger
+  missing_goes_left = if @has_missing { @cut.missing_goes_left } else { larger is :left }
   match scale {
     :limits(limits) => Choice {
-      ..by_limit(@cut, @order, limits, missing_side),
+      ..by_limit(@cut, @order, limits, missing_goes_left),
       ranking: @cut.ranking(kind, larger),
     }
-    :names(names) => by_names(@cut, @order, names, missing_side, larger)
+    :names(names) => by_names(@cut, @order, names, missing_goes_left, larger)
   }
 }
 
@@ -108,7 +129,7 @@ fn Cut.ranking(self, kind: Kind, larger: Side) -> Ranking? {
     :numbers | :categories => return none
   }
 
-  Ranking { lower, larger, smaller_step: if larger is :left { @right.step } else { @left.step } }
+  Ranking { lower, larger, smaller_step: if larger is :left { @right_step } else { @left_step } }
 }
 
 // Tries each place in `order`, with the missing values on each side. The first wins a tie.
@@ -156,19 +177,7 @@ inline fn best_cut(
       gain = saving - unsplit_saving
       if not gain.is_finite() { fail :overflow }
       if gain > rounding_noise * saving.abs() and gain > (best?.gain else 0.0) {
-        best = Cut {
-          gain,
-          bin_count: at + 1,
-          missing_side: if missing.row_count == 0 {
-            none
-          } else if missing_goes_left {
-            :left
-          } else {
-            :right
-          },
-          left: CutSide { row_count: left.row_count, step: left_step },
-          right: CutSide { row_count: right.row_count, step: right_step },
-        }
+        best = Cut { gain, bin_count: at + 1, missing_goes_left, left_step, right_step }
       }
     }
   }
@@ -190,7 +199,7 @@ fn by_presence(cut: Cut) -> Choice {
   Choice { gain: cut.gain, test: :present, goes_left }
 }
 
-fn by_limit(cut: Cut, order: [Int], limits: [F64], missing_side: Side) -> Choice {
+fn by_limit(cut: Cut, order: [Int], limits: [F64], missing_goes_left: Bool) -> Choice {
   proved require limits.size < missing_bin
 
   claim identical(result.gain, cut.gain)
@@ -201,13 +210,19 @@ fn by_limit(cut: Cut, order: [Int], limits: [F64], missing_side: Side) -> Choice
   last_left = (order[cut.bin_count - 1] + order[cut.bin_count] - 1) / 2
   var goes_left = [false; 256]
   goes_left[..last_left + 1].fill(true)
-  goes_left[missing_bin] = missing_side is :left
+  goes_left[missing_bin] = missing_goes_left
   Choice { gain: cut.gain, test: :at_most(limits[last_left]), goes_left }
 }
 
 // A category that the test doesn't name should join the rare ones, or the majority if this node has
 // no rare ones. So the test names the cut's other side, which becomes the split's left.
-fn by_names(cut: Cut, order: [Int], names: [Text], missing_side: Side, larger: Side) -> Choice {
+fn by_names(
+  cut: Cut,
+  order: [Int],
+  names: [Text],
+  missing_goes_left: Bool,
+  larger: Side,
+) -> Choice {
   proved require names.size < missing_bin
 
   claim identical(result.gain, cut.gain) and result.test is :one_of(_)
@@ -225,7 +240,7 @@ fn by_names(cut: Cut, order: [Int], names: [Text], missing_side: Side, larger: S
     goes_left[bin] = true
   }
 
-  goes_left[missing_bin] = missing_side == named_side
+  goes_left[missing_bin] = missing_goes_left == (named_side is :left)
   Choice { gain: cut.gain, test: :one_of(Set.of(named.map(bin => names[bin]))), goes_left }
 }
 

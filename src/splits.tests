@@ -19,7 +19,7 @@ fn choose(
 
   column_kind = if scale is :names(_) { Kind.categories } else { kind }
   proposal = try best_proposal(histogram, none, column_kind, scale, anywhere, options)
-  proposal.choice(proposal.larger_side(() => none), column_kind, scale)
+  proposal.choice(proposal.larger_side(histogram, () => none), column_kind, scale)
 }
 
 fn missing_goes_left(choice: Choice?) -> Bool? { choice.map(found => found.goes_left[missing_bin]) }
