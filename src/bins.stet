@@ -23,14 +23,6 @@ pub fn Scale.bin_count(self) -> Size {
   }
 }
 
-// A histogram has only the slots that its scale needs. A bin of values has the slot of its own
-// number, and `missing_bin` has the one after those.
-pub fn Scale.slot_count(self) -> Size { @bin_count() + 1 }
-
-pub fn Scale.slot_of(self, bin: Size) -> Size {
-  if bin == missing_bin { @bin_count() } else { bin }
-}
-
 pub fn bin_column(
   examples: [Example],
   column: Size,

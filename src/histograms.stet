@@ -1,7 +1,7 @@
 // Adds up the slopes of a node's rows in each bin of each column.
 
 import parallel
-import ./bins { BinnedColumn }
+import ./bins { BinnedColumn, Scale, missing_bin }
 import ./loss { Slopes }
 import ./sums { parts_in_a_sum }
 import ./totals { Totals }
@@ -9,8 +9,11 @@ import ./totals { Totals }
 // A training row's number, and its weighted slopes in this round.
 pub data Entry { row: Size, slopes: Slopes }
 
+// The totals of a node's rows in each of one column's bins, and of those whose value is missing.
+pub data Histogram { bins: [Totals], missing: Totals }
+
 // Every column's histogram, end to end. Each has only the slots that its scale needs, since a wide
-// table's columns often have just two bins.
+// table's columns often have just two bins. Only this module knows which slot is which.
 pub type Histograms = List<Totals>
 
 // Fewer rows than this aren't worth a set of histograms of their own.
@@ -31,7 +34,7 @@ pub type Counter { bands: List<Band>, starts: List<Size>, band_starts: List<Int>
 
 pub fn Counter.new(binned: [BinnedColumn], row_count: Size) -> Counter {
   var starts: List<Size> = [0]
-  for at, column in binned { starts.push(starts[at] + column.scale.slot_count()) }
+  for at, column in binned { starts.push(starts[at] + slot_count(column.scale)) }
 
   bands = parallel.map(binned.chunks(band_width).list(), columns => Band.new(columns, row_count))
   band_starts =
@@ -45,16 +48,24 @@ fn Band.new(columns: [BinnedColumn], row_count: Size) -> Band {
   for row in 0..row_count {
     var start = 0
     for column in columns {
-      slots_by_row.push(u16(start + column.scale.slot_of(column.bins[row])))
-      start += column.scale.slot_count()
+      slots_by_row.push(u16(start + slot_of(column.bins[row], column.scale)))
+      start += slot_count(column.scale)
     }
   }
 
   Band { width: columns.size, slots_by_row }
 }
 
-pub fn Counter.histogram(self, histograms: [Totals], column: Size) -> [Totals] {
-  histograms[@starts[column]..@starts[column + 1]]
+// A column has a slot for each bin of values, and then one for `missing_bin`.
+fn slot_count(scale: Scale) -> Size { scale.bin_count() + 1 }
+
+fn slot_of(bin: Size, scale: Scale) -> Size {
+  if bin == missing_bin { scale.bin_count() } else { bin }
+}
+
+pub fn Counter.histogram(self, histograms: [Totals], column: Size) -> Histogram {
+  last_slot = @starts[column + 1] - 1
+  Histogram { bins: histograms[@starts[column]..last_slot], missing: histograms[last_slot] }
 }
 
 // The number of parts depends only on the rows, so the sums are the same on any number of cores.

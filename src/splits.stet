@@ -2,6 +2,7 @@
 
 import ./bins { Scale, missing_bin }
 import ./fit_error { FitError }
+import ./histograms { Histogram }
 import ./rows { Cell, Kind }
 import ./settings { Options }
 import ./totals { Bounds, Totals }
@@ -40,37 +41,35 @@ pub data Proposal { cut: Cut, order: List<Int>, has_missing: Bool, heavier: Side
 // A gain is the difference of two savings, so one that's this small a part of them is rounding.
 const rounding_noise = 1e-12
 
-// `histogram` has the totals of a node's rows in each of the scale's slots. Returns none if no
-// split gains anything and leaves enough rows and weight on both sides. It only needs `weights` if
-// there's a least weight.
+// Returns none if no split gains anything and leaves enough rows and weight on both sides. It only
+// needs `weights` if there's a least weight.
 pub fn best_proposal(
-  histogram: [Totals],
+  histogram: Histogram,
   weights: read BinWeights?,
   kind: Kind,
   scale: Scale,
   bounds: Bounds,
   options: Options,
 ) -> Proposal? fails FitError {
-  require histogram.size == scale.slot_count()
+  require histogram.bins.size == scale.bin_count()
   require weights is not none or options.min_leaf_weight == 0.0
 
   claim if succeeds and result is some(proposal) { 0.0 < proposal.cut.gain < F64.infinity() }
 
   var order = List<Int>()
-  for bin in 0..scale.bin_count() {
-    if histogram[bin].row_count > 0 { order.push(bin) }
+  for bin, totals in histogram.bins {
+    if totals.row_count > 0 { order.push(bin) }
   }
 
   // Categories have no order of their own, so those that need like corrections are put together.
   if scale is :names(_) {
-    order.sort_by(bin => -histogram[bin].unbounded_step(options))
+    order.sort_by(bin => -histogram.bins[bin].unbounded_step(options))
   }
 
   balance = weights.map(by_bin => Balance.new(by_bin, order))
-  missing = histogram[scale.slot_of(missing_bin)]
-  cut = try best_cut(histogram, missing, balance, kind, order, bounds, options)
+  cut = try best_cut(histogram, balance, kind, order, bounds, options)
   heavier = balance.map(weighed => cut.heavier_side(weighed))
-  Proposal { cut, order, has_missing: missing.row_count > 0, heavier }
+  Proposal { cut, order, has_missing: histogram.missing.row_count > 0, heavier }
 }
 
 // Returns the side with more weight, or the right in a tie. `weights_by_bin` takes a pass over the
@@ -78,7 +77,7 @@ pub fn best_proposal(
 // same.
 pub fn Proposal.larger_side(
   self,
-  histogram: [Totals],
+  histogram: Histogram,
   weights_by_bin: fn() -> BinWeights?,
 ) -> Side {
   if @heavier is some(side) { return side }
@@ -92,15 +91,12 @@ fn Cut.heavier_side(self, balance: Balance) -> Side {
 }
 
 // Returns the side with more rows.
-fn Proposal.fuller_side(self, histogram: [Totals]) -> Side {
-  all = histogram.sum(totals => totals.row_count)
-  left = if @cut.missing_goes_left {
-    all - @order[@cut.bin_count..].sum(bin => histogram[bin].row_count)
-  } else {
-    @order[..@cut.bin_count].sum(bin => histogram[bin].row_count)
-  }
-
-  if left > all - left { :left } else { :right }
+fn Proposal.fuller_side(self, histogram: Histogram) -> Side {
+  var left = @order[..@cut.bin_count].sum(bin => histogram.bins[bin].row_count)
+  var right = @order[@cut.bin_count..].sum(bin => histogram.bins[bin].row_count)
+  missing = histogram.missing.row_count
+  if @cut.missing_goes_left { left += missing } else { right += missing }
+  if left > right { :left } else { :right }
 }
 
 pub fn Proposal.choice(self, larger: Side, kind: Kind, scale: Scale) -> Choice {
@@ -135,8 +131,7 @@ fn Cut.ranking(self, kind: Kind, larger: Side) -> Ranking? {
 // Tries each place in `order`, with the missing values on each side. The first wins a tie.
 // Without `inline`, a fit to a small table takes about a tenth longer.
 inline fn best_cut(
-  histogram: [Totals],
-  missing: Totals,
+  histogram: Histogram,
   balance: Balance?,
   kind: Kind,
   order: [Int],
@@ -145,18 +140,19 @@ inline fn best_cut(
 ) -> Cut? fails FitError {
   claim if succeeds and result is some(cut) { 0.0 < cut.gain < F64.infinity() }
 
+  Histogram { bins, missing } = histogram
   var all = missing
-  for bin in order { all = all.plus(histogram[bin]) }
+  for bin in order { all = all.plus(bins[bin]) }
   unsplit_saving = all.saving(all.best_step(bounds, options), options)
 
   // What's beyond each place is added up too. Taking the rest from `all` would leave only rounding
   // error, if those rows have far less curvature than the others.
   var beyond = List.filled(order.size, Totals {})
-  for at in reverse 1..order.size { beyond[at - 1] = beyond[at].plus(histogram[order[at]]) }
+  for at in reverse 1..order.size { beyond[at - 1] = beyond[at].plus(bins[order[at]]) }
 
   var best: Cut? = none, passed = Totals {}
   for at, bin in order {
-    passed = passed.plus(histogram[bin])
+    passed = passed.plus(bins[bin])
     for missing_goes_left in [false, true] {
       if missing_goes_left and missing.row_count == 0 { continue }
       left = if missing_goes_left { passed.plus(missing) } else { passed }

@@ -12,10 +12,9 @@ fn choose(
   options: Options = exact,
   kind: Kind = :numbers,
 ) -> Choice? {
-  var histogram = List.filled(scale.slot_count(), Totals {})
-  for (bin, slope) in rows {
-    histogram[scale.slot_of(bin)].add_row(Slopes { slope, curvature: 1.0 })
-  }
+  var by_bin = [Totals {}; 256]
+  for (bin, slope) in rows { by_bin[bin].add_row(Slopes { slope, curvature: 1.0 }) }
+  histogram = Histogram { bins: by_bin[..scale.bin_count()], missing: by_bin[missing_bin] }
 
   column_kind = if scale is :names(_) { Kind.categories } else { kind }
   proposal = try best_proposal(histogram, none, column_kind, scale, anywhere, options)
