@@ -101,31 +101,7 @@ pub fn fit(
   }
 }
 
-// All that `fit` and `fit_table` have in common, which leaves out how they number a bad row.
-fn fit_sets(
-  columns: [Column],
-  training: [Example],
-  held_out: [Example],
-  loss: any Loss,
-  options: Options,
-  stopping: Stopping,
-) -> Fitted fails FitError | BadRow {
-  check_held_out(columns, held_out, loss)
-  var booster = Booster.new(columns, training, loss, options)
-  spec first = booster
-  var judge = Judge.new(held_out, booster, loss, stopping)
-  while not judge.should_stop() {
-    invariant first.becomes(booster, loss)
-    invariant judge.is_for(first, held_out, stopping) and judge.has_seen(booster, loss)
-
-    booster.add_tree(loss)
-    judge.add_round(booster, loss)
-  }
-
-  Fitted { model: booster.model(judge.best_round), held_out_losses: judge.mean_losses }
-}
-
-// Is like `fit`, with every Nth row of one table held out, and the rest as the training rows. Rows
+// Fits as `fit` does, with every Nth row of one table held out, and the rest as training rows. Rows
 // of weight 0 aren't counted, and an error gives a row's place in the table. The table is copied
 // only if the caller goes on using it.
 pub fn fit_table(
@@ -189,6 +165,30 @@ pub fn fit_rounds(
   } catch BadRow(bad) {
     fail bad.error(training)
   }
+}
+
+// Does the work of `fit` and `fit_table`, which each number a bad row in their own way.
+fn fit_sets(
+  columns: [Column],
+  training: [Example],
+  held_out: [Example],
+  loss: any Loss,
+  options: Options,
+  stopping: Stopping,
+) -> Fitted fails FitError | BadRow {
+  check_held_out(columns, held_out, loss)
+  var booster = Booster.new(columns, training, loss, options)
+  spec first = booster
+  var judge = Judge.new(held_out, booster, loss, stopping)
+  while not judge.should_stop() {
+    invariant first.becomes(booster, loss)
+    invariant judge.is_for(first, held_out, stopping) and judge.has_seen(booster, loss)
+
+    booster.add_tree(loss)
+    judge.add_round(booster, loss)
+  }
+
+  Fitted { model: booster.model(judge.best_round), held_out_losses: judge.mean_losses }
 }
 
 // Turns a prediction of a model that was fitted under Logistic into a probability.
