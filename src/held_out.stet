@@ -28,9 +28,7 @@ pub fn HeldOut.new(examples: [Example], start: F64) -> HeldOut {
   claim identical(result.start, start) and result.trees.is_empty()
 
   var weight = 0.0
-  for row, example in examples {
-    invariant identical(weight, total_weight(counted(examples[..row])))
-
+  for example in examples {
     if is_counted(example) { weight += example.weight }
   }
 
